@@ -1,0 +1,48 @@
+// The words that both records use to describe a game.
+
+// The first and the second team in the scorebook.
+pub type Team = home | away
+
+// A position in the roster.
+pub type Player = Size
+
+pub data Member { team: Team, jersey: Text, name: Text }
+pub data Roster { team_names: List<Text>, members: List<Member> }
+
+pub fn Roster.team_name(self, team: Team) -> Str { @team_names[Int(team)] }
+
+pub fn Roster.find(self, team: Team, jersey: Str) -> Player? {
+  @members.find_where(member => member.team == team and member.jersey == jersey)
+}
+
+// One player's figures for one quarter.
+pub data Row { points: Int = 0, fouls: Int = 0 }
+
+pub data Score { home: Int = 0, away: Int = 0 }
+
+pub fn Score.of_team(self, team: Team) -> Int {
+  match team {
+    :home => @home
+    :away => @away
+  }
+}
+
+pub fn Score.add(edit self, team: Team, points: Int) {
+  match team {
+    :home => @home += points
+    :away => @away += points
+  }
+}
+
+// One quarter of the scorebook. It has a row for each player in the roster, and the teams' totals
+// as they were written, which needn't be the sums of those rows.
+pub data Sheet { rows: List<Row>, totals: Score }
+
+pub const regular_quarters = 4
+
+// Quarters count from 0, and each overtime is one more quarter.
+pub fn quarter_name(quarter: Size) -> Text {
+  if quarter < regular_quarters { "Q{quarter + 1}" } else { "OT{quarter - regular_quarters + 1}" }
+}
+
+expect [0, 3, 4, 5].map(quarter => quarter_name(quarter)) == ["Q1", "Q4", "OT1", "OT2"]

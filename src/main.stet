@@ -1,0 +1,56 @@
+// The command line, the files and the exit codes. No other module reaches outside the program.
+import cli
+import io
+import printf
+import system
+import ./scorebook
+import ./source { InputError }
+
+// Reconciles a basketball scorebook with a play log.
+data Options {
+  scorebook: cli.File,  // each player's points and fouls by quarter
+}
+
+Options is cli.Cli { scorebook as "SCOREBOOK" }
+
+// The ways that a run can fail. Each one holds the message for the user.
+type Failure = bad_input(Text) | write_failed(Text)
+
+fn read_record<T: Owned>(file: cli.File, parse: fn(Str) -> T fails InputError) -> T {
+  text = io.read_text(file.path()) catch e { fail Failure.bad_input("{e.unquoted()}") }
+  parse(text) catch e {
+    name: Str = file.text()
+    place = if e.line is some(line) { "{name}, line {line}" } else { "{name}" }
+    fail Failure.bad_input("{place}: {e.message}")
+  }
+}
+
+// The report quotes names from the files, which mustn't be able to control the terminal.
+fn print_report(lines: [Text]) {
+  text = lines.map(line => printf.replace_control_chars(line) + "\n").join("")
+  io.with_stdout(add => add(text)) catch e {
+    fail Failure.write_failed("the report is incomplete: {e.text()}")
+  }
+}
+
+fn run(options: Options) -> u8 {
+  book = read_record(options.scorebook, text => scorebook.parse(text))
+  official = book.official_result()
+  names = book.roster.team_names
+  print_report(["Official result: {names[0]} {official.home}, {names[1]} {official.away}"])
+  0
+}
+
+fn report_error(exit_code: u8, message: Str) -> u8 {
+  io.report(exit_code, "reconcile: {system.unquoted_line(message)}")
+}
+
+fn main() -> u8 {
+  options = cli.read<Options>("reconcile") catch e { return cli.report(e) }
+  run(options) catch failure {
+    match failure {
+      :bad_input(message) => report_error(2, message)
+      :write_failed(message) => report_error(3, message)
+    }
+  }
+}
