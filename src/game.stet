@@ -46,3 +46,32 @@ pub fn quarter_name(quarter: Size) -> Text {
 }
 
 expect [0, 3, 4, 5].map(quarter => quarter_name(quarter)) == ["Q1", "Q4", "OT1", "OT2"]
+
+pub table Stat | points: Int | fouls: Int | noun: Str {
+  free_throw   | 1           | 0          | "free throw"
+  two          | 2           | 0          | "two-pointer"
+  three        | 3           | 0          | "three-pointer"
+  foul         | 0           | 1          | "foul"
+}
+
+// A basket or a foul, and who it's put down to.
+pub data Credit { player: Player, stat: Stat }
+
+pub type Play =
+  | starts(Player)
+  | credit(Credit)
+  | substitution(entering: Player, leaving: Player)
+  | leaves(Player)  // Nobody comes in, as when a team has run out of players.
+
+// What the two volunteers wrote about one quarter. `line_numbers` has each play's line in the log.
+pub data Quarter { plays: List<Play>, line_numbers: List<Int>, sheet: Sheet }
+
+pub data Game { roster: Roster, quarters: List<Quarter> }
+
+// The scorebook's team totals as written. No correction is ever added to it.
+pub fn Game.official_result(self) -> Score {
+  Score {
+    home: @quarters.sum(quarter => quarter.sheet.totals.home),
+    away: @quarters.sum(quarter => quarter.sheet.totals.away),
+  }
+}

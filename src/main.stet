@@ -3,15 +3,17 @@ import cli
 import io
 import printf
 import system
+import ./play_log
 import ./scorebook
 import ./source { InputError }
 
 // Reconciles a basketball scorebook with a play log.
 data Options {
   scorebook: cli.File,  // each player's points and fouls by quarter
+  log: cli.File,        // the baskets, fouls and substitutions in order
 }
 
-Options is cli.Cli { scorebook as "SCOREBOOK" }
+Options is cli.Cli { scorebook as "SCOREBOOK", log as "LOG" }
 
 // The ways that a run can fail. Each one holds the message for the user.
 type Failure = bad_input(Text) | write_failed(Text)
@@ -35,8 +37,9 @@ fn print_report(lines: [Text]) {
 
 fn run(options: Options) -> u8 {
   book = read_record(options.scorebook, text => scorebook.parse(text))
-  official = book.official_result()
-  names = book.roster.team_names
+  game = read_record(options.log, text => play_log.parse(text, book))
+  official = game.official_result()
+  names = game.roster.team_names
   print_report(["Official result: {names[0]} {official.home}, {names[1]} {official.away}"])
   0
 }

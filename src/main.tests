@@ -1,24 +1,24 @@
 // These tests run the real main on a simulated machine.
 import server/scenarios { CommandResult, run_command }
 
-fn with_files(book: Str, scene: fn()) {
-  scenarios.run(main, autostart: false, files: [("book", book)], scene)
+fn with_files(book: Str, log: Str, scene: fn()) {
+  scenarios.run(main, autostart: false, files: [("book", book), ("log", log)], scene)
 }
 
 test "prints the official result" with scenarios {
-  with_files("team A\n4 2 3\nteam B\n4 2 -", () => {
-    expect run_command("book") == CommandResult { stdout: "Official result: A 5, B 2\n" }
+  with_files("team A\n4 5\nteam B\n4 2", "Q1\nA starts 4\nB starts 4", () => {
+    expect run_command("book log") == CommandResult { stdout: "Official result: A 5, B 2\n" }
   })
 }
 
 test "names the file and the line that it can't read" with scenarios {
-  with_files("team A\nteam A", () => {
-    expect run_command("book") == CommandResult {
+  with_files("team A\nteam A", "", () => {
+    expect run_command("book log") == CommandResult {
       exit_code: 2,
       stderr: "reconcile: book, line 2: both teams have the same name\n",
     }
 
-    expect run_command("x")
+    expect run_command("x log")
       == CommandResult { exit_code: 2, stderr: "reconcile: x: no such file or folder\n" }
   })
 }

@@ -5,14 +5,6 @@ import ./source { InputError, Line }
 
 pub data Scorebook { roster: Roster, sheets: List<Sheet> }
 
-// The teams' totals as written. Nothing that the program proposes is ever added to it.
-pub fn Scorebook.official_result(self) -> Score {
-  Score {
-    home: @sheets.sum(sheet => sheet.totals.home),
-    away: @sheets.sum(sheet => sheet.totals.away),
-  }
-}
-
 pub fn parse(text: Str) -> Scorebook {
   var reader = Reader {}
   for line in source.lines(text) {

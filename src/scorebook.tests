@@ -16,7 +16,8 @@ test "reads names, figures and written totals" {
   expect book.sheets[1].rows == [Row {}, Row { points: 3 }, Row { points: 5, fouls: 1 }]
 
   // Purok 3's written total stands, though its players have 9. Agila has none, so it's added up.
-  expect book.official_result() == Score { home: 11, away: 7 }
+  expect book.sheets.map(sheet => sheet.totals)
+    == [Score { home: 8, away: 2 }, Score { home: 3, away: 5 }]
 }
 
 test "says what's wrong with a scorebook, and where" {

@@ -19,10 +19,11 @@ expect_text() {
 }
 
 printf 'team A\n4 2\nteam B\n4 3\n' > book
-expect_exit 0 "$PROGRAM" book
+printf 'Q1\nA starts 4\nB starts 4\nA 4 +2\nB 4 +3\n' > log
+expect_exit 0 "$PROGRAM" book log
 expect_text out 'A 2, B 3'
 
-expect_exit 2 "$PROGRAM" missing
+expect_exit 2 "$PROGRAM" book missing
 expect_text err 'no such file or folder'
 
 expect_exit 0 "$PROGRAM" --help
