@@ -66,10 +66,11 @@ pub type Play =
 // What the two volunteers wrote about one quarter. `line_numbers` has each play's line in the log.
 pub data Quarter { plays: List<Play>, line_numbers: List<Int>, sheet: Sheet }
 
-pub data Game { roster: Roster, quarters: List<Quarter> }
+// The scorebook and the log, as they were written.
+pub data Records { roster: Roster, quarters: List<Quarter> }
 
 // The scorebook's team totals as written. No correction is ever added to it.
-pub fn Game.official_result(self) -> Score {
+pub fn Records.official_result(self) -> Score {
   Score {
     home: @quarters.sum(quarter => quarter.sheet.totals.home),
     away: @quarters.sum(quarter => quarter.sheet.totals.away),

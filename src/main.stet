@@ -4,6 +4,7 @@ import io
 import printf
 import system
 import ./play_log
+import ./report
 import ./scorebook
 import ./source { InputError }
 
@@ -37,10 +38,8 @@ fn print_report(lines: [Text]) {
 
 fn run(options: Options) -> u8 {
   book = read_record(options.scorebook, text => scorebook.parse(text))
-  game = read_record(options.log, text => play_log.parse(text, book))
-  official = game.official_result()
-  names = game.roster.team_names
-  print_report(["Official result: {names[0]} {official.home}, {names[1]} {official.away}"])
+  records = read_record(options.log, text => play_log.parse(text, book))
+  print_report(report.lines(records))
   0
 }
 

@@ -6,9 +6,15 @@ fn with_files(book: Str, log: Str, scene: fn()) {
 }
 
 test "prints the official result" with scenarios {
-  with_files("team A\n4 5\nteam B\n4 2", "Q1\nA starts 4\nB starts 4", () => {
-    expect run_command("book log") == CommandResult { stdout: "Official result: A 5, B 2\n" }
-  })
+  with_files(
+    "team A\n4 5\nteam B\n4 2",
+    "Q1\nA starts 4\nB starts 4\nA 4 +2\nA 4 +3\nB 4 +2",
+    () => {
+      expect run_command("book log") == CommandResult {
+        stdout: "Official result, as the scorebook has it: A 5, B 2\n\nQ1: the records agree on A 5, B 2.\n",
+      }
+    },
+  )
 }
 
 test "names the file and the line that it can't read" with scenarios {

@@ -1,7 +1,7 @@
 // Reads the play log. Only its form is checked here. A play that can't have happened, such as a
 // basket from the bench, is a slip to explain and not a reason to refuse the file.
 import unicode
-import ./game { Credit, Game, Member, Play, Player, Quarter, Roster, Row, Stat, Team }
+import ./game { Credit, Member, Play, Player, Quarter, Records, Roster, Row, Stat, Team }
 import ./scorebook { Scorebook }
 import ./source { InputError, Line }
 
@@ -9,7 +9,7 @@ const players_on_court = 5
 
 // Returns both records, quarter by quarter. A jersey that only the log has joins the roster, with
 // no points or fouls in the scorebook.
-pub fn parse(text: Str, book: Scorebook) -> Game {
+pub fn parse(text: Str, book: Scorebook) -> Records {
   var reader = Reader { roster: book.roster }
   for line in source.lines(text) {
     if line.words.size == 1 {
@@ -118,7 +118,7 @@ fn Reader.check_starters(self, line: Int?) {
   fail InputError { line, message }
 }
 
-fn Reader.finish(self, book: Scorebook) -> Game {
+fn Reader.finish(self, book: Scorebook) -> Records {
   if @quarters.size < book.sheets.size {
     name = game.quarter_name(@quarters.size)
     fail InputError { line: none, message: "the scorebook has {name}, but the log doesn't" }
@@ -127,5 +127,5 @@ fn Reader.finish(self, book: Scorebook) -> Game {
   @check_starters(none)
   var quarters = @quarters
   for edit quarter in quarters { quarter.sheet.rows.grow_to(@roster.members.size, Row {}) }
-  Game { roster: @roster, quarters }
+  Records { roster: @roster, quarters }
 }

@@ -1,7 +1,7 @@
 const book = "team Purok 3\n4 2 2\n5 - -\nteam Agila\n4 3 -"
 const opening = "Q1\nPurok 3 starts 4\nAgila starts 4\n"
 
-fn read_log(log: Str) -> Game { parse(log, scorebook.parse(book)) }
+fn read_log(log: Str) -> Records { parse(log, scorebook.parse(book)) }
 
 fn problem(log: Str) -> Text {
   _ = read_log(log) catch e { return "{e.line else 0}: {e.message}" }
