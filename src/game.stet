@@ -63,6 +63,14 @@ pub type Play =
   | substitution(entering: Player, leaving: Player)
   | leaves(Player)  // Nobody comes in, as when a team has run out of players.
 
+// Who comes onto the court in this play.
+pub fn Play.entering(self) -> Player? {
+  match self {
+    :starts(player) | :substitution(player, _) => player
+    :credit(_) | :leaves(_) => none
+  }
+}
+
 // What the two volunteers wrote about one quarter. `line_numbers` has each play's line in the log.
 pub data Quarter { plays: List<Play>, line_numbers: List<Int>, sheet: Sheet }
 

@@ -1,6 +1,4 @@
-import ./game { Credit, Stat }
-
-fn credit(player: Player, stat: Stat) -> Play { :credit(Credit { player, stat }) }
+import ./helpers { credit }
 
 test "a player can score only between coming in and going out" {
   plays: List<Play> = [

@@ -1,9 +1,6 @@
-import ./play_log
-import ./scorebook
+import ./helpers { read_records }
 
-fn report_on(book: Str, log: Str) -> Text {
-  lines(play_log.parse(log, scorebook.parse(book))).join("\n")
-}
+fn report_on(book: Str, log: Str) -> Text { lines(read_records(book, log)).join("\n") }
 
 test "lists every way in which the records differ" {
   book = "team A\n4 Jun 2/1\n5 -\ntotal 4\nteam B\n4 -\n6 -"

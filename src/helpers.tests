@@ -1,0 +1,7 @@
+import ./game { Credit, Play, Player, Records, Stat }
+import ./play_log
+import ./scorebook
+
+pub fn read_records(book: Str, log: Str) -> Records { play_log.parse(log, scorebook.parse(book)) }
+
+pub fn credit(player: Player, stat: Stat) -> Play { :credit(Credit { player, stat }) }

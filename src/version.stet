@@ -1,0 +1,85 @@
+// A version of a quarter is both records with some slips corrected. The search only proposes
+// slips. This module applies them, and refuses any set that leaves the records in disagreement.
+import ./game { Credit, Play, Quarter, Roster, Sheet }
+import ./replay
+import ./slips { BookSlip, Slip }
+
+// Only `correct` can make one.
+pub type Version { pub readonly plays: List<Play>, pub readonly sheet: Sheet }
+
+pub fn correct(roster: Roster, quarter: Quarter, explanation: [Slip]) -> Version? {
+  plays = try corrected_plays(quarter.plays, explanation)
+  sheet = corrected_sheet(roster, quarter.sheet, explanation)
+  if not replay.conflicts(plays, roster.members.size).is_empty() { return none }
+  if sheet.rows != replay.tally(plays, roster.members.size) { return none }
+  if sheet.totals != replay.add_up(roster, sheet.rows) { return none }
+  if not has_miswritten_plays(plays, explanation) { return none }
+  Version { plays, sheet }
+}
+
+// Returns none if a missed basket or foul belongs to someone who never played in the quarter.
+fn corrected_plays(logged: [Play], explanation: [Slip]) -> List<Play>? {
+  var order = List.filled_by(logged.size, at => at)
+  var readings = List<Play?>()
+  for play in logged { readings.push(play) }
+  for slip in explanation {
+    match slip {
+      :misread(at, actual) => readings[at] = actual
+      :extra_play(at) => readings[at] = none
+      :swapped_plays(at) => order.swap(at, at + 1)
+      :missed_substitution(_, _, _) | :missed_credit(_) | :book(_) | :wrong_total(_) => {}
+    }
+  }
+
+  var plays = List<Play>()
+  for at in order {
+    for slip in explanation {
+      if slip is :missed_substitution(before, entering, leaving) and before == at {
+        plays.push(:substitution(entering, leaving))
+      }
+    }
+
+    if readings[at] is some(play) { plays.push(play) }
+  }
+
+  // Nothing says when a missed basket or foul happened, so it goes where its player comes in.
+  for slip in explanation {
+    if slip is :missed_credit(credit) {
+      entrance = try plays.find_where(play => play.entering() == credit.player)
+      plays.insert(entrance + 1, :credit(credit))
+    }
+  }
+
+  plays
+}
+
+fn corrected_sheet(roster: Roster, written: Sheet, explanation: [Slip]) -> Sheet {
+  var sheet = written
+  for slip in explanation {
+    if slip is :book(mistake) {
+      if mistake.written is some(credit) { enter(edit sheet, roster, mistake, credit, -1) }
+      if mistake.actual is some(credit) { enter(edit sheet, roster, mistake, credit, 1) }
+    } else if slip is :wrong_total(team) {
+      sum = replay.add_up(roster, written.rows).of_team(team)
+      sheet.totals.add(team, sum - written.totals.of_team(team))
+    }
+  }
+
+  sheet
+}
+
+fn enter(edit sheet: Sheet, roster: Roster, mistake: BookSlip, credit: Credit, sign: Int) {
+  points = sign * credit.stat.points
+  sheet.rows[credit.player].points += points
+  sheet.rows[credit.player].fouls += sign * credit.stat.fouls
+  if mistake.is_in_total { sheet.totals.add(roster.members[credit.player].team, points) }
+}
+
+// The scorebook can only have missed or miswritten a play that happened, and each one only once.
+fn has_miswritten_plays(plays: [Play], explanation: [Slip]) -> Bool {
+  actuals =
+    explanation.filter_map(slip => if slip is :book(mistake) { mistake.actual } else { none })
+  actuals.all(credit => {
+    actuals.count(other => other == credit) <= plays.count(play => play == :credit(credit))
+  })
+}

@@ -1,0 +1,47 @@
+import ./game { Row, Score }
+import ./helpers { credit, read_records }
+
+// The players are 0 (A #4), 1 (A #5), 2 (A #6) and 3 (B #4). Plays 0 to 2 are the starters.
+fn corrected(team_a: Str, plays: Str, explanation: [Slip]) -> Version? {
+  records = read_records("team A\n{team_a}\nteam B\n4 -", "Q1\nA starts 4 5\nB starts 4\n{plays}")
+  correct(records.roster, records.quarters[0], explanation)
+}
+
+fn two_by(player: Size) -> Credit { Credit { player, stat: :two } }
+
+test "either record can be corrected, and each gives its own figures" {
+  book = "4 2\n5 -\n6 -"
+  expect corrected(book, "A 5 +2", []) is none
+  expect corrected(book, "A 5 +2", [:misread(3, credit(0, :two))])?.sheet.rows
+    == [Row { points: 2 }, Row {}, Row {}, Row {}]
+  expect corrected(book, "A 5 +2", [
+    :book(BookSlip { actual: two_by(1), written: two_by(0) }),
+  ])?.sheet.rows == [Row {}, Row { points: 2 }, Row {}, Row {}]
+}
+
+test "a correction that credits the bench is refused, though the figures would agree" {
+  book = "4 -\n5 -\n6 2"
+  expect corrected(book, "A 5 +2", [:misread(3, credit(2, :two))]) is none
+  expect corrected(book, "", [:missed_credit(two_by(2))]) is none
+  expect corrected(book, "A 6 +2", []) is none
+  expect corrected(book, "A 6 +2", [:missed_substitution(3, 2, 0)]) is not none
+  expect corrected(book, "A 6 +2\nA 6 in for 4", [:swapped_plays(3)]) is not none
+  expect corrected(book, "A 6 in for 4\nA 4 in for 6", [:missed_credit(two_by(2))]) is not none
+}
+
+test "a correction that leaves the total out of step is refused" {
+  book = "4 -\n5 -\n6 -\ntotal 2"
+  missed = BookSlip { actual: two_by(0), written: none }
+  expect corrected(book, "A 4 +2", [:extra_play(3)]) is none
+  expect corrected(book, "A 4 +2", [:book(missed)]) is none
+  expect corrected(book, "A 4 +2", [:extra_play(3), :wrong_total(:home)])?.sheet.totals == Score {}
+  expect corrected(book, "A 4 +2", [:book(BookSlip { ..missed, is_in_total: false })])?.sheet.totals
+    == Score { home: 2 }
+}
+
+test "the scorebook can't have missed a play that didn't happen" {
+  missed: Slip = :book(BookSlip { actual: two_by(0), written: none })
+  expect corrected("4 -\n5 -\n6 -", "A 4 +1\nA 4 +1", [missed]) is none
+  expect corrected("4 -\n5 -\n6 -", "A 4 +2\nA 4 +1\nA 4 +1", [missed, missed]) is none
+  expect corrected("4 -\n5 -\n6 -", "A 4 +2\nA 4 +2", [missed, missed]) is not none
+}
