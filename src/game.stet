@@ -15,6 +15,21 @@ pub fn Roster.find(self, team: Team, jersey: Str) -> Player? {
   @members.find_where(member => member.team == team and member.jersey == jersey)
 }
 
+pub fn Roster.teammates(self, player: Player) -> List<Player> {
+  var others = List<Player>()
+  for other, member in @members {
+    if other != player and member.team == @members[player].team { others.push(other) }
+  }
+
+  others
+}
+
+// The player who wears the same jersey for the other team.
+pub fn Roster.opposite_number(self, player: Player) -> Player? {
+  member = @members[player]
+  @find(if member.team is :home { :away } else { :home }, member.jersey)
+}
+
 // One player's figures for one quarter.
 pub data Row { points: Int = 0, fouls: Int = 0 }
 

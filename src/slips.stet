@@ -1,5 +1,5 @@
 // The mistakes that a volunteer can make. Each counts as one slip.
-import ./game { Credit, Play, Player, Team }
+import ./game { Credit, Play, Player, Roster, Stat, Team }
 
 // A position is an index in the quarter's plays, as they were logged.
 pub type Slip =
@@ -17,4 +17,32 @@ pub data BookSlip {
   actual: Credit?,
   written: Credit?,
   is_in_total: Bool = true,  // false if the slip is only in the players' rows
+}
+
+pub fn every_credit(roster: Roster) -> List<Credit> {
+  var credits = List<Credit>()
+  for player in 0..roster.members.size {
+    for stat in Stat.all { credits.push(Credit { player, stat }) }
+  }
+
+  credits
+}
+
+// What this could be mixed up with, in either record and in either direction: the same thing by a
+// teammate or by the other team's player with that jersey, or a two-pointer with a three.
+pub fn mix_ups(roster: Roster, credit: Credit) -> List<Credit> {
+  var others = lookalikes(roster, credit.player).map(player => Credit { ..credit, player })
+  match credit.stat {
+    :two => others.push(Credit { ..credit, stat: :three })
+    :three => others.push(Credit { ..credit, stat: :two })
+    :free_throw | :foul => {}
+  }
+
+  others
+}
+
+fn lookalikes(roster: Roster, player: Player) -> List<Player> {
+  var others = roster.teammates(player)
+  if roster.opposite_number(player) is some(opponent) { others.push(opponent) }
+  others
 }
