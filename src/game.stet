@@ -78,6 +78,14 @@ pub type Play =
   | substitution(entering: Player, leaving: Player)
   | leaves(Player)  // Nobody comes in, as when a team has run out of players.
 
+pub fn Play.players(self) -> List<Player> {
+  match self {
+    :starts(player) | :leaves(player) => [player]
+    :credit(credit) => [credit.player]
+    :substitution(entering, leaving) => [entering, leaving]
+  }
+}
+
 // Who comes onto the court in this play.
 pub fn Play.entering(self) -> Player? {
   match self {

@@ -4,10 +4,11 @@ import ./game { Play, Player, Roster, Row, Score, Team }
 // A play that can't have happened with the players who were on the court.
 pub type Conflict = on_bench(Player) | already_playing(Player)
 
-pub type Court { pub readonly is_playing: List<Bool> }
+pub type Court { pub readonly is_playing: List<Bool>, pub readonly has_played: List<Bool> }
 
 pub fn Court.new(player_count: Size) -> Court {
-  Court { is_playing: List.filled(player_count, false) }
+  nobody = List.filled(player_count, false)
+  Court { is_playing: nobody, has_played: nobody }
 }
 
 pub fn Court.conflict(self, play: Play) -> Conflict? {
@@ -21,14 +22,10 @@ pub fn Court.conflict(self, play: Play) -> Conflict? {
 }
 
 pub fn Court.apply(edit self, play: Play) {
-  match play {
-    :starts(player) => @is_playing[player] = true
-    :credit(_) => {}
-    :substitution(entering, leaving) => {
-      @is_playing[leaving] = false
-      @is_playing[entering] = true
-    }
-    :leaves(player) => @is_playing[player] = false
+  if play is :substitution(_, leaving) | :leaves(leaving) { @is_playing[leaving] = false }
+  if play.entering() is some(entering) {
+    @is_playing[entering] = true
+    @has_played[entering] = true
   }
 }
 

@@ -46,3 +46,29 @@ fn lookalikes(roster: Roster, player: Player) -> List<Player> {
   if roster.opposite_number(player) is some(opponent) { others.push(opponent) }
   others
 }
+
+// What a logged play could really have been, if it has one slip in it.
+pub fn misreadings(roster: Roster, play: Play) -> List<Play> {
+  match play {
+    :starts(player) => roster.teammates(player).map(other => Play.starts(other))
+    :credit(credit) => mix_ups(roster, credit).map(other => Play.credit(other))
+    :leaves(player) => lookalikes(roster, player).map(other => Play.leaves(other))
+    :substitution(entering, leaving) => {
+      var others = roster.teammates(entering).map(other => Play.substitution(other, leaving))
+      for other in roster.teammates(leaving) { others.push(:substitution(entering, other)) }
+      if entering != leaving { others.push(:substitution(leaving, entering)) }
+      if roster.opposite_number(entering) is some(other_entering)
+          and roster.opposite_number(leaving) is some(other_leaving) {
+        others.push(:substitution(other_entering, other_leaving))
+      }
+
+      others
+    }
+  }
+}
+
+// A substitution is easily logged just before or after a play by one of its own players.
+pub fn may_be_swapped(first: Play, second: Play) -> Bool {
+  if first is :starts(_) or (first is :credit(_) and second is :credit(_)) { return false }
+  first.players().any(player => second.players().has(player))
+}
