@@ -1,3 +1,7 @@
+import random
+import ./game { Records, Stat, Team }
+import ./model { Model }
+import ./version
 import ./helpers { credit, read_records }
 import ./slips { BookSlip }
 
@@ -47,4 +51,70 @@ test "a substitution can be late, backwards, twice or for the wrong team" {
 test "gives up beyond the limit" {
   expect explanations(["0/3", "-", "-"], "", max_slips: 2) == []
   expect explanations(["0/3", "-", "-"], "", max_slips: 3).map(way => way.size) == [3, 3, 3, 3]
+}
+
+// Five players, of whom 0, 1 and 3 start, and up to five plays, which may be impossible.
+fn small_quarter(edit rng: random.Rng) -> Records {
+  var records =
+    read_records("team A\n1 -\n2 -\n3 -\nteam B\n1 -\n3 -", "Q1\nA starts 1 2\nB starts 1")
+  edit quarter = records.quarters[0]
+  for _ in 0..rng.below(6) {
+    player = rng.below(5)
+    teammate = if player < 3 { rng.below(3) } else { 3 + rng.below(2) }
+    quarter.plays.push(match rng.below(10) {
+      0 => :leaves(player)
+      1..=3 => :substitution(player, teammate)
+      else => credit(player, Stat.all[rng.below(4)])
+    })
+  }
+
+  quarter.sheet.rows = replay.tally(quarter.plays, 5)
+  for _ in 0..rng.below(3) {
+    edit row = quarter.sheet.rows[rng.below(5)]
+    if rng.chance(0.3) { row.fouls = rng.below(2) } else { row.points = rng.below(5) }
+  }
+
+  quarter.sheet.totals = replay.add_up(records.roster, quarter.sheet.rows)
+  for team in Team.all {
+    if rng.chance(0.2) {
+      quarter.sheet.totals.add(team, max(rng.below(7) - 3, -quarter.sheet.totals.of_team(team)))
+    }
+  }
+
+  records
+}
+
+// Leaves out the order of the slips and the moment of a missed substitution.
+fn comparable(found: [List<Slip>]) -> Set<List<Text>> {
+  Set.of(
+    found.map(
+      way => way
+        .map(slip => {
+          if slip is :missed_substitution(_, entering, leaving) {
+            "{entering} for {leaving}"
+          } else {
+            "{slip}"
+          }
+        })
+        .sorted()
+    )
+  )
+}
+
+test "finds just what trying every set of slips finds, and finds nothing twice" {
+  set_time_limit(120s)
+  var rng = random.new(each(0..8)), sizes = Set<Int>()
+  for _ in 0..200 {
+    records = small_quarter(edit rng)
+    quarter = records.quarters[0]
+    found = smallest_explanations(records.roster, quarter, 3)
+    expected = Model { members: records.roster.members, quarter }.smallest_explanations(3)
+    expect comparable(found) == comparable(expected)
+    expect Set.of(found.map(way => way.map(slip => "{slip}").sorted())).size == found.size
+    expect found.all(way => version.correct(records.roster, quarter, way) is not none)
+    sizes.add(found.first()?.size else -1)
+  }
+
+  // The quarters have to be varied enough for the comparison to mean something.
+  expect sizes == Set.of([-1, 0, 1, 2, 3])
 }
