@@ -8,10 +8,14 @@ import ./report
 import ./scorebook
 import ./source { InputError }
 
+// The spec asks for "up to a few". Each one more makes the longest search many times longer.
+type SlipLimit = Int where 0 <= it <= 5
+
 // Reconciles a basketball scorebook with a play log.
 data Options {
-  scorebook: cli.File,  // each player's points and fouls by quarter
-  log: cli.File,        // the baskets, fouls and substitutions in order
+  scorebook: cli.File,       // each player's points and fouls by quarter
+  log: cli.File,             // the baskets, fouls and substitutions in order
+  max_slips: SlipLimit = 3,  // the most slips to try in each quarter
 }
 
 Options is cli.Cli { scorebook as "SCOREBOOK", log as "LOG" }
@@ -39,7 +43,7 @@ fn print_report(lines: [Text]) {
 fn run(options: Options) -> u8 {
   book = read_record(options.scorebook, text => scorebook.parse(text))
   records = read_record(options.log, text => play_log.parse(text, book))
-  print_report(report.lines(records))
+  print_report(report.lines(records, options.max_slips))
   0
 }
 

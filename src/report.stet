@@ -1,25 +1,87 @@
 // Lays out the commissioner's report.
-import ./game { Quarter, Records, Roster, Team }
+import ./findings { Finding, Proposal }
+import ./game { Quarter, Records, Roster, Sheet, Team }
 import ./replay
 import ./wording
 
-pub fn lines(records: Records) -> List<Text> {
+pub fn lines(records: Records, max_slips: Int) -> List<Text> {
   roster = records.roster
   official = wording.score(roster, records.official_result())
   var report: List<Text> = ["Official result, as the scorebook has it: {official}"]
   for index, quarter in records.quarters {
-    name = game.quarter_name(index)
-    found = differences(roster, quarter)
+    finding = findings.examine(roster, quarter, max_slips)
     report.push("")
-    if found.is_empty() {
-      report.push("{name}: the records agree on {wording.score(roster, quarter.sheet.totals)}.")
-    } else {
-      report.push("{name}: the records differ.")
-      report.append(indented(found))
-    }
+    report.append(quarter_section(roster, game.quarter_name(index), finding, max_slips))
   }
 
   report
+}
+
+fn quarter_section(roster: Roster, name: Str, finding: Finding, max_slips: Int) -> List<Text> {
+  quarter = finding.quarter
+  if finding.slip_count() == 0 {
+    return ["{name}: the records agree on {wording.score(roster, quarter.sheet.totals)}."]
+  }
+
+  var section = ["{name}: {summary(finding, max_slips)}"].list()
+  section.append(indented(differences(roster, quarter)))
+  for index, proposal in finding.proposals {
+    section.push("")
+    section.append(indented(proposal_section(roster, quarter, index + 1, proposal)))
+  }
+
+  section
+}
+
+fn summary(finding: Finding, max_slips: Int) -> Text {
+  count = finding.slip_count()
+    else return "the records differ, and it takes more than {wording.slip_count(max_slips)} to explain."
+  ways = finding.proposals.sum(proposal => proposal.explanations.size).with_noun("way", "ways")
+  versions = finding.proposals.size.with_noun("version", "versions")
+  "the records differ. {wording.slip_count(count)} can explain it, in {ways}, giving {versions}."
+}
+
+fn proposal_section(
+  roster: Roster,
+  quarter: Quarter,
+  number: Int,
+  proposal: Proposal,
+) -> List<Text> {
+  sheet = proposal.version.sheet
+  var body = changes(roster, quarter.sheet, sheet)
+  if body.is_empty() { body.push("The scorebook's figures stand.") }
+  for index, explanation in proposal.explanations {
+    if index > 0 { body.push("Or instead:") }
+    for at, slip in explanation {
+      body.push("Slip {at + 1}: {wording.slip(roster, quarter, slip)}")
+    }
+  }
+
+  ["Version {number}: {wording.score(roster, sheet.totals)}"].list() + indented(body)
+}
+
+// How a version's figures differ from those in the scorebook.
+fn changes(roster: Roster, written: Sheet, proposed: Sheet) -> List<Text> {
+  var found = List<Text>()
+  for player, row in proposed.rows {
+    (who, before) = (wording.player(roster, player), written.rows[player])
+    if row.points != before.points {
+      found.push("{who} has {wording.points(row.points)}, not {before.points}.")
+    }
+
+    if row.fouls != before.fouls {
+      found.push("{who} has {wording.fouls(row.fouls)}, not {before.fouls}.")
+    }
+  }
+
+  for team in Team.all {
+    (total, before) = (proposed.totals.of_team(team), written.totals.of_team(team))
+    if total != before {
+      found.push("The total for {roster.team_name(team)} is {total}, not {before}.")
+    }
+  }
+
+  found
 }
 
 fn indented(block: [Text]) -> List<Text> { block.map(line => "  {line}") }

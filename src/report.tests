@@ -1,17 +1,37 @@
 import ./helpers { read_records }
 
-fn report_on(book: Str, log: Str) -> Text { lines(read_records(book, log)).join("\n") }
+fn report_on(book: Str, log: Str) -> Text { lines(read_records(book, log), 2).join("\n") }
 
 test "lists every way in which the records differ" {
   book = "team A\n4 Jun 2/1\n5 -\ntotal 4\nteam B\n4 -\n6 -"
   log = "Q1\nA starts 4\nB starts 4 6\nA 5 +2\nB 6 in for 4"
   expect report_on(book, log).contains("""
-    Q1: the records differ.
+    Q1: the records differ, and it takes more than 2 slips to explain.
       A #4 Jun has 2 points in the scorebook and 0 in the log.
       A #4 Jun has 1 foul in the scorebook and 0 in the log.
       A #5 has 0 points in the scorebook and 2 in the log.
       The scorebook's total for A is 4, but its players add up to 2.
       At log line 4, A #5 is on the bench.
       At log line 5, B #6 is already on the court.
+    """)
+}
+
+test "shows each version, with what it changes and the slips that lead to it" {
+  log = "Q1\nA starts 4 5\nB starts 4\nA 4 +2"
+  expect report_on("team A\n4 -\n5 -\nteam B\n4 2", log).contains("""
+    Q1: the records differ. 1 slip can explain it, in 2 ways, giving 2 versions.
+      A #4 has 0 points in the scorebook and 2 in the log.
+      B #4 has 2 points in the scorebook and 0 in the log.
+
+      Version 1: A 0, B 2
+        The scorebook's figures stand.
+        Slip 1: log line 4, wrong team: "A 4 +2" should be "B 4 +2"
+
+      Version 2: A 2, B 0
+        A #4 has 2 points, not 0.
+        B #4 has 0 points, not 2.
+        The total for A is 2, not 0.
+        The total for B is 0, not 2.
+        Slip 1: scorebook, wrong team: a two-pointer by A #4 was entered for B #4
     """)
 }

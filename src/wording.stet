@@ -1,5 +1,6 @@
 // Puts players, scores and slips into the report's words.
-import ./game { Player, Roster, Score }
+import ./game { Credit, Play, Player, Quarter, Roster, Score }
+import ./slips { BookSlip, Slip }
 
 pub fn player(roster: Roster, who: Player) -> Text {
   "{roster.team_name(roster.members[who].team)} {teammate(roster, who)}"
@@ -16,4 +17,79 @@ pub fn score(roster: Roster, totals: Score) -> Text {
 }
 
 pub fn points(count: Int) -> Text { count.with_noun("point", "points") }
+pub fn slip_count(count: Int) -> Text { count.with_noun("slip", "slips") }
 pub fn fouls(count: Int) -> Text { count.with_noun("foul", "fouls") }
+
+// Says where the slip is, what kind it is, and what should have been written.
+pub fn slip(roster: Roster, quarter: Quarter, mistake: Slip) -> Text {
+  lines = quarter.line_numbers
+  match mistake {
+    :misread(at, actual) => {
+      logged = quarter.plays[at]
+      change = "{log_line(roster, logged)} should be {log_line(roster, actual)}"
+      "log line {lines[at]}, {kind_of_mix_up(roster, logged, actual)}: {change}"
+    }
+    :extra_play(at) =>
+      "log line {lines[at]}, extra play: {log_line(roster, quarter.plays[at])} didn't happen"
+    :swapped_plays(at) => "log line {lines[at]}, wrong order: {log_line(roster, quarter.plays[at])} came after line {lines[at + 1]}"
+    :missed_substitution(before, entering, leaving) => {
+      missing = log_line(roster, :substitution(entering, leaving))
+      "log, missed substitution: {missing} came before line {lines[before]}"
+    }
+    :missed_credit(credit) => "log, missed play: {log_line(roster, :credit(credit))}"
+    :book(entry) => {
+      note = if entry.is_in_total { "" } else { " (the total wasn't affected)" }
+      "scorebook, {book_slip(roster, entry)}{note}"
+    }
+    :wrong_total(team) => "scorebook, wrong total: {roster.team_name(team)} was added up wrongly"
+  }
+}
+
+fn book_slip(roster: Roster, entry: BookSlip) -> Text {
+  match (entry.actual, entry.written) {
+    (some(actual), some(written)) => {
+      kind = kind_of_mix_up(roster, :credit(written), :credit(actual))
+      how = if actual.player == written.player {
+        "as a {written.stat.noun}"
+      } else {
+        "for {player(roster, written.player)}"
+      }
+
+      "{kind}: {deed(roster, actual)} was entered {how}"
+    }
+    (some(actual), none) => "missed play: {deed(roster, actual)} wasn't entered"
+    (none, some(written)) => "extra play: {deed(roster, written)} was entered but didn't happen"
+    (none, none) => panic("a scorebook slip is about some play")
+  }
+}
+
+fn deed(roster: Roster, credit: Credit) -> Text {
+  "a {credit.stat.noun} by {player(roster, credit.player)}"
+}
+
+fn kind_of_mix_up(roster: Roster, written: Play, actual: Play) -> Text {
+  (named, meant) = (written.players(), actual.players())
+  if named == meant {
+    "wrong value"
+  } else if named == meant.reversed() {
+    "wrong way round"
+  } else if roster.members[named[0]].team == roster.members[meant[0]].team {
+    "wrong jersey"
+  } else {
+    "wrong team"
+  }
+}
+
+// A play as it's written in the log, in quotes.
+fn log_line(roster: Roster, play: Play) -> Text {
+  member = roster.members[play.players()[0]]
+  rest = match play {
+    :starts(_) => "starts {member.jersey}"
+    :credit(credit) if credit.stat is :foul => "{member.jersey} foul"
+    :credit(credit) => "{member.jersey} +{credit.stat.points}"
+    :substitution(_, leaving) => "{member.jersey} in for {roster.members[leaving].jersey}"
+    :leaves(_) => "{member.jersey} out"
+  }
+
+  "\"{roster.team_name(member.team)} {rest}\""
+}
