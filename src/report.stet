@@ -1,4 +1,5 @@
 // Lays out the commissioner's report.
+import ./families
 import ./findings { Finding, Proposal }
 import ./game { Quarter, Records, Roster, Sheet, Team }
 import ./replay
@@ -50,10 +51,13 @@ fn proposal_section(
   sheet = proposal.version.sheet
   var body = changes(roster, quarter.sheet, sheet)
   if body.is_empty() { body.push("The scorebook's figures stand.") }
-  for index, explanation in proposal.explanations {
+  for index, family in families.fold(quarter, proposal.explanations) {
     if index > 0 { body.push("Or instead:") }
-    for at, slip in explanation {
-      body.push("Slip {at + 1}: {wording.slip(roster, quarter, slip)}")
+    for at, choice in family.choices {
+      for alternative, slip in choice {
+        label = if alternative == 0 { "Slip {at + 1}" } else { "    or" }
+        body.push("{label}: {wording.slip(roster, quarter, slip)}")
+      }
     }
   }
 

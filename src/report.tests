@@ -35,3 +35,13 @@ test "shows each version, with what it changes and the slips that lead to it" {
         Slip 1: scorebook, wrong team: a two-pointer by A #4 was entered for B #4
     """)
 }
+
+test "lists a slip's alternatives together" {
+  log = "Q1\nA starts 4\nB starts 4\nA 4 +2\nA 4 +2"
+  expect report_on("team A\n4 5\nteam B\n4 0/1", log).contains("""
+    Slip 1: log line 4, wrong value: "A 4 +2" should be "A 4 +3"
+            or: log line 5, wrong value: "A 4 +2" should be "A 4 +3"
+            or: log, missed play: "A 4 +1"
+        Slip 2: log, missed play: "B 4 foul"
+    """)
+}
