@@ -11,7 +11,25 @@ test "prints the official result" with scenarios {
     "Q1\nA starts 4\nB starts 4\nA 4 +2\nA 4 +3\nB 4 +2",
     () => {
       expect run_command("book log") == CommandResult {
-        stdout: "Official result, as the scorebook has it: A 5, B 2\n\nQ1: the records agree on A 5, B 2.\n",
+        stdout: """
+          Official result, as the scorebook has it: A 5, B 2
+
+          STATISTICS
+          A single number is agreed. A range is still in question.
+
+          A      Q1  Points  Fouls
+          #4      5       5      0
+          Total   5       5
+
+          B      Q1  Points  Fouls
+          #4      2       2      0
+          Total   2       2
+
+          QUARTERS
+
+          Q1: the records agree on A 5, B 2.
+
+          """,
       }
     },
   )

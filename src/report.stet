@@ -3,14 +3,18 @@ import ./families
 import ./findings { Finding, Proposal }
 import ./game { Quarter, Records, Roster, Sheet, Team }
 import ./replay
+import ./statistics
 import ./wording
 
 pub fn lines(records: Records, max_slips: Int) -> List<Text> {
   roster = records.roster
   official = wording.score(roster, records.official_result())
   var report: List<Text> = ["Official result, as the scorebook has it: {official}"]
-  for index, quarter in records.quarters {
-    finding = findings.examine(roster, quarter, max_slips)
+  quarters = findings.examine_all(records, max_slips)
+  report.append(["", "STATISTICS", "A single number is agreed. A range is still in question.", ""])
+  report.append(statistics.lines(roster, quarters))
+  report.append(["", "QUARTERS"])
+  for index, finding in quarters {
     report.push("")
     report.append(quarter_section(roster, game.quarter_name(index), finding, max_slips))
   }

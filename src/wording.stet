@@ -1,4 +1,5 @@
 // Puts players, scores and slips into the report's words.
+import ./doubt { Range }
 import ./game { Credit, Play, Player, Quarter, Roster, Score }
 import ./slips { BookSlip, Slip }
 
@@ -14,6 +15,10 @@ pub fn teammate(roster: Roster, who: Player) -> Text {
 
 pub fn score(roster: Roster, totals: Score) -> Text {
   "{roster.team_name(:home)} {totals.home}, {roster.team_name(:away)} {totals.away}"
+}
+
+pub fn range(values: Range) -> Text {
+  if values.is_agreed() { "{values.low}" } else { "{values.low} to {values.high}" }
 }
 
 pub fn points(count: Int) -> Text { count.with_noun("point", "points") }
