@@ -15,3 +15,20 @@ pub fn range_of_sum(by_quarter: [List<Int>]) -> Range {
 
   range
 }
+
+// A margin is the home team's points less the away team's.
+pub fn is_winner_in_doubt(official_margin: Int, margins: [List<Int>]) -> Bool {
+  range = range_of_sum(margins)
+  range.low.sign() != official_margin.sign() or range.high.sign() != official_margin.sign()
+}
+
+// `written` has the player's fouls for each quarter in the scorebook. Even if the player reaches
+// the limit either way, a doubtful foul changes when that happened.
+pub fn is_foul_limit_in_doubt(written: [Int], fouls: [List<Int>], limit: Int) -> Bool {
+  if max(written.sum(), range_of_sum(fouls).high) < limit { return false }
+  for quarter, values in fouls {
+    if values.any(value => value != written[quarter]) { return true }
+  }
+
+  false
+}

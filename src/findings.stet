@@ -1,5 +1,5 @@
 // Turns a quarter's explanations into the versions that are put to the commissioner.
-import ./game { Quarter, Records, Roster, Sheet, Team }
+import ./game { Play, Quarter, Records, Roster, Sheet, Team }
 import ./replay
 import ./search
 import ./slips { Slip }
@@ -12,6 +12,7 @@ pub data Finding {
   quarter: Quarter,
   proposals: List<Proposal>,     // empty if the quarter is unexplained
   possible_sheets: List<Sheet>,  // what the statistics have to allow for
+  possible_logs: List<List<Play>>,
 }
 
 pub fn examine_all(records: Records, max_slips: Int) -> List<Finding> {
@@ -19,22 +20,27 @@ pub fn examine_all(records: Records, max_slips: Int) -> List<Finding> {
 }
 
 fn examine(roster: Roster, quarter: Quarter, max_slips: Int) -> Finding {
-  var by_figures = Map<Sheet, Proposal>()
+  var by_figures = Map<Sheet, Proposal>(), possible_logs = List<List<Play>>()
   for explanation in search.smallest_explanations(roster, quarter, max_slips) {
     corrected = version.correct(roster, quarter, explanation)
       else panic("the search proposed corrections that leave the records in disagreement")
     edit proposal =
       by_figures.get_or_insert(corrected.sheet, Proposal { version: corrected, explanations: [] })
     proposal.explanations.push(explanation)
+    possible_logs.push(corrected.plays)
   }
 
-  possible_sheets = if by_figures.is_empty() {
-    bounding_sheets(roster, quarter)
-  } else {
-    by_figures.keys()
+  if by_figures.is_empty() {
+    possible_sheets = bounding_sheets(roster, quarter)
+    return Finding { quarter, proposals: [], possible_sheets, possible_logs: [quarter.plays] }
   }
 
-  Finding { quarter, proposals: by_figures.values(), possible_sheets }
+  Finding {
+    quarter,
+    proposals: by_figures.values(),
+    possible_sheets: by_figures.keys(),
+    possible_logs,
+  }
 }
 
 // How many slips the smallest explanations have, or none if the quarter is unexplained.

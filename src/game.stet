@@ -42,6 +42,8 @@ pub fn Score.of_team(self, team: Team) -> Int {
   }
 }
 
+pub fn Score.margin(self) -> Int { @home - @away }
+
 pub fn Score.add(edit self, team: Team, points: Int) {
   match team {
     :home => @home += points

@@ -1,0 +1,58 @@
+import ./helpers { read_records }
+
+// The players are 0 (A #4), 1 (A #5) and 2 (B #4), and two fouls are the limit.
+fn disputes_in(rows: [Str], quarters: [Str], max_slips: Int = 3) -> List<Dispute> {
+  var log = ""
+  for index, plays in quarters {
+    log.add("{game.quarter_name(index)}\nA starts 4\nB starts 4\n{plays}\n")
+  }
+
+  records = read_records("team A\n4 {rows[0]}\n5 {rows[1]}\nteam B\n4 {rows[2]}", log)
+  find(records, findings.examine_all(records, max_slips), 2)
+}
+
+test "a doubtful basket is a dispute only if it could change the winner" {
+  expect disputes_in(["6", "-", "2"], ["A 4 +3\nA 4 +3\nB 4 +3"]) == []
+  expect disputes_in(["3", "-", "2"], ["A 4 +3\nB 4 +3"]) == [:winner(Range { low: 0, high: 1 })]
+}
+
+test "slips in two quarters can change the winner together" {
+  expect disputes_in(["3 3", "- -", "2 2"], ["A 4 +3\nB 4 +3", "A 4 +3\nB 4 +3"])
+    == [:winner(Range { low: 0, high: 2 })]
+}
+
+test "it's a dispute if the only version goes against the official result" {
+  expect disputes_in(["2\ntotal 12", "-", "3"], ["A 4 +2\nB 4 +3"])
+    == [:winner(Range { low: -1, high: -1 })]
+}
+
+test "overtime is disputed if the score before it may not have been level" {
+  rows = ["2 - - - 3", "- - - - -", "2 - - - -"]
+  expect disputes_in(rows, ["A 4 +2\nB 4 +2", "", "", "", "A 4 +3"]) == []
+  expect disputes_in(rows, ["A 4 +2\nB 4 +3", "", "", "", "A 4 +3"])
+    == [:overtime(4, Range { low: -1, high: 0 })]
+}
+
+test "a doubtful foul is a dispute only if it could put the player at the limit" {
+  expect disputes_in(["- -", "- -", "- -"], ["", "B 4 foul"]) == []
+  expect disputes_in(["- -", "- -", "0/1 -"], ["B 4 foul", "B 4 foul"])
+    == [:foul_limit(2, 1, Range { low: 1, high: 2 })]
+}
+
+test "it's a dispute if the scorebook fouled a player out by mistake" {
+  expect disputes_in(["0/1", "0/2", "-"], ["A 4 foul"])
+    == [:foul_limit(1, 2, Range { low: 0, high: 0 })]
+}
+
+test "playing on past the limit is reported, even if the records agree" {
+  expect disputes_in(["2/2", "-", "-"], ["A 4 +2\nA 4 foul\nA 4 foul\nA 5 in for 4"]) == []
+  expect disputes_in(["2/2", "-", "-"], ["A 4 foul\nA 4 foul\nA 4 +2"]) == [:played_on(0, 0)]
+  expect disputes_in(["0/2 - -", "- - -", "- - -"], ["A 4 foul\nA 4 foul", "", ""])
+    == [:played_on(0, 1)]
+}
+
+test "an unexplained quarter is always reported, and counts toward the winner" {
+  expect disputes_in(["9", "-", "-"], ["A 4 +2"], max_slips: 1) == [:unexplained(0)]
+  expect disputes_in(["9", "-", "3"], ["A 4 +2\nB 4 +3"], max_slips: 1)
+    == [:winner(Range { low: -1, high: 6 }), :unexplained(0)]
+}
