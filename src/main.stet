@@ -10,12 +10,14 @@ import ./source { InputError }
 
 // The spec asks for "up to a few". Each one more makes the longest search many times longer.
 type SlipLimit = Int where 0 <= it <= 5
+type FoulLimit = Int where it >= 1
 
-// Reconciles a basketball scorebook with a play log.
+// Reconciles a basketball scorebook with a play log. Exits with 1 if there's a dispute to rule on.
 data Options {
-  scorebook: cli.File,       // each player's points and fouls by quarter
-  log: cli.File,             // the baskets, fouls and substitutions in order
-  max_slips: SlipLimit = 3,  // the most slips to try in each quarter
+  scorebook: cli.File,        // each player's points and fouls by quarter
+  log: cli.File,              // the baskets, fouls and substitutions in order
+  max_slips: SlipLimit = 3,   // the most slips to try in each quarter
+  foul_limit: FoulLimit = 5,  // the fouls that put a player out of the game
 }
 
 Options is cli.Cli { scorebook as "SCOREBOOK", log as "LOG" }
@@ -43,8 +45,9 @@ fn print_report(lines: [Text]) {
 fn run(options: Options) -> u8 {
   book = read_record(options.scorebook, text => scorebook.parse(text))
   records = read_record(options.log, text => play_log.parse(text, book))
-  print_report(report.lines(records, options.max_slips))
-  0
+  written = report.write(records, options.max_slips, options.foul_limit)
+  print_report(written.lines)
+  if written.needs_ruling { 1 } else { 0 }
 }
 
 fn report_error(exit_code: u8, message: Str) -> u8 {

@@ -1,11 +1,11 @@
 // These tests run the real main on a simulated machine.
-import server/scenarios { CommandResult, run_command }
+import server/scenarios { CommandResult, read_file, run_command }
 
 fn with_files(book: Str, log: Str, scene: fn()) {
   scenarios.run(main, autostart: false, files: [("book", book), ("log", log)], scene)
 }
 
-test "prints the official result" with scenarios {
+test "records that agree need no ruling" with scenarios {
   with_files(
     "team A\n4 5\nteam B\n4 2",
     "Q1\nA starts 4\nB starts 4\nA 4 +2\nA 4 +3\nB 4 +2",
@@ -13,6 +13,11 @@ test "prints the official result" with scenarios {
       expect run_command("book log") == CommandResult {
         stdout: """
           Official result, as the scorebook has it: A 5, B 2
+          Nothing below changes it. That's for the commissioner to decide.
+
+          DISPUTES
+          None over the winner or the foul limit.
+          The records support A ahead by 3.
 
           STATISTICS
           A single number is agreed. A range is still in question.
@@ -45,4 +50,47 @@ test "names the file and the line that it can't read" with scenarios {
     expect run_command("x log")
       == CommandResult { exit_code: 2, stderr: "reconcile: x: no such file or folder\n" }
   })
+}
+
+const sample_book: Str = embed "../sample/scorebook.txt"
+const sample_log: Str = embed "../sample/log.txt"
+const sample_report: Str = embed "../sample/report.txt"
+
+test "the sample game has disputes, and its files are left alone" with scenarios {
+  with_files(sample_book, sample_log, () => {
+    expect run_command("book log") == CommandResult { exit_code: 1, stdout: sample_report }
+    expect read_file("book") == sample_book and read_file("log") == sample_log
+  })
+}
+
+test "the options set the foul limit and the number of slips" with scenarios {
+  with_files(sample_book, sample_log, () => {
+    expect not run_command("book log --foul-limit 6").stdout.contains("Foul limit")
+    expect run_command("book log --max-slips 1").stdout.contains("- Q4 is unexplained")
+    expect run_command("book log {each("--max-slips 6", "--foul-limit 0")}").exit_code == 2
+  })
+}
+
+test "a name can't control the terminal" with scenarios {
+  with_files("team A\u{1b}\n4 J\u{1b}n 2\nteam B\n4 -", "Q1\nA\u{1b} starts 4\nB starts 4", () => {
+    printed = run_command("book log").stdout
+    expect printed.contains("A\u{fffd} #4 J\u{fffd}n has 2") and not printed.contains("\u{1b}")
+  })
+}
+
+test "a damaged file gets a report or a message, and never a panic" (
+  is_in_log: Bool,
+  position: u16,
+  new_byte: u8?,
+) {
+  var files: List<List<u8>> = [copy sample_book.bytes, copy sample_log.bytes]
+  edit damaged = files[if is_in_log { 1 } else { 0 }]
+  at = Int(position) % damaged.size
+  if new_byte is some(byte) { damaged[at] = byte } else { damaged.truncate(at) }
+  records = play_log.parse(files[1].utf8_lossy(), scorebook.parse(files[0].utf8_lossy())) catch e {
+    expect not e.message.is_empty()
+    return
+  }
+
+  expect report.write(records, 3, 5).lines[0].starts_with("Official result")
 }

@@ -1,4 +1,6 @@
 // Lays out the commissioner's report.
+import ./disputes
+import ./doubt
 import ./families
 import ./findings { Finding, Proposal }
 import ./game { Quarter, Records, Roster, Sheet, Team }
@@ -6,20 +8,35 @@ import ./replay
 import ./statistics
 import ./wording
 
-pub fn lines(records: Records, max_slips: Int) -> List<Text> {
+pub data Report { lines: List<Text>, needs_ruling: Bool }
+
+pub fn write(records: Records, max_slips: Int, foul_limit: Int) -> Report {
   roster = records.roster
-  official = wording.score(roster, records.official_result())
-  var report: List<Text> = ["Official result, as the scorebook has it: {official}"]
   quarters = findings.examine_all(records, max_slips)
-  report.append(["", "STATISTICS", "A single number is agreed. A range is still in question.", ""])
-  report.append(statistics.lines(roster, quarters))
-  report.append(["", "QUARTERS"])
-  for index, finding in quarters {
-    report.push("")
-    report.append(quarter_section(roster, game.quarter_name(index), finding, max_slips))
+  issues = disputes.find(records, quarters, foul_limit)
+  var lines: List<Text> = [
+    "Official result, as the scorebook has it: {wording.score(roster, records.official_result())}",
+    "Nothing below changes it. That's for the commissioner to decide.",
+    "",
+    "DISPUTES",
+  ]
+
+  for issue in issues { lines.push("- {wording.dispute(roster, issue, foul_limit)}") }
+  if issues.is_empty() {
+    margins = doubt.range_of_sum(disputes.margins(quarters))
+    lines.push("None over the winner or the foul limit.")
+    lines.push("The records support {wording.outcomes(roster, margins)}.")
   }
 
-  report
+  lines.append(["", "STATISTICS", "A single number is agreed. A range is still in question.", ""])
+  lines.append(statistics.lines(roster, quarters))
+  lines.append(["", "QUARTERS"])
+  for index, finding in quarters {
+    lines.push("")
+    lines.append(quarter_section(roster, game.quarter_name(index), finding, max_slips))
+  }
+
+  Report { lines, needs_ruling: not issues.is_empty() }
 }
 
 fn quarter_section(roster: Roster, name: Str, finding: Finding, max_slips: Int) -> List<Text> {

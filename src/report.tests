@@ -1,6 +1,6 @@
 import ./helpers { read_records }
 
-fn report_on(book: Str, log: Str) -> Text { lines(read_records(book, log), 2).join("\n") }
+fn report_on(book: Str, log: Str) -> Text { write(read_records(book, log), 2, 5).lines.join("\n") }
 
 test "lists every way in which the records differ" {
   book = "team A\n4 Jun 2/1\n5 -\ntotal 4\nteam B\n4 -\n6 -"

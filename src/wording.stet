@@ -1,4 +1,5 @@
-// Puts players, scores and slips into the report's words.
+// Puts players, scores, slips and disputes into the report's words.
+import ./disputes { Dispute }
 import ./doubt { Range }
 import ./game { Credit, Play, Player, Quarter, Roster, Score }
 import ./slips { BookSlip, Slip }
@@ -97,4 +98,25 @@ fn log_line(roster: Roster, play: Play) -> Text {
   }
 
   "\"{roster.team_name(member.team)} {rest}\""
+}
+
+pub fn dispute(roster: Roster, issue: Dispute, foul_limit: Int) -> Text {
+  match issue {
+    :winner(margins) => "Winner: the records support {outcomes(roster, margins)}."
+    :overtime(quarter, margins) => "Winner: {game.quarter_name(quarter)} was played, but before it the records support {outcomes(roster, margins)}."
+    :foul_limit(who, written, possible) => "Foul limit of {foul_limit}: {player(roster, who)} has {fouls(written)} in the scorebook, and {range(possible)} after corrections."
+    :played_on(who, quarter) => "Foul limit of {foul_limit}: {player(roster, who)} may have played in {game.quarter_name(quarter)} after reaching it."
+    :unexplained(quarter) =>
+      "{game.quarter_name(quarter)} is unexplained, so even the figures given for it may be wrong."
+  }
+}
+
+pub fn outcomes(roster: Roster, margins: Range) -> Text {
+  if margins.is_agreed() { return outcome(roster, margins.low) }
+  "anything from {outcome(roster, margins.high)} to {outcome(roster, margins.low)}"
+}
+
+fn outcome(roster: Roster, margin: Int) -> Text {
+  if margin == 0 { return "a tie" }
+  "{roster.team_name(if margin > 0 { :home } else { :away })} ahead by {margin.abs()}"
 }

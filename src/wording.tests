@@ -34,3 +34,19 @@ test "a slip in the scorebook says what happened and what was entered" {
     == "scorebook, extra play: a three-pointer by A #4 Jun was entered but didn't happen"
   expect said(:wrong_total(:away)) == "scorebook, wrong total: B was added up wrongly"
 }
+
+test "a dispute says who it's about and what's in question" {
+  roster = read_records("team A\n4 Jun -\nteam B\n4 -", "Q1\nA starts 4\nB starts 4").roster
+  expect dispute(roster, :winner(Range { low: -2, high: 1 }), 5)
+    == "Winner: the records support anything from A ahead by 1 to B ahead by 2."
+  expect dispute(roster, :winner(Range { low: 0, high: 0 }), 5)
+    == "Winner: the records support a tie."
+  expect dispute(roster, :overtime(4, Range { low: 1, high: 1 }), 5)
+    == "Winner: OT1 was played, but before it the records support A ahead by 1."
+  expect dispute(roster, :foul_limit(0, 4, Range { low: 4, high: 5 }), 5)
+    == "Foul limit of 5: A #4 Jun has 4 fouls in the scorebook, and 4 to 5 after corrections."
+  expect dispute(roster, :played_on(1, 3), 6)
+    == "Foul limit of 6: B #4 may have played in Q4 after reaching it."
+  expect dispute(roster, :unexplained(1), 5)
+    == "Q2 is unexplained, so even the figures given for it may be wrong."
+}
