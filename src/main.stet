@@ -8,8 +8,8 @@ import ./report
 import ./scorebook
 import ./source { InputError }
 
-// The spec asks for "up to a few". Each one more makes the longest search many times longer.
-type SlipLimit = Int where 0 <= it <= 5
+// The spec asks for "up to a few". With muddled lineups, four can take seconds and five minutes.
+type SlipLimit = Int where 0 <= it <= 4
 type FoulLimit = Int where it >= 1
 
 // Reconciles a basketball scorebook with a play log. Exits with 1 if there's a dispute to rule on.

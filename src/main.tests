@@ -67,7 +67,7 @@ test "the options set the foul limit and the number of slips" with scenarios {
   with_files(sample_book, sample_log, () => {
     expect not run_command("book log --foul-limit 6").stdout.contains("Foul limit")
     expect run_command("book log --max-slips 1").stdout.contains("- Q4 is unexplained")
-    expect run_command("book log {each("--max-slips 6", "--foul-limit 0")}").exit_code == 2
+    expect run_command("book log {each("--max-slips 5", "--foul-limit 0")}").exit_code == 2
   })
 }
 

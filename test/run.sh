@@ -21,7 +21,11 @@ expect_text() {
 printf 'team A\n4 2\nteam B\n4 3\n' > book
 printf 'Q1\nA starts 4\nB starts 4\nA 4 +2\nB 4 +3\n' > log
 expect_exit 0 "$PROGRAM" book log
-expect_text out 'A 2, B 3'
+expect_text out 'Q1: the records agree on A 2, B 3.'
+
+echo 'A 4 +2' >> log
+expect_exit 1 "$PROGRAM" book log
+expect_text out 'Winner: the records support anything from A ahead by 1 to B ahead by 1.'
 
 expect_exit 2 "$PROGRAM" book missing
 expect_text err 'no such file or folder'
