@@ -12,6 +12,9 @@ import ./source { InputError }
 type SlipLimit = Int where 0 <= it <= 4
 type FoulLimit = Int where it >= 1
 
+// The volunteers' records, and so the official result, are only ever read.
+claim never uses files except [files.read]
+
 // Reconciles a basketball scorebook with a play log. Exits with 1 if there's a dispute to rule on.
 data Options {
   scorebook: cli.File,        // each player's points and fouls by quarter

@@ -1,5 +1,39 @@
 // Replays a quarter's plays, to find who was on the court and what each player did.
-import ./game { Play, Player, Roster, Row, Score, Team }
+import ./game { Play, Player, Roster, Row, Score, Stat, Team }
+
+// The last of these plays that moves the player decides it. Everyone begins on the bench.
+pub spec fn is_on_court(plays: [Play], player: Player) -> Bool {
+  last = plays.last() else return false
+  match last {
+    :starts(who) | :substitution(who, _) if who == player => true
+    :leaves(who) | :substitution(_, who) if who == player => false
+    else => is_on_court(plays[..plays.size - 1], player)
+  }
+}
+
+pub spec fn never_credits_the_bench(plays: [Play]) -> Bool {
+  every at in 0..plays.size {
+    if plays[at] is :credit(credit) { is_on_court(plays[..at], credit.player) }
+  }
+}
+
+pub spec fn times_credited(plays: [Play], player: Player, stat: Stat) -> Int {
+  plays.count(play => play is :credit(credit) and credit.player == player and credit.stat == stat)
+}
+
+pub spec fn is_tally_of(row: Row, plays: [Play], player: Player) -> Bool {
+  row.fouls == times_credited(plays, player, :foul)
+    and row.points
+      == times_credited(plays, player, :free_throw)
+        + 2 * times_credited(plays, player, :two)
+        + 3 * times_credited(plays, player, :three)
+}
+
+pub spec fn sum_of_players(roster: Roster, rows: [Row], team: Team) -> Int {
+  range_list(0, rows.size).sum(player => {
+    if roster.members.get(player)?.team == team { rows.get(player)?.points else 0 } else { 0 }
+  })
+}
 
 // A play that can't have happened with the players who were on the court.
 pub type Conflict = on_bench(Player) | already_playing(Player)
@@ -31,8 +65,16 @@ pub fn Court.apply(edit self, play: Play) {
 
 // Returns each impossible play's position, and what's wrong with it.
 pub fn conflicts(plays: [Play], player_count: Size) -> List<(Size, Conflict)> {
+  claim if result.is_empty() { never_credits_the_bench(plays) }
+
   var court = Court(player_count), found = List<(Size, Conflict)>()
   for at, play in plays {
+    invariant every player in 0..court.is_playing.size {
+      court.is_playing[player] == is_on_court(plays[..at], player)
+    }
+
+    invariant if found.is_empty() { never_credits_the_bench(plays[..at]) }
+
     if court.conflict(play) is some(conflict) { found.push((at, conflict)) }
     court.apply(play)
   }
@@ -42,8 +84,12 @@ pub fn conflicts(plays: [Play], player_count: Size) -> List<(Size, Conflict)> {
 
 // Returns each player's points and fouls.
 pub fn tally(plays: [Play], player_count: Size) -> List<Row> {
+  claim every player, row in result { is_tally_of(row, plays, player) }
+
   var rows = List.filled(player_count, Row {})
-  for play in plays {
+  for at, play in plays {
+    invariant every player, row in rows { is_tally_of(row, plays[..at], player) }
+
     if play is :credit(credit) {
       rows[credit.player].points += credit.stat.points
       rows[credit.player].fouls += credit.stat.fouls
@@ -59,6 +105,8 @@ pub fn add_up(roster: Roster, rows: [Row]) -> Score {
 }
 
 fn team_points(roster: Roster, rows: [Row], team: Team) -> Int {
+  claim result == sum_of_players(roster, rows, team)
+
   var total = 0
   for player, row in rows {
     if roster.members[player].team == team { total += row.points }

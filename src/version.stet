@@ -8,6 +8,18 @@ import ./slips { BookSlip, Slip }
 pub type Version { pub readonly plays: List<Play>, pub readonly sheet: Sheet }
 
 pub fn correct(roster: Roster, quarter: Quarter, explanation: [Slip]) -> Version? {
+  claim if result is some(proposed) {
+    replay.never_credits_the_bench(proposed.plays)
+      and proposed.sheet.totals.home == replay.sum_of_players(roster, proposed.sheet.rows, :home)
+      and proposed.sheet.totals.away == replay.sum_of_players(roster, proposed.sheet.rows, :away)
+  }
+
+  claim if result is some(proposed) {
+    proposed.sheet.rows.size == roster.members.size and every player, row in proposed.sheet.rows {
+      replay.is_tally_of(row, proposed.plays, player)
+    }
+  }
+
   plays = try corrected_plays(quarter.plays, explanation)
   sheet = corrected_sheet(roster, quarter.sheet, explanation)
   if not replay.conflicts(plays, roster.members.size).is_empty() { return none }
