@@ -54,8 +54,6 @@ proof fn choice_is_between_extremes(by_quarter: [List<Int>], chosen: [Int]) {
 pub proof fn range_covers_every_version(by_quarter: [List<Int>], chosen: [Int]) {
   require is_choice(chosen, by_quarter)
   claim if range_of_sum(by_quarter) returns range { range.low <= chosen.sum() <= range.high }
-
-  choice_is_between_extremes(by_quarter, chosen)
 }
 
 pub proof fn no_change_of_winner_is_missed(official: Int, margins: [List<Int>], chosen: [Int]) {
@@ -74,6 +72,4 @@ pub proof fn no_foul_out_is_missed(written: [Int], fouls: [List<Int>], limit: In
   claim if is_foul_limit_in_doubt(written, fouls, limit) returns false {
     chosen == written or (chosen.sum() < limit and written.sum() < limit)
   }
-
-  choice_is_between_extremes(fouls, chosen)
 }

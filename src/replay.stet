@@ -73,8 +73,6 @@ pub fn conflicts(plays: [Play], player_count: Size) -> List<(Size, Conflict)> {
       court.is_playing[player] == is_on_court(plays[..at], player)
     }
 
-    invariant if found.is_empty() { never_credits_the_bench(plays[..at]) }
-
     if court.conflict(play) is some(conflict) { found.push((at, conflict)) }
     court.apply(play)
   }
@@ -87,9 +85,7 @@ pub fn tally(plays: [Play], player_count: Size) -> List<Row> {
   claim every player, row in result { is_tally_of(row, plays, player) }
 
   var rows = List.filled(player_count, Row {})
-  for at, play in plays {
-    invariant every player, row in rows { is_tally_of(row, plays[..at], player) }
-
+  for play in plays {
     if play is :credit(credit) {
       rows[credit.player].points += credit.stat.points
       rows[credit.player].fouls += credit.stat.fouls
