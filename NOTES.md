@@ -6,7 +6,7 @@
 - **What is the official result?** The spec gives it no source. It's taken to be the scorebook's
   team totals, as written.
 - **How many is "a few" slips?** Three in each quarter, unless the commissioner asks for another
-  number. Every slip counts as one, however likely it is.
+  number, up to four. Every slip counts as one, however likely it is.
 
 ## Rules that must always hold
 1. A proposed correction never credits a basket to someone on the bench.
@@ -16,3 +16,25 @@
 5. Only the smallest explanations are shown, and all that are equally small are shown.
 6. If a version would change the winner, or whether a player reached the foul limit, I'm told.
 7. A statistic is called agreed only if every version has the same figure.
+
+## Other rules that a user would notice
+- Each quarter is explained by itself. A basket entered under the wrong quarter is a slip in each.
+- A play has at most one slip in each record. One with both the wrong jersey and the wrong value
+  shows as an extra play and a missed one.
+- A foul, like a basket, needs its player on the court. Leave a bench's technical fouls out of both
+  records.
+- A missed substitution is shown before the first play that needs it. It may have been earlier.
+- A missed basket or foul can belong to anyone who played in that quarter. It's taken to be as early
+  as it could be, so a missed last foul also reports that the player may have played on.
+- A slip in the scorebook carries into the team's total. If a column doesn't add up in that quarter,
+  a slip may also be in the rows alone.
+- A jersey that's only in the log is a player with no points or fouls in the scorebook, and is
+  marked "(not in the scorebook)".
+- 7, #7 and 07 are one jersey, and 0 and 00 are two. Team names and keywords can be in any case.
+- A quarter that needs too many slips is unexplained, and always needs a ruling. Its figures span
+  both records, player by player.
+- A version that could tie the game disputes the winner. So does overtime, if the score before it
+  may not have been level.
+- A doubtful foul is a dispute if the scorebook or any version has that player at the limit. Playing
+  on past the limit is reported even if the records agree, and isn't treated as a slip.
+- The two files must have the same number of quarters, which may be fewer than four, as at halftime.
