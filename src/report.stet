@@ -56,8 +56,9 @@ fn quarter_section(roster: Roster, name: Str, finding: Finding, max_slips: Int) 
 }
 
 fn summary(finding: Finding, max_slips: Int) -> Text {
+  limit = wording.slip_count(max_slips)
   count = finding.slip_count()
-    else return "the records differ, and it takes more than {wording.slip_count(max_slips)} to explain."
+    else return "the records differ, and it takes more than {limit} to explain."
   ways = finding.proposals.sum(proposal => proposal.explanations.size).with_noun("way", "ways")
   versions = finding.proposals.size.with_noun("version", "versions")
   "the records differ. {wording.slip_count(count)} can explain it, in {ways}, giving {versions}."

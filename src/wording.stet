@@ -37,7 +37,10 @@ pub fn slip(roster: Roster, quarter: Quarter, mistake: Slip) -> Text {
     }
     :extra_play(at) =>
       "log line {lines[at]}, extra play: {log_line(roster, quarter.plays[at])} didn't happen"
-    :swapped_plays(at) => "log line {lines[at]}, wrong order: {log_line(roster, quarter.plays[at])} came after line {lines[at + 1]}"
+    :swapped_plays(at) => {
+      early = log_line(roster, quarter.plays[at])
+      "log line {lines[at]}, wrong order: {early} came after line {lines[at + 1]}"
+    }
     :missed_substitution(before, entering, leaving) => {
       missing = log_line(roster, :substitution(entering, leaving))
       "log, missed substitution: {missing} came before line {lines[before]}"
@@ -103,9 +106,18 @@ fn log_line(roster: Roster, play: Play) -> Text {
 pub fn dispute(roster: Roster, issue: Dispute, foul_limit: Int) -> Text {
   match issue {
     :winner(margins) => "Winner: the records support {outcomes(roster, margins)}."
-    :overtime(quarter, margins) => "Winner: {game.quarter_name(quarter)} was played, but before it the records support {outcomes(roster, margins)}."
-    :foul_limit(who, written, possible) => "Foul limit of {foul_limit}: {player(roster, who)} has {fouls(written)} in the scorebook, and {range(possible)} after corrections."
-    :played_on(who, quarter) => "Foul limit of {foul_limit}: {player(roster, who)} may have played in {game.quarter_name(quarter)} after reaching it."
+    :overtime(quarter, margins) => {
+      support = "the records support {outcomes(roster, margins)}"
+      "Winner: {game.quarter_name(quarter)} was played, but before it {support}."
+    }
+    :foul_limit(who, written, possible) => {
+      counts = "{fouls(written)} in the scorebook, and {range(possible)} after corrections"
+      "Foul limit of {foul_limit}: {player(roster, who)} has {counts}."
+    }
+    :played_on(who, quarter) => {
+      breach = "may have played in {game.quarter_name(quarter)} after reaching it"
+      "Foul limit of {foul_limit}: {player(roster, who)} {breach}."
+    }
     :unexplained(quarter) =>
       "{game.quarter_name(quarter)} is unexplained, so even the figures given for it may be wrong."
   }
