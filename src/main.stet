@@ -8,7 +8,7 @@ import ./report
 import ./scorebook
 import ./source { InputError }
 
-// The spec asks for "up to a few". With muddled lineups, four can take seconds and five minutes.
+// The spec asks for "up to a few". With muddled lineups, a fifth slip can take minutes to try.
 type SlipLimit = Int where 0 <= it <= 4
 type FoulLimit = Int where it >= 1
 
