@@ -7,6 +7,8 @@
   team totals, as written.
 - **How many is "a few" slips?** Three in each quarter, unless the commissioner asks for another
   number, up to four. Every slip counts as one, however likely it is.
+- **How soon must a player who fouls out be off the court?** Before the next basket or foul in the
+  log. The other team's free throws may come first, since the clock is stopped for them.
 
 ## Rules that must always hold
 1. A proposed correction never credits a basket to someone on the bench.
@@ -35,6 +37,8 @@
   both records, player by player.
 - A version that could tie the game disputes the winner. So does overtime, if the score before it
   may not have been level.
-- A doubtful foul is a dispute if the scorebook or any version has that player at the limit. Playing
-  on past the limit is reported even if the records agree, and isn't treated as a slip.
+- A doubtful foul is a dispute if the scorebook or any version has that player at the limit.
+- Playing on past the limit is reported even if the records agree, and isn't treated as a slip. It
+  means starting, coming in, scoring or fouling, or being on the court for anyone's basket or foul,
+  apart from the other team's free throws. Only the first such quarter is named.
 - The two files must have the same number of quarters, which may be fewer than four, as at halftime.

@@ -1,7 +1,7 @@
 // Finds what the commissioner has to rule on.
 import ./doubt { Range }
 import ./findings { Finding }
-import ./game { Play, Player, Records }
+import ./game { Play, Player, Records, Roster }
 
 // A margin is the home team's points less the away team's.
 pub type Dispute =
@@ -33,7 +33,7 @@ pub fn find(records: Records, quarters: [Finding], foul_limit: Int) -> List<Disp
 
     for quarter, finding in quarters {
       fouls_left = foul_limit - doubt.range_of_sum(fouls[..quarter]).high
-      if finding.possible_logs.any(plays => plays_on(plays, player, fouls_left)) {
+      if finding.possible_logs.any(plays => plays_on(records.roster, plays, player, fouls_left)) {
         disputes.push(:played_on(player, quarter))
         break
       }
@@ -51,17 +51,26 @@ pub fn margins(quarters: [Finding]) -> List<List<Int>> {
   findings.values(quarters, sheet => sheet.totals.margin())
 }
 
-// Whether the player comes in, scores or fouls with no fouls left.
-fn plays_on(plays: [Play], player: Player, fouls_at_start: Int) -> Bool {
-  var fouls_left = fouls_at_start
+// Whether the player comes in with no fouls left, or is still on the court when play goes on.
+fn plays_on(roster: Roster, plays: [Play], player: Player, fouls_at_start: Int) -> Bool {
+  var fouls_left = fouls_at_start, is_playing = false
   for play in plays {
-    if play is :credit(credit) and credit.player == player {
-      if fouls_left <= 0 { return true }
-      fouls_left -= credit.stat.fouls
-    } else if play.entering() == player and fouls_left <= 0 {
-      return true
+    if fouls_left <= 0 and takes_part(roster, play, player, is_playing) { return true }
+    if play is :credit(credit) and credit.player == player { fouls_left -= credit.stat.fouls }
+    if play is :substitution(_, leaving) | :leaves(leaving) and leaving == player {
+      is_playing = false
     }
+
+    if play.entering() == player { is_playing = true }
   }
 
   false
+}
+
+// The other team's free throws don't count. The clock is stopped for them, and those for a player's
+// last foul are easily logged before the substitution.
+fn takes_part(roster: Roster, play: Play, player: Player, is_playing: Bool) -> Bool {
+  :credit(credit) = play else return play.entering() == player
+  is_opponent = roster.members[credit.player].team != roster.members[player].team
+  credit.player == player or (is_playing and not (is_opponent and credit.stat is :free_throw))
 }

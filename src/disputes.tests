@@ -51,6 +51,36 @@ test "playing on past the limit is reported, even if the records agree" {
     == [:played_on(0, 1)]
 }
 
+test "a player who stays on past the limit is reported, even without scoring or fouling" {
+  book = "team A\n4 0/5\n5 6\n9 -\nteam B\n4 2"
+  fouls = "A 4 foul\n".repeat(5)
+  log = "Q1\nA starts 4 5\nB starts 4\n{fouls}A 5 +2\nB 4 +2\nA 5 +2\nA 5 +2\nA 9 in for 4"
+  records = read_records(book, log)
+  expect find(records, findings.examine_all(records, 3), 5) == [:played_on(0, 0)]
+}
+
+test "a player at the limit has to be off before any basket or foul, by either team" {
+  (figure, play) = each(("2", "B 4 +2"), ("3", "B 4 +3"), ("0/1", "B 4 foul"))
+  rows = ["0/2", "-", figure]
+  expect disputes_in(rows, ["A 4 foul\nA 4 foul\n{play}"]) == [:played_on(0, 0)]
+  expect disputes_in(rows, ["A 4 foul\nA 4 foul\n{each("A 5 in for 4", "A 4 out")}\n{play}"]) == []
+  expect disputes_in(rows, ["A 4 foul\n{play}\nA 4 foul"]) == []
+}
+
+test "the free throws for the last foul may be logged before the substitution" {
+  fouled_out = "A 4 foul\nA 4 foul"
+  expect disputes_in(["0/2", "-", "2"], ["{fouled_out}\nB 4 +1\nB 4 +1\nA 5 in for 4"]) == []
+  expect disputes_in(["0/2", "-", "3"], ["{fouled_out}\nB 4 +1\nB 4 +2\nA 5 in for 4"])
+    == [:played_on(0, 0)]
+
+  // A teammate's free throw can't be for that foul.
+  records = read_records(
+    "team A\n4 0/2\n5 1\nteam B\n4 -",
+    "Q1\nA starts 4 5\nB starts 4\n{fouled_out}\nA 5 +1\nA 4 out",
+  )
+  expect find(records, findings.examine_all(records, 3), 2) == [:played_on(0, 0)]
+}
+
 test "an unexplained quarter is always reported, and counts toward the winner" {
   expect disputes_in(["9", "-", "-"], ["A 4 +2"], max_slips: 1) == [:unexplained(0)]
   expect disputes_in(["9", "-", "3"], ["A 4 +2\nB 4 +3"], max_slips: 1)
