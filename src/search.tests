@@ -1,4 +1,5 @@
 import random
+import ./drawn
 import ./game { Records, Stat, Team }
 import ./model { Model }
 import ./version
@@ -101,20 +102,54 @@ fn comparable(found: [List<Slip>]) -> Set<List<Text>> {
   )
 }
 
+// Returns how many slips the smallest explanations have, or -1 if there are none.
+fn compare_with_model(roster: Roster, quarter: Quarter, max_slips: Int) -> Int {
+  found = smallest_explanations(roster, quarter, max_slips)
+  expected = Model { members: roster.members, quarter }.smallest_explanations(max_slips)
+  expect comparable(found) == comparable(expected)
+  expect Set.of(found.map(way => way.map(slip => "{slip}").sorted())).size == found.size
+  expect found.all(way => version.correct(roster, quarter, way) is not none)
+  found.first()?.size else -1
+}
+
 test "finds just what trying every set of slips finds, and finds nothing twice" {
   set_time_limit(120s)
   var rng = random.new(each(0..8)), sizes = Set<Int>()
   for _ in 0..200 {
     records = small_quarter(edit rng)
-    quarter = records.quarters[0]
-    found = smallest_explanations(records.roster, quarter, 3)
-    expected = Model { members: records.roster.members, quarter }.smallest_explanations(3)
-    expect comparable(found) == comparable(expected)
-    expect Set.of(found.map(way => way.map(slip => "{slip}").sorted())).size == found.size
-    expect found.all(way => version.correct(records.roster, quarter, way) is not none)
-    sizes.add(found.first()?.size else -1)
+    sizes.add(compare_with_model(records.roster, records.quarters[0], 3))
   }
 
   // The quarters have to be varied enough for the comparison to mean something.
   expect sizes == Set.of([-1, 0, 1, 2, 3])
+}
+
+test "matches the model for rosters of two to eight, with any jerseys and starters" {
+  set_time_limit(120s)
+  player_count = each(2..=8)
+  var rng = random.new(player_count), sizes = Set<Int>()
+  for _ in 0..60 {
+    roster = drawn.roster(edit rng, player_count)
+    quarter = drawn.quarter(edit rng, roster, max_plays: 8, mistakes: 1 + rng.below(3))
+    sizes.add(compare_with_model(roster, quarter, 3))
+  }
+
+  expect sizes.has_all(Set.of([0, 1, 2, 3]))
+}
+
+test "matches the model at four slips" {
+  set_time_limit(120s)
+  (player_count, seed) = (each(2..=5), each(0..2))
+  var rng = random.stream(seed, player_count), sizes = List<Int>()
+  while sizes.size < 25 {
+    roster = drawn.roster(edit rng, player_count)
+    quarter = drawn.quarter(edit rng, roster, max_plays: 4, mistakes: 4 + rng.below(3))
+
+    // The model is slow, so it only gets quarters that need more than three.
+    if smallest_explanations(roster, quarter, 3).is_empty() {
+      sizes.push(compare_with_model(roster, quarter, 4))
+    }
+  }
+
+  expect sizes.count(size => size == 4) >= 3
 }
