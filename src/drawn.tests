@@ -1,6 +1,8 @@
 // Draws small games at random, in which the records may differ in any way.
 import random
-import ./game { Credit, Member, Play, Player, Quarter, Roster, Score, Sheet, Stat, Team }
+import ./game {
+  Credit, Member, Play, Player, Quarter, Records, Roster, Row, Score, Sheet, Stat, Team,
+}
 import ./replay
 
 // The teams may be of different sizes, and may share all of their jerseys, some or none.
@@ -78,4 +80,86 @@ fn any_play(edit rng: random.Rng, squads: Roster) -> Play {
     1..=4 => :substitution(player, players[rng.below(players.size)])
     else => :credit(Credit { player, stat: Stat.all[rng.below(4)] })
   }
+}
+
+// A game of one to six quarters, of which about half have mistakes.
+pub fn records(edit rng: random.Rng, player_count: Size, max_mistakes: Size) -> Records {
+  squads = roster(edit rng, player_count)
+  var quarters = List<Quarter>(), line = 0
+  for _ in 0..1 + rng.below(6) {
+    mistakes = if rng.chance(0.5) { 0 } else { 1 + rng.below(max_mistakes) }
+    var next = quarter(edit rng, squads, 6, mistakes)
+
+    // The heading has a line, and so does each team's list of starters.
+    heading = line + 1
+    line += 3
+    for play in next.plays {
+      if play is :starts(player) {
+        next.line_numbers.push(heading + 1 + Int(squads.members[player].team))
+      } else {
+        line += 1
+        next.line_numbers.push(line)
+      }
+    }
+
+    quarters.push(next)
+  }
+
+  Records { roster: squads, quarters }
+}
+
+// The totals are left out if they add up, and so is a last player who can be left to the log.
+pub fn scorebook(drawn: Records) -> Text {
+  members = drawn.roster.members
+  sheets = drawn.quarters.map(each_quarter => each_quarter.sheet)
+  var text = ""
+  for team in Team.all {
+    text.add("team {drawn.roster.team_name(team)}\n")
+    for player in squad(drawn.roster, team) {
+      if player == members.size - 1 and can_be_left_to_log(drawn, player) { continue }
+      figures = sheets.map(sheet => "{sheet.rows[player].points}/{sheet.rows[player].fouls}")
+      text.add("{members[player].jersey} {figures.join(" ")}\n")
+    }
+
+    if sheets.any(sheet => sheet.totals != replay.add_up(drawn.roster, sheet.rows)) {
+      text.add("total {sheets.map(sheet => "{sheet.totals.of_team(team)}").join(" ")}\n")
+    }
+  }
+
+  text
+}
+
+fn can_be_left_to_log(drawn: Records, player: Player) -> Bool {
+  not drawn.roster.teammates(player).is_empty()
+    and drawn.quarters.all(each_quarter => each_quarter.sheet.rows[player] == Row {})
+    and drawn.quarters[0].plays.has(:starts(player))
+}
+
+pub fn log(drawn: Records) -> Text {
+  members = drawn.roster.members
+  var text = ""
+  for index, each_quarter in drawn.quarters {
+    text.add("{game.quarter_name(index)}\n")
+    for team in Team.all {
+      jerseys = each_quarter.plays.filter_map(play => {
+        if play is :starts(who) and members[who].team == team { members[who].jersey } else { none }
+      })
+
+      text.add("{drawn.roster.team_name(team)} starts {jerseys.join(" ")}\n")
+    }
+
+    for play in each_quarter.plays {
+      deed = match play {
+        :starts(_) => continue
+        :credit(credit) => ["+1", "+2", "+3", "foul"][Int(credit.stat)]
+        :substitution(_, leaving) => "in for {members[leaving].jersey}"
+        :leaves(_) => "out"
+      }
+
+      member = members[play.players()[0]]
+      text.add("{drawn.roster.team_name(member.team)} {member.jersey} {deed}\n")
+    }
+  }
+
+  text
 }

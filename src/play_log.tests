@@ -1,3 +1,6 @@
+import random
+import ./drawn
+
 const book = "team Purok 3\n4 2 2\n5 - -\nteam Agila\n4 3 -"
 const opening = "Q1\nPurok 3 starts 4\nAgila starts 4\n"
 
@@ -60,4 +63,12 @@ test "says what's wrong with a play" {
   expect problem("{opening}Agila Bong +2") == "4: expected a jersey number, but found \"Bong\""
   expect problem("{opening}{each("Agila 4 +4", "4 +2", "in for 4", "Agila 4 in for")}")
     == "4: {expected_play}"
+}
+
+test "a drawn game reads back as it was written" (seed: u32) {
+  var rng = random.new(seed)
+  written = drawn.records(edit rng, 2 + Size(seed % 7), max_mistakes: 4)
+  found = parse(drawn.log(written), scorebook.parse(drawn.scorebook(written)))
+  expect found.quarters == written.quarters
+  expect found.roster.members.map(member => Member { ..member, name: "" }) == written.roster.members
 }
