@@ -1,13 +1,5 @@
 import ./helpers { read_records }
-
-fn unfold(family: Family) -> List<List<Slip>> {
-  var explanations: List<List<Slip>> = [[]]
-  for choice in family.choices {
-    explanations = explanations.flat_map(start => choice.map(slip => start + [slip].list()))
-  }
-
-  explanations
-}
+import ./printed { combinations }
 
 fn in_order(explanations: [List<Slip>]) -> List<List<Text>> {
   explanations.map(explanation => explanation.map(slip => "{slip}").sorted()).sorted()
@@ -22,7 +14,7 @@ type Position = Int where 0 <= it < 4
 
 test "folding neither adds nor loses an explanation" (picks: List<[Position; 3]>) {
   explanations = picks.map(pick => pick.map(at => Slip.extra_play(at)))
-  unfolded = fold(four_plays(), explanations).flat_map(family => unfold(family))
+  unfolded = fold(four_plays(), explanations).flat_map(family => combinations(family.choices))
   expect in_order(unfolded) == in_order(explanations)
 }
 

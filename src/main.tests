@@ -1,5 +1,9 @@
 // These tests run the real main on a simulated machine.
-import server/scenarios { CommandResult, read_file, run_command }
+import random
+import server/scenarios { CommandResult, read_file, run_command, write_file }
+import ./audit { Audit }
+import ./drawn
+import ./printed
 
 fn with_files(book: Str, log: Str, scene: fn()) {
   scenarios.run(main, autostart: false, files: [("book", book), ("log", log)], scene)
@@ -93,4 +97,29 @@ test "a damaged file gets a report or a message, and never a panic" (
   }
 
   expect report.write(records, 3, 5).lines[0].starts_with("Official result")
+}
+
+test "a drawn game's report has just what the model finds" with scenarios {
+  set_time_limit(120s)
+  (player_count, max_slips) = each((3, 0), (6, 1), (4, 2), (7, 2), (3, 3), (5, 3), (2, 4), (3, 4))
+  var rng = random.stream(max_slips, player_count), sizes = Set<Int>()
+  with_files(
+    "",
+    "",
+    () => for _ in 0..40 {
+      records = drawn.records(edit rng, player_count, max_mistakes: max_slips + 1)
+      write_file("book", drawn.scorebook(records))
+      write_file("log", drawn.log(records))
+      outcome = run_command("book log --max-slips {max_slips}")
+      expect outcome.stderr == ""
+      shown = printed.read_report(records, outcome.stdout)
+      Audit { records, max_slips, shown }.check()
+      sizes.extend(
+        shown.quarters.filter_map(quarter => quarter.versions.first()?.explanations[0].size)
+      )
+    },
+  )
+
+  // The games have to be varied enough for the comparison to mean something.
+  expect sizes.size == max_slips + 1
 }

@@ -24,6 +24,23 @@ pub fn Model.smallest_explanations(self, max_slips: Int) -> List<List<Slip>> {
   found
 }
 
+// Leaves out the order of the slips and the moment of a missed substitution.
+pub fn comparable(found: [List<Slip>]) -> Set<List<Text>> {
+  Set.of(
+    found.map(
+      way => way
+        .map(slip => {
+          if slip is :missed_substitution(_, entering, leaving) {
+            "{entering} for {leaving}"
+          } else {
+            "{slip}"
+          }
+        })
+        .sorted()
+    )
+  )
+}
+
 fn Model.players(self) -> List<Player> { List.filled_by(@members.size, player => player) }
 
 fn Model.credits(self) -> List<Credit> {

@@ -1,7 +1,7 @@
 import random
 import ./drawn
 import ./game { Records, Stat, Team }
-import ./model { Model }
+import ./model { Model, comparable }
 import ./version
 import ./helpers { credit, read_records }
 import ./slips { BookSlip }
@@ -83,23 +83,6 @@ fn small_quarter(edit rng: random.Rng) -> Records {
   }
 
   records
-}
-
-// Leaves out the order of the slips and the moment of a missed substitution.
-fn comparable(found: [List<Slip>]) -> Set<List<Text>> {
-  Set.of(
-    found.map(
-      way => way
-        .map(slip => {
-          if slip is :missed_substitution(_, entering, leaving) {
-            "{entering} for {leaving}"
-          } else {
-            "{slip}"
-          }
-        })
-        .sorted()
-    )
-  )
 }
 
 // Returns how many slips the smallest explanations have, or -1 if there are none.
