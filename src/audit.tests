@@ -1,13 +1,24 @@
 // Holds a printed report against the two records and the rules in NOTES.md.
-import ./game { Quarter, Records }
+import ./game { Play, Player, Quarter, Records, Score, Sheet, Team }
 import ./model { Model, comparable }
-import ./printed { Printed, PrintedQuarter }
+import ./printed { Printed, PrintedQuarter, combinations }
+import ./replay
 import ./version
 
-pub data Audit { records: Records, max_slips: Int, shown: Printed }
+pub data Audit { records: Records, max_slips: Int, foul_limit: Int, shown: Printed }
 
 pub fn Audit.check(self) {
   for index, quarter in @records.quarters { @check_explanations(quarter, @shown.quarters[index]) }
+
+  var official = Score {}
+  for quarter in @records.quarters {
+    official.home += quarter.sheet.totals.home
+    official.away += quarter.sheet.totals.away
+  }
+
+  expect @shown.official == official
+  expect @shown.box_score == @box_score()
+  expect @shown.disputes == @disputes(official)
 }
 
 // Every smallest explanation is printed once, under the figures that it leads to, and no other is.
@@ -30,4 +41,145 @@ fn Audit.check_explanations(self, quarter: Quarter, section: PrintedQuarter) {
     some(0) => {}
     some(size) => expect counts == [size, ways.size, section.versions.size]
   }
+}
+
+// The printed versions. With none, either record may be right about each player.
+fn Audit.sheets(self, index: Size) -> List<Sheet> {
+  versions = @shown.quarters[index].versions
+  if not versions.is_empty() { return versions.map(proposed => proposed.sheet) }
+  written = @records.quarters[index].sheet
+  logged = replay.tally(@records.quarters[index].plays, written.rows.size)
+  mixtures = combinations(List.filled_by(logged.size, at => [written.rows[at], logged[at]].list()))
+  mixtures.map(rows => Sheet { rows, totals: replay.add_up(@records.roster, rows) }) + [written]
+}
+
+// Every way that a figure can go, quarter by quarter, in a version of the game.
+fn Audit.histories(self, figure: fn(Sheet) -> Int) -> List<List<Int>> {
+  combinations(List.filled_by(@records.quarters.size, at => Set.of(@sheets(at).map(figure)).keys()))
+}
+
+fn span(values: [Int]) -> Text {
+  sorted = Set.of(values).keys().sorted()
+  if sorted.size == 1 { "{sorted[0]}" } else { "{sorted[0]} to {sorted[sorted.size - 1]}" }
+}
+
+fn sums(histories: [List<Int>]) -> List<Int> { histories.map(history => history.sum()) }
+
+fn Audit.box_score(self) -> List<List<Text>> {
+  names = List.filled_by(@records.quarters.size, at => game.quarter_name(at))
+  var rows = List<List<Text>>()
+  for team in Team.all {
+    rows.push([@records.roster.team_names[Int(team)]].list() + names + ["Points", "Fouls"])
+    for player, member in @records.roster.members {
+      if member.team != team { continue }
+      points = points_row("#{member.jersey}", @histories(sheet => sheet.rows[player].points))
+      rows.push(points + [span(sums(@histories(sheet => sheet.rows[player].fouls)))])
+    }
+
+    rows.push(
+      points_row("Total", @histories(sheet => [sheet.totals.home, sheet.totals.away][Int(team)]))
+    )
+  }
+
+  rows
+}
+
+fn points_row(label: Text, histories: [List<Int>]) -> List<Text> {
+  by_quarter = List.filled_by(histories[0].size, at => span(histories.map(history => history[at])))
+  [label].list() + by_quarter + [span(sums(histories))]
+}
+
+fn Audit.disputes(self, official: Score) -> List<Text> {
+  histories = @histories(sheet => sheet.totals.home - sheet.totals.away)
+  margins = sums(histories)
+  var lines = List<Text>()
+  if margins.any(margin => margin.sign() != (official.home - official.away).sign()) {
+    lines.push("- Winner: the records support {outcomes(margins)}.")
+  }
+
+  for at in 4..@records.quarters.size {
+    before = histories.map(history => history[..at].sum())
+    if before.any(margin => margin != 0) {
+      support = "the records support {outcomes(before)}"
+      lines.push("- Winner: OT{at - 3} was played, but before it {support}.")
+    }
+  }
+
+  for player in 0..@records.roster.members.size { lines.append(@foul_disputes(player)) }
+  for at, quarter in @shown.quarters {
+    if quarter.versions.is_empty() {
+      warning = "so even the figures given for it may be wrong"
+      lines.push("- {game.quarter_name(at)} is unexplained, {warning}.")
+    }
+  }
+
+  if not lines.is_empty() { return lines }
+  ["None over the winner or the foul limit.", "The records support {outcomes(margins)}."]
+}
+
+fn outcomes(margins: [Int]) -> Text {
+  results = Set.of(margins).keys().sorted().map(margin => match margin.sign() {
+    1 => "A ahead by {margin}"
+    0 => "a tie"
+    else => "B ahead by {-margin}"
+  })
+
+  if results.size == 1 { return results[0] }
+  "anything from {results[results.size - 1]} to {results[0]}"
+}
+
+fn Audit.foul_disputes(self, player: Player) -> List<Text> {
+  member = @records.roster.members[player]
+  start = "- Foul limit of {@foul_limit}: {@records.roster.team_name(member.team)} #{member.jersey}"
+  written = @records.quarters.map(quarter => quarter.sheet.rows[player].fouls)
+  histories = @histories(sheet => sheet.rows[player].fouls)
+  var lines = List<Text>()
+  if histories.any(fouls => fouls != written and max(fouls.sum(), written.sum()) >= @foul_limit) {
+    count = written.sum().with_noun("foul", "fouls")
+    lines.push(
+      "{start} has {count} in the scorebook, and {span(sums(histories))} after corrections."
+    )
+  }
+
+  for at in 0..written.size {
+    earlier = Set.of(histories.map(fouls => fouls[..at].sum()))
+    if @logs(at).any(plays => earlier.any(fouls => @has_played_on(plays, player, fouls))) {
+      lines.push("{start} may have played in {game.quarter_name(at)} after reaching it.")
+      break
+    }
+  }
+
+  lines
+}
+
+// The log as each printed explanation has it, or as it was written if there are none.
+fn Audit.logs(self, index: Size) -> List<List<Play>> {
+  quarter = @records.quarters[index]
+  ways = @shown.quarters[index].versions.flat_map(proposed => proposed.explanations)
+  if ways.is_empty() { return [quarter.plays] }
+  ways.filter_map(way => version.correct(@records.roster, quarter, way)?.plays)
+}
+
+fn Audit.has_played_on(self, plays: [Play], player: Player, earlier_fouls: Int) -> Bool {
+  members = @records.roster.members
+  for at, play in plays {
+    if earlier_fouls + replay.tally(plays[..at], members.size)[player].fouls < @foul_limit {
+      continue
+    }
+
+    last_move =
+      plays[..at].last_where(move => move is not :credit(_) and move.players().has(player))
+    is_on_court = last_move is some(:starts(who) | :substitution(who, _)) and who == player
+    has_taken_part = match play {
+      :starts(entering) | :substitution(entering, _) => entering == player
+      :leaves(_) => false
+      :credit(credit) if credit.player == player => true
+      :credit(credit) => is_on_court
+        and (credit.stat != :free_throw or members[credit.player].team == members[player].team)
+    }
+
+    if has_taken_part { return true }
+  }
+
+  false
 }

@@ -99,10 +99,20 @@ test "a damaged file gets a report or a message, and never a panic" (
   expect report.write(records, 3, 5).lines[0].starts_with("Official result")
 }
 
-test "a drawn game's report has just what the model finds" with scenarios {
+const kinds_of_dispute: List<Text> = [
+  "None over",
+  "Winner: the records",
+  "was played",
+  "after corrections",
+  "may have played",
+  "is unexplained",
+]
+
+test "a drawn game's report has the model's explanations, and just what follows from them"
+    with scenarios {
   set_time_limit(120s)
   (player_count, max_slips) = each((3, 0), (6, 1), (4, 2), (7, 2), (3, 3), (5, 3), (2, 4), (3, 4))
-  var rng = random.stream(max_slips, player_count), sizes = Set<Int>()
+  var rng = random.stream(max_slips, player_count), sizes = Set<Int>(), kinds = Set<Text>()
   with_files(
     "",
     "",
@@ -110,10 +120,13 @@ test "a drawn game's report has just what the model finds" with scenarios {
       records = drawn.records(edit rng, player_count, max_mistakes: max_slips + 1)
       write_file("book", drawn.scorebook(records))
       write_file("log", drawn.log(records))
-      outcome = run_command("book log --max-slips {max_slips}")
+      foul_limit = 1 + rng.below(4)
+      outcome = run_command("book log --max-slips {max_slips} --foul-limit {foul_limit}")
       expect outcome.stderr == ""
       shown = printed.read_report(records, outcome.stdout)
-      Audit { records, max_slips, shown }.check()
+      Audit { records, max_slips, foul_limit, shown }.check()
+      expect outcome.exit_code == if shown.disputes[0].starts_with("None") { 0 } else { 1 }
+      kinds.extend(kinds_of_dispute.filter(kind => outcome.stdout.contains(kind)))
       sizes.extend(
         shown.quarters.filter_map(quarter => quarter.versions.first()?.explanations[0].size)
       )
@@ -122,4 +135,5 @@ test "a drawn game's report has just what the model finds" with scenarios {
 
   // The games have to be varied enough for the comparison to mean something.
   expect sizes.size == max_slips + 1
+  expect kinds == Set.of(kinds_of_dispute)
 }

@@ -7,7 +7,12 @@ pub data PrintedVersion { sheet: Sheet, explanations: List<List<Slip>> }
 // A quarter on which the records agree has one version, and an unexplained one has none.
 pub data PrintedQuarter { summary: Text, versions: List<PrintedVersion> }
 
-pub data Printed { quarters: List<PrintedQuarter> }
+pub data Printed {
+  official: Score,
+  disputes: List<Text>,
+  box_score: List<List<Text>>,  // the cells of each row that isn't blank
+  quarters: List<PrintedQuarter>,
+}
 
 pub fn read_report(records: Records, stdout: Str) -> Printed {
   report = stdout.replace(" (not in the scorebook)", "")
@@ -27,7 +32,21 @@ pub fn read_report(records: Records, stdout: Str) -> Printed {
     quarters.push(PrintedQuarter { summary, versions: reader.versions(summary, versions[index]) })
   }
 
-  Printed { quarters }
+  Printed {
+    official: score(after(report.lines()[0], "Official result, as the scorebook has it: ")),
+    disputes: between(report, "\nDISPUTES\n", "\n\nSTATISTICS\n"),
+    box_score: between(report, "still in question.\n", "\nQUARTERS\n").map(row => cells(row)),
+    quarters,
+  }
+}
+
+// The lines that aren't blank.
+fn between(text: Str, start: Str, end: Str) -> List<Text> {
+  after(text, start).cut_text(end).0.lines().filter(line => line != "").map(line => "{line}")
+}
+
+fn cells(row: Str) -> List<Text> {
+  row.split_text("  ").filter(cell => cell != "").map(cell => "{cell.trim()}")
 }
 
 fn after(text: Str, marker: Str) -> Text {
