@@ -102,8 +102,16 @@ pub data Quarter { plays: List<Play>, line_numbers: List<Int>, sheet: Sheet }
 // The scorebook and the log, as they were written.
 pub data Records { roster: Roster, quarters: List<Quarter> }
 
+pub spec fn written_total(records: Records, team: Team) -> Int {
+  records.quarters.sum(quarter => {
+    if team is :home { quarter.sheet.totals.home } else { quarter.sheet.totals.away }
+  })
+}
+
 // The scorebook's team totals as written. No correction is ever added to it.
 pub fn Records.official_result(self) -> Score {
+  claim result.home == written_total(self, :home) and result.away == written_total(self, :away)
+
   Score {
     home: @quarters.sum(quarter => quarter.sheet.totals.home),
     away: @quarters.sum(quarter => quarter.sheet.totals.away),

@@ -10,7 +10,17 @@ import ./wording
 
 pub data Report { lines: List<Text>, needs_ruling: Bool }
 
+spec fn official_line(records: Records) -> [u8] {
+  names = records.roster.team_names
+  home = "{names.get(0) else ""} ".bytes + signed_decimal(game.written_total(records, :home))
+  away = "{names.get(1) else ""} ".bytes + signed_decimal(game.written_total(records, :away))
+  "Official result, as the scorebook has it: ".bytes + home + ", ".bytes + away
+}
+
 pub fn write(records: Records, max_slips: Int, foul_limit: Int) -> Report {
+  // The report begins with the scorebook's written totals, whatever the log and the options say.
+  claim result.lines.size > 0 and result.lines[0].bytes == official_line(records)
+
   roster = records.roster
   quarters = findings.examine_all(records, max_slips)
   issues = disputes.find(records, quarters, foul_limit)
