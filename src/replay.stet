@@ -82,6 +82,7 @@ pub fn conflicts(plays: [Play], player_count: Size) -> List<(Size, Conflict)> {
 
 // Returns each player's points and fouls.
 pub fn tally(plays: [Play], player_count: Size) -> List<Row> {
+  claim result.size == player_count
   claim every player, row in result { is_tally_of(row, plays, player) }
 
   var rows = List.filled(player_count, Row {})

@@ -2,6 +2,7 @@
 // slips. This module applies them, and refuses any set that leaves the records in disagreement.
 import ./game { Credit, Play, Quarter, Roster, Sheet }
 import ./replay
+import ./slip_effects
 import ./slips { BookSlip, Slip }
 
 // Only `correct` can make one.
@@ -18,6 +19,17 @@ pub fn correct(roster: Roster, quarter: Quarter, explanation: [Slip]) -> Version
     proposed.sheet.rows.size == roster.members.size and every player, row in proposed.sheet.rows {
       replay.is_tally_of(row, proposed.plays, player)
     }
+  }
+
+  // It differs from the scorebook by the listed slips alone.
+  claim if result is some(proposed) {
+    slip_effects.is_corrected_sheet(proposed.sheet, roster, quarter.sheet, explanation)
+  }
+
+  // A slip in the log never changes one of the scorebook's figures.
+  claim if result is some(proposed)
+      and explanation.all(slip => slip is not :book(_) | :wrong_total(_)) {
+    proposed.sheet == quarter.sheet
   }
 
   plays = try corrected_plays(quarter.plays, explanation)
@@ -66,8 +78,12 @@ fn corrected_plays(logged: [Play], explanation: [Slip]) -> List<Play>? {
 }
 
 fn corrected_sheet(roster: Roster, written: Sheet, explanation: [Slip]) -> Sheet {
+  claim slip_effects.is_corrected_sheet(result, roster, written, explanation)
+
   var sheet = written
-  for slip in explanation {
+  for at, slip in explanation {
+    invariant slip_effects.is_corrected_sheet(sheet, roster, written, explanation[..at])
+
     if slip is :book(mistake) {
       if mistake.written is some(credit) { enter(edit sheet, roster, mistake, credit, -1) }
       if mistake.actual is some(credit) { enter(edit sheet, roster, mistake, credit, 1) }
