@@ -1,6 +1,6 @@
 // What a set of slips says about the two records. Only claims use this module, so that a mistake in
 // the code that applies the slips can't be in here too.
-import ./game { Credit, Player, Roster, Sheet, Team }
+import ./game { Credit, Play, Roster, Sheet, Team }
 import ./replay
 import ./slips { Slip }
 
@@ -63,4 +63,69 @@ spec fn fouls_for(entry: Credit?, player: Int) -> Int {
 spec fn team_points_for(entry: Credit?, roster: Roster, team: Team) -> Int {
   credit = entry else return 0
   if roster.members.get(credit.player)?.team == team { points_for(entry, credit.player) } else { 0 }
+}
+
+// The logged plays in their true order and as they really were, with the missed ones put in.
+pub spec fn corrected_log(logged: [Play], explanation: [Slip]) -> [Play] {
+  with_missed_credits(first_places(logged, explanation, logged.size), explanation)
+}
+
+// The first `count` places of the log, each with the play that belongs there.
+pub spec fn first_places(logged: [Play], explanation: [Slip], count: Int) -> [Play] {
+  if count <= 0 { return [] }
+  at = logged_position(explanation, count - 1)
+  first_places(logged, explanation, count - 1)
+    + missed_substitutions(explanation, at)
+    + if reading(logged, explanation, at) is some(play) { [play] } else { [] }
+}
+
+// Where the log has the play that really came in this place.
+pub spec fn logged_position(explanation: [Slip], place: Int) -> Int {
+  if explanation.any(slip => slip is :swapped_plays(at) and at == place) { return place + 1 }
+  if explanation.any(slip => slip is :swapped_plays(at) and at + 1 == place) { return place - 1 }
+  place
+}
+
+// What the logged play really was, or none if it didn't happen.
+pub spec fn reading(logged: [Play], explanation: [Slip], position: Int) -> Play? {
+  last = explanation.last() else return logged.get(position)
+  match last {
+    :misread(at, actual) if at == position => actual
+    :extra_play(at) if at == position => none
+    else => reading(logged, explanation[..explanation.size - 1], position)
+  }
+}
+
+pub spec fn missed_substitutions(explanation: [Slip], position: Int) -> [Play] {
+  explanation.flat_map(slip => match slip {
+    :missed_substitution(before, entering, leaving) if before == position => [
+      Play.substitution(entering, leaving),
+    ]
+    else => []
+  })
+}
+
+// Each goes just after its player first comes onto the court.
+pub spec fn with_missed_credits(plays: [Play], explanation: [Slip]) -> [Play] {
+  last = explanation.last() else return plays
+  others = with_missed_credits(plays, explanation[..explanation.size - 1])
+  :missed_credit(credit) = last else return others
+  entrance = others.find_where(play => {
+    play is :starts(who) | :substitution(who, _) and who == credit.player
+  }) else return others
+
+  others[..entrance + 1] + [Play.credit(credit)] + others[entrance + 1..]
+}
+
+pub spec fn is_about(slip: Slip, position: Int) -> Bool {
+  match slip {
+    :misread(at, _) | :extra_play(at) => position == at
+    :swapped_plays(at) => position == at or position == at + 1
+    :missed_substitution(_, _, _) | :missed_credit(_) | :book(_) | :wrong_total(_) => false
+  }
+}
+
+// So that no listed slip can undo or overwrite another.
+pub spec fn has_one_slip_per_play(logged: [Play], explanation: [Slip]) -> Bool {
+  every position in 0..logged.size { explanation.count(slip => is_about(slip, position)) <= 1 }
 }

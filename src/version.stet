@@ -1,5 +1,7 @@
 // A version of a quarter is both records with some slips corrected. The search only proposes
 // slips. This module applies them, and refuses any set that leaves the records in disagreement.
+part proofs/version
+
 import ./game { Credit, Play, Quarter, Roster, Sheet }
 import ./replay
 import ./slip_effects
@@ -26,13 +28,30 @@ pub fn correct(roster: Roster, quarter: Quarter, explanation: [Slip]) -> Version
     slip_effects.is_corrected_sheet(proposed.sheet, roster, quarter.sheet, explanation)
   }
 
+  // It differs from the log by the listed slips alone.
+  claim if result is some(proposed) {
+    slip_effects.has_one_slip_per_play(quarter.plays, explanation)
+      and proposed.plays == slip_effects.corrected_log(quarter.plays, explanation)
+  }
+
+  // A slip in the scorebook never changes the log.
+  claim if result is some(proposed)
+      and explanation.all(slip => slip is :book(_) | :wrong_total(_)) {
+    proposed.plays == quarter.plays
+  }
+
   // A slip in the log never changes one of the scorebook's figures.
   claim if result is some(proposed)
       and explanation.all(slip => slip is not :book(_) | :wrong_total(_)) {
     proposed.sheet == quarter.sheet
   }
 
-  plays = try corrected_plays(quarter.plays, explanation)
+  if has_two_slips_in_a_play(quarter.plays, explanation) { return none }
+  plays = try with_missed_credits(corrected_plays(quarter.plays, explanation), explanation)
+  proof if explanation.all(slip => slip is :book(_) | :wrong_total(_)) {
+    log_is_left_alone(quarter.plays, explanation)
+  }
+
   sheet = corrected_sheet(roster, quarter.sheet, explanation)
   if not replay.conflicts(plays, roster.members.size).is_empty() { return none }
   if sheet.rows != replay.tally(plays, roster.members.size) { return none }
@@ -41,23 +60,60 @@ pub fn correct(roster: Roster, quarter: Quarter, explanation: [Slip]) -> Version
   Version { plays, sheet }
 }
 
-// Returns none if a missed basket or foul belongs to someone who never played in the quarter.
-fn corrected_plays(logged: [Play], explanation: [Slip]) -> List<Play>? {
+fn has_two_slips_in_a_play(logged: [Play], explanation: [Slip]) -> Bool {
+  claim result == not slip_effects.has_one_slip_per_play(logged, explanation)
+
+  var counts = List.filled(logged.size, 0)
+  for done, slip in explanation {
+    invariant counts.size == logged.size
+    invariant every at in 0..logged.size {
+      counts[at] == explanation[..done].count(other => slip_effects.is_about(other, at))
+    }
+
+    if slip is :misread(at, _) | :extra_play(at) | :swapped_plays(at) { counts[at] += 1 }
+    if slip is :swapped_plays(at) { counts[at + 1] += 1 }
+  }
+
+  counts.any(count => count > 1)
+}
+
+// Corrects all of the log's slips but the missed baskets and fouls.
+fn corrected_plays(logged: [Play], explanation: [Slip]) -> List<Play> {
+  proved require slip_effects.has_one_slip_per_play(logged, explanation)
+  claim result == slip_effects.first_places(logged, explanation, logged.size)
+
   var order = List.filled_by(logged.size, at => at)
   var readings = List<Play?>()
   for play in logged { readings.push(play) }
-  for slip in explanation {
+  for done, slip in explanation {
+    invariant order.size == logged.size and readings.size == logged.size
+    invariant every at in 0..logged.size {
+      readings[at] == slip_effects.reading(logged, explanation[..done], at)
+    }
+
+    invariant every at in 0..logged.size {
+      order[at] == slip_effects.logged_position(explanation[..done], at)
+    }
+
     match slip {
       :misread(at, actual) => readings[at] = actual
       :extra_play(at) => readings[at] = none
-      :swapped_plays(at) => order.swap(at, at + 1)
+      :swapped_plays(at) => {
+        order.swap(at, at + 1)
+        proof swap_moves_two_plays(logged, explanation, done, at)
+      }
       :missed_substitution(_, _, _) | :missed_credit(_) | :book(_) | :wrong_total(_) => {}
     }
   }
 
   var plays = List<Play>()
-  for at in order {
-    for slip in explanation {
+  for place, at in order {
+    invariant plays == slip_effects.first_places(logged, explanation, place)
+
+    spec earlier = plays
+    for done, slip in explanation {
+      invariant plays == earlier + slip_effects.missed_substitutions(explanation[..done], at)
+
       if slip is :missed_substitution(before, entering, leaving) and before == at {
         plays.push(:substitution(entering, leaving))
       }
@@ -66,8 +122,19 @@ fn corrected_plays(logged: [Play], explanation: [Slip]) -> List<Play>? {
     if readings[at] is some(play) { plays.push(play) }
   }
 
-  // Nothing says when a missed basket or foul happened, so it goes where its player comes in.
-  for slip in explanation {
+  plays
+}
+
+// Nothing says when a missed basket or foul happened, so it goes where its player comes in. Returns
+// none if one belongs to someone who never played in the quarter.
+fn with_missed_credits(take plays: List<Play>, explanation: [Slip]) -> List<Play>? {
+  claim if result is some(full) {
+    full == slip_effects.with_missed_credits(old plays, explanation)
+  }
+
+  for done, slip in explanation {
+    invariant plays == slip_effects.with_missed_credits(old plays, explanation[..done])
+
     if slip is :missed_credit(credit) {
       entrance = try plays.find_where(play => play.entering() == credit.player)
       plays.insert(entrance + 1, :credit(credit))

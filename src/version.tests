@@ -45,3 +45,12 @@ test "the scorebook can't have missed a play that didn't happen" {
   expect corrected("4 -\n5 -\n6 -", "A 4 +2\nA 4 +1\nA 4 +1", [missed, missed]) is none
   expect corrected("4 -\n5 -\n6 -", "A 4 +2\nA 4 +2", [missed, missed]) is not none
 }
+
+test "a play can't have two slips, since one would hide the other" {
+  book = "4 2\n5 -\n6 -"
+  moved: Slip = :misread(3, credit(0, :two))
+  expect corrected(book, "A 5 +2", [:extra_play(3), moved]) is none
+  expect corrected(book, "A 5 +2", [:misread(3, credit(2, :three)), moved]) is none
+  expect corrected(book, "A 4 +2\nA 4 out", [:swapped_plays(3), :swapped_plays(3)]) is none
+  expect corrected(book, "A 4 +2\nA 4 out", [:swapped_plays(3), :extra_play(4)]) is none
+}
