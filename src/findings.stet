@@ -2,37 +2,106 @@
 import ./game { Play, Quarter, Records, Roster, Sheet, Team }
 import ./replay
 import ./search
+import ./slip_effects
 import ./slips { Slip }
 import ./version { Version }
 
 // A version, and all the explanations that lead to its figures.
 pub data Proposal { version: Version, explanations: List<List<Slip>> }
 
-pub data Finding {
-  quarter: Quarter,
-  proposals: List<Proposal>,     // empty if the quarter is unexplained
-  possible_sheets: List<Sheet>,  // what the statistics have to allow for
-  possible_logs: List<List<Play>>,
+pub type Finding {
+  pub readonly quarter: Quarter,
+  pub readonly proposals: List<Proposal>,     // empty if the quarter is unexplained
+  pub readonly possible_sheets: List<Sheet>,  // what the statistics have to allow for
+  pub readonly possible_logs: List<List<Play>>,
+}
+  // The disputes and the box score are worked out from just the versions that are shown.
+  claim @possible_sheets.size > 0
+  claim @proposals.size == 0
+    or @possible_sheets == @proposals.map(proposal => proposal.version.sheet)
+
+// These slips, and no other change, bring both records to this sheet without breaking a rule.
+spec fn leads_to(explanation: [Slip], sheet: Sheet, roster: Roster, quarter: Quarter) -> Bool {
+  plays = slip_effects.corrected_log(quarter.plays, explanation)
+  slip_effects.is_corrected_sheet(sheet, roster, quarter.sheet, explanation)
+    and replay.never_credits_the_bench(plays)
+    and sheet.totals.home == replay.sum_of_players(roster, sheet.rows, :home)
+    and sheet.totals.away == replay.sum_of_players(roster, sheet.rows, :away)
+    and every player, row in sheet.rows { replay.is_tally_of(row, plays, player) }
 }
 
 pub fn examine_all(records: Records, max_slips: Int) -> List<Finding> {
+  claim result.size == records.quarters.size
+  claim every at, finding in result { finding.quarter == records.quarters[at] }
+
   records.quarters.map(quarter => examine(records.roster, quarter, max_slips))
 }
 
 fn examine(roster: Roster, quarter: Quarter, max_slips: Int) -> Finding {
+  gather(roster, quarter, search.smallest_explanations(roster, quarter, max_slips))
+}
+
+fn gather(roster: Roster, quarter: Quarter, explanations: [List<Slip>]) -> Finding {
+  claim result.quarter == quarter
+
+  // No explanation is lost or made up, and each is listed under the figures that it leads to.
+  claim every explanation in explanations {
+    any proposal in result.proposals { proposal.explanations.has(explanation) }
+  }
+
+  claim every proposal in result.proposals {
+    proposal.explanations.size > 0 and every explanation in proposal.explanations {
+      explanations.has(explanation)
+        and leads_to(explanation, proposal.version.sheet, roster, quarter)
+    }
+  }
+
+  claim if explanations.size > 0 {
+    result.possible_logs.size == explanations.size and every at, plays in result.possible_logs {
+      plays == slip_effects.corrected_log(quarter.plays, explanations[at])
+    }
+  }
+
+  // An unexplained quarter allows for both records as they were written.
+  claim if explanations.size == 0 {
+    result.possible_logs == [quarter.plays]
+      and result.possible_sheets.has(quarter.sheet)
+      and any sheet in result.possible_sheets {
+        sheet.rows.size == roster.members.size
+          and every player, row in sheet.rows { replay.is_tally_of(row, quarter.plays, player) }
+      }
+  }
+
+  if explanations.is_empty() {
+    possible_sheets = bounding_sheets(roster, quarter)
+    return Finding { quarter, proposals: [], possible_sheets, possible_logs: [quarter.plays] }
+  }
+
   var by_figures = Map<Sheet, Proposal>(), possible_logs = List<List<Play>>()
-  for explanation in search.smallest_explanations(roster, quarter, max_slips) {
+  for done, explanation in explanations {
+    invariant every sheet, proposal in by_figures {
+      proposal.version.sheet == sheet
+        and proposal.explanations.size > 0
+        and every listed in proposal.explanations {
+          explanations.has(listed) and leads_to(listed, sheet, roster, quarter)
+        }
+    }
+
+    invariant every listed in explanations[..done] {
+      any _, proposal in by_figures { proposal.explanations.has(listed) }
+    }
+
+    invariant possible_logs.size == done and every at, plays in possible_logs {
+      plays == slip_effects.corrected_log(quarter.plays, explanations[at])
+    }
+
     corrected = version.correct(roster, quarter, explanation)
       else panic("the search proposed corrections that leave the records in disagreement")
+    prove leads_to(explanation, corrected.sheet, roster, quarter)
     edit proposal =
       by_figures.get_or_insert(corrected.sheet, Proposal { version: corrected, explanations: [] })
     proposal.explanations.push(explanation)
     possible_logs.push(corrected.plays)
-  }
-
-  if by_figures.is_empty() {
-    possible_sheets = bounding_sheets(roster, quarter)
-    return Finding { quarter, proposals: [], possible_sheets, possible_logs: [quarter.plays] }
   }
 
   Finding {
