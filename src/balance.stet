@@ -1,9 +1,6 @@
 // How far apart the two records are, kept up to date as the search tries each slip.
-import ./game { Credit, Player, Quarter, Roster, Score, Stat, Team }
+import ./game { Credit, Figure, Player, Quarter, Roster, Score, Stat, Team }
 import ./replay
-
-// A number in the scorebook that can be wrong.
-pub type Figure = points(Player) | fouls(Player) | total(Team)
 
 pub type Balance {
   points: Gaps,

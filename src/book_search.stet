@@ -1,6 +1,6 @@
 // Finds the slips in the scorebook that would bring it into line with a given reading of the log.
-import ./balance { Balance, Figure }
-import ./game { Credit, Roster, Score, Team }
+import ./balance { Balance }
+import ./game { Credit, Figure, Roster, Score, Team }
 import ./slips { BookSlip, Slip }
 
 // A slip, and what correcting it adds to each team's total, beyond what it adds to the rows.

@@ -26,7 +26,7 @@ pub fn find(records: Records, quarters: [Finding], foul_limit: Int) -> List<Disp
 
   for player in 0..records.roster.members.size {
     written = records.quarters.map(quarter => quarter.sheet.rows[player].fouls)
-    fouls = findings.values(quarters, sheet => sheet.rows[player].fouls)
+    fouls = findings.values(quarters, :fouls(player))
     if doubt.is_foul_limit_in_doubt(written, fouls, foul_limit) {
       disputes.push(:foul_limit(player, written.sum(), doubt.range_of_sum(fouls)))
     }
@@ -47,9 +47,7 @@ pub fn find(records: Records, quarters: [Finding], foul_limit: Int) -> List<Disp
   disputes
 }
 
-pub fn margins(quarters: [Finding]) -> List<List<Int>> {
-  findings.values(quarters, sheet => sheet.totals.margin())
-}
+pub fn margins(quarters: [Finding]) -> List<List<Int>> { findings.values(quarters, :margin) }
 
 // Whether the player comes in with no fouls left, or is still on the court when play goes on.
 fn plays_on(roster: Roster, plays: [Play], player: Player, fouls_at_start: Int) -> Bool {

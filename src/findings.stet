@@ -1,10 +1,12 @@
 // Turns a quarter's explanations into the versions that are put to the commissioner.
-import ./game { Play, Quarter, Records, Roster, Sheet, Team }
+import ./doubt { Range }
+import ./game { Figure, Play, Quarter, Records, Roster, Sheet, Team }
 import ./replay
 import ./search
 import ./slip_effects
 import ./slips { Slip }
 import ./version { Version }
+import ./whole_game
 
 // A version, and all the explanations that lead to its figures.
 pub data Proposal { version: Version, explanations: List<List<Slip>> }
@@ -118,8 +120,20 @@ pub fn Finding.slip_count(self) -> Size? { (try @proposals.first()).explanations
 pub fn Finding.is_unexplained(self) -> Bool { @proposals.is_empty() }
 
 // One figure's possible values in each quarter.
-pub fn values(findings: [Finding], figure: fn(Sheet) -> Int) -> List<List<Int>> {
-  findings.map(finding => finding.possible_sheets.map(sheet => figure(sheet)))
+pub fn values(quarters: [Finding], figure: Figure) -> List<List<Int>> {
+  claim whole_game.are_values_of(result, quarters, figure)
+
+  quarters.map(finding => finding.possible_sheets.map(sheet => sheet.figure(figure)))
+}
+
+// The least and the most that a figure can come to over these quarters.
+pub fn range(quarters: [Finding], figure: Figure) -> Range {
+  claim whole_game.is_range_of(result, quarters, figure)
+
+  by_quarter = values(quarters, figure)
+  found = doubt.range_of_sum(by_quarter)
+  proof whole_game.extremes_give_the_range(found, by_quarter, quarters, figure)
+  found
 }
 
 // With no explanation, either record may be right about each player. These are the two records,

@@ -55,6 +55,18 @@ pub fn Score.add(edit self, team: Team, points: Int) {
 // as they were written, which needn't be the sums of those rows.
 pub data Sheet { rows: List<Row>, totals: Score }
 
+// A number that a sheet gives. The margin is the home team's points less the away team's.
+pub type Figure = points(Player) | fouls(Player) | total(Team) | margin
+
+pub fn Sheet.figure(self, figure: Figure) -> Int {
+  match figure {
+    :points(player) => @rows[player].points
+    :fouls(player) => @rows[player].fouls
+    :total(team) => @totals.of_team(team)
+    :margin => @totals.margin()
+  }
+}
+
 pub const regular_quarters = 4
 
 // Quarters count from 0, and each overtime is one more quarter.
