@@ -1,7 +1,12 @@
 // Finds what the commissioner has to rule on.
+part proofs/disputes
+
+import ./dispute_rules as rules
 import ./doubt { Range }
 import ./findings { Finding }
-import ./game { Play, Player, Records, Roster }
+import ./game { Figure, Play, Player, Records, Roster, Sheet }
+import ./replay
+import ./whole_game
 
 // A margin is the home team's points less the away team's.
 pub type Dispute =
@@ -12,31 +17,58 @@ pub type Dispute =
   | unexplained(quarter: Size)
 
 pub fn find(records: Records, quarters: [Finding], foul_limit: Int) -> List<Dispute> {
+  require quarters.size == records.quarters.size
+
+  // No dispute is raised without grounds, and none that has grounds is left out.
+  claim every dispute in result { rules.is_due(dispute, records, quarters, foul_limit) }
+  claim if rules.may_change_winner(quarters, rules.official_margin(records)) {
+    result.any(dispute => dispute is :winner(_))
+  }
+
+  claim every quarter in 4..quarters.size {
+    if rules.may_change_winner(quarters[..quarter], 0) {
+      result.any(dispute => dispute is :overtime(named, _) and named == quarter)
+    }
+  }
+
+  claim every player in 0..records.roster.members.size {
+    if rules.may_change_foul_out(records, quarters, player, foul_limit) {
+      result.any(dispute => dispute is :foul_limit(named, _, _) and named == player)
+    }
+  }
+
+  claim every player in 0..records.roster.members.size {
+    every quarter in 0..quarters.size {
+      if rules.may_have_played_on(records.roster, quarters, quarter, player, foul_limit) {
+        result.any(
+          dispute => dispute is :played_on(named, first) and named == player and first <= quarter
+        )
+      }
+    }
+  }
+
+  claim every quarter, finding in quarters {
+    if finding.proposals.size == 0 { result.has(:unexplained(quarter)) }
+  }
+
   var disputes = List<Dispute>()
-  by_quarter = margins(quarters)
-  if doubt.is_winner_in_doubt(records.official_result().margin(), by_quarter) {
-    disputes.push(:winner(doubt.range_of_sum(by_quarter)))
+  if doubtful_margins(quarters, records.official_result().margin()) is some(margins) {
+    disputes.push(:winner(margins))
   }
 
   for quarter in game.regular_quarters..quarters.size {
-    if doubt.is_winner_in_doubt(0, by_quarter[..quarter]) {
-      disputes.push(:overtime(quarter, doubt.range_of_sum(by_quarter[..quarter])))
+    if doubtful_margins(quarters[..quarter], 0) is some(margins) {
+      disputes.push(:overtime(quarter, margins))
     }
   }
 
   for player in 0..records.roster.members.size {
-    written = records.quarters.map(quarter => quarter.sheet.rows[player].fouls)
-    fouls = findings.values(quarters, :fouls(player))
-    if doubt.is_foul_limit_in_doubt(written, fouls, foul_limit) {
-      disputes.push(:foul_limit(player, written.sum(), doubt.range_of_sum(fouls)))
+    if foul_limit_dispute(records, quarters, player, foul_limit) is some(dispute) {
+      disputes.push(dispute)
     }
 
-    for quarter, finding in quarters {
-      fouls_left = foul_limit - doubt.range_of_sum(fouls[..quarter]).high
-      if finding.possible_logs.any(plays => plays_on(records.roster, plays, player, fouls_left)) {
-        disputes.push(:played_on(player, quarter))
-        break
-      }
+    if first_played_on(records.roster, quarters, player, foul_limit) is some(quarter) {
+      disputes.push(:played_on(player, quarter))
     }
   }
 
@@ -47,12 +79,93 @@ pub fn find(records: Records, quarters: [Finding], foul_limit: Int) -> List<Disp
   disputes
 }
 
-pub fn margins(quarters: [Finding]) -> List<List<Int>> { findings.values(quarters, :margin) }
+// Rule 6 in its own words: nobody is fouled out, or let off, in a version that goes unmentioned.
+pub proof fn no_foul_out_changes_unmentioned(
+  records: Records,
+  quarters: [Finding],
+  limit: Int,
+  chosen: List<Sheet>,
+  player: Player,
+) {
+  require quarters.size == records.quarters.size, player < records.roster.members.size
+  require whole_game.is_version(chosen, quarters)
+
+  spec is_out_in_version = whole_game.total(chosen, :fouls(player)) >= limit
+  spec is_out_in_scorebook = whole_game.total(rules.scorebook(records), :fouls(player)) >= limit
+  claim if is_out_in_version != is_out_in_scorebook
+      and find(records, quarters, limit) returns found {
+    found.any(dispute => dispute is :foul_limit(named, _, _) and named == player)
+  }
+
+  prove if is_out_in_version != is_out_in_scorebook {
+    rules.changes_foul_out(chosen, rules.scorebook(records), player, limit)
+  }
+}
+
+// Returns none if every version has the winner that the expected margin gives.
+fn doubtful_margins(quarters: [Finding], expected: Int) -> Range? {
+  claim (result is not none) == rules.may_change_winner(quarters, expected)
+  claim if result is some(margins) { whole_game.is_range_of(margins, quarters, :margin) }
+
+  margins = findings.range(quarters, :margin)
+  if doubt.is_winner_in_doubt(expected, findings.values(quarters, :margin)) {
+    margins
+  } else {
+    none
+  }
+}
+
+fn foul_limit_dispute(
+  records: Records,
+  quarters: [Finding],
+  player: Player,
+  limit: Int,
+) -> Dispute? {
+  require quarters.size == records.quarters.size
+  claim (result is not none) == rules.may_change_foul_out(records, quarters, player, limit)
+  claim if result is some(dispute) {
+    dispute is :foul_limit(named, _, _)
+      and named == player
+      and rules.is_due(dispute, records, quarters, limit)
+  }
+
+  written = records.quarters.map(quarter => quarter.sheet.rows[player].fouls)
+  fouls = findings.values(quarters, :fouls(player))
+  possible = findings.range(quarters, :fouls(player))
+  prove written.sum() == whole_game.total(rules.scorebook(records), :fouls(player))
+  if not doubt.is_foul_limit_in_doubt(written, fouls, limit) { return none }
+  proof an_extreme_changes_foul_out(records, quarters, player, limit, fouls, possible)
+  :foul_limit(player, written.sum(), possible)
+}
+
+fn first_played_on(roster: Roster, quarters: [Finding], player: Player, limit: Int) -> Size? {
+  claim if result is some(first) {
+    rules.may_have_played_on(roster, quarters, first, player, limit)
+  }
+
+  claim every quarter in 0..(result else quarters.size) {
+    not rules.may_have_played_on(roster, quarters, quarter, player, limit)
+  }
+
+  for quarter, finding in quarters {
+    fouls_left = limit - findings.range(quarters[..quarter], :fouls(player)).high
+    if finding.possible_logs.any(plays => plays_on(roster, plays, player, fouls_left)) {
+      return quarter
+    }
+  }
+
+  none
+}
 
 // Whether the player comes in with no fouls left, or is still on the court when play goes on.
 fn plays_on(roster: Roster, plays: [Play], player: Player, fouls_at_start: Int) -> Bool {
+  claim result == rules.plays_on(roster, plays, player, fouls_at_start)
+
   var fouls_left = fouls_at_start, is_playing = false
-  for play in plays {
+  for at, play in plays {
+    invariant fouls_left == fouls_at_start - replay.times_credited(plays[..at], player, :foul)
+    invariant is_playing == replay.is_on_court(plays[..at], player)
+
     if fouls_left <= 0 and takes_part(roster, play, player, is_playing) { return true }
     if play is :credit(credit) and credit.player == player { fouls_left -= credit.stat.fouls }
     if play is :substitution(_, leaving) | :leaves(leaving) and leaving == player {

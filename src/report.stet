@@ -1,6 +1,5 @@
 // Lays out the commissioner's report.
 import ./disputes
-import ./doubt
 import ./families
 import ./findings { Finding, Proposal }
 import ./game { Quarter, Records, Roster, Sheet, Team }
@@ -33,7 +32,7 @@ pub fn write(records: Records, max_slips: Int, foul_limit: Int) -> Report {
 
   for issue in issues { lines.push("- {wording.dispute(roster, issue, foul_limit)}") }
   if issues.is_empty() {
-    margins = doubt.range_of_sum(disputes.margins(quarters))
+    margins = findings.range(quarters, :margin)
     lines.push("None over the winner or the foul limit.")
     lines.push("The records support {wording.outcomes(roster, margins)}.")
   }

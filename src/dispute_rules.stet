@@ -1,0 +1,99 @@
+// When each kind of dispute is due, in terms of the versions of the game. Only claims use this.
+import ./disputes { Dispute }
+import ./findings { Finding }
+import ./game { Play, Player, Records, Roster, Sheet }
+import ./replay
+import ./whole_game { is_range_of, is_version, total }
+
+// Whether the dispute has grounds, and gives the right figures.
+pub spec fn is_due(dispute: Dispute, records: Records, quarters: [Finding], limit: Int) -> Bool {
+  match dispute {
+    :winner(margins) => may_change_winner(quarters, official_margin(records))
+      and is_range_of(margins, quarters, :margin)
+    :overtime(quarter, margins) => 4 <= quarter < quarters.size
+      and may_change_winner(quarters[..quarter], 0)
+      and is_range_of(margins, quarters[..quarter], :margin)
+    :foul_limit(player, written, fouls) => may_change_foul_out(records, quarters, player, limit)
+      and written == total(scorebook(records), :fouls(player))
+      and is_range_of(fouls, quarters, :fouls(player))
+    :played_on(player, quarter) => quarter < quarters.size
+      and may_have_played_on(records.roster, quarters, quarter, player, limit)
+    :unexplained(quarter) => quarter < quarters.size and quarters[quarter].proposals.size == 0
+  }
+}
+
+pub spec fn scorebook(records: Records) -> [Sheet] {
+  records.quarters.map(quarter => quarter.sheet)
+}
+
+pub spec fn official_margin(records: Records) -> Int {
+  game.written_total(records, :home) - game.written_total(records, :away)
+}
+
+// Some version has another winner than this margin gives, or makes or breaks a tie.
+pub spec fn may_change_winner(quarters: [Finding], margin: Int) -> Bool {
+  any chosen: List<Sheet> {
+    is_version(chosen, quarters)
+      and ((total(chosen, :margin) > 0) != (margin > 0)
+        or (total(chosen, :margin) < 0) != (margin < 0))
+  }
+}
+
+// Some version changes the player's fouls, and it or the scorebook has the player at the limit.
+pub spec fn may_change_foul_out(
+  records: Records,
+  quarters: [Finding],
+  player: Player,
+  limit: Int,
+) -> Bool {
+  any chosen: List<Sheet> {
+    is_version(chosen, quarters) and changes_foul_out(chosen, scorebook(records), player, limit)
+  }
+}
+
+pub spec fn changes_foul_out(
+  chosen: [Sheet],
+  written: [Sheet],
+  player: Player,
+  limit: Int,
+) -> Bool {
+  max(total(chosen, :fouls(player)), total(written, :fouls(player))) >= limit
+    and any at in 0..min(chosen.size, written.size) {
+      whole_game.value_in(chosen[at], :fouls(player))
+        != whole_game.value_in(written[at], :fouls(player))
+    }
+}
+
+// After some version of the earlier quarters, the player plays on in some reading of this one.
+pub spec fn may_have_played_on(
+  roster: Roster,
+  quarters: [Finding],
+  quarter: Int,
+  player: Player,
+  limit: Int,
+) -> Bool {
+  finding = quarters.get(quarter) else return false
+  any earlier: List<Sheet> {
+    is_version(earlier, quarters[..quarter]) and any plays in finding.possible_logs {
+      plays_on(roster, plays, player, limit - total(earlier, :fouls(player)))
+    }
+  }
+}
+
+pub spec fn plays_on(roster: Roster, plays: [Play], player: Player, fouls_left: Int) -> Bool {
+  any at in 0..plays.size {
+    replay.times_credited(plays[..at], player, :foul) >= fouls_left
+      and is_in_play(roster, plays[..at], plays[at], player)
+  }
+}
+
+pub spec fn is_in_play(roster: Roster, before: [Play], play: Play, player: Player) -> Bool {
+  match play {
+    :starts(who) | :substitution(who, _) => who == player
+    :leaves(_) => false
+    :credit(credit) if credit.player == player => true
+    :credit(credit) if credit.stat is :free_throw => replay.is_on_court(before, player)
+      and roster.members.get(credit.player)?.team == roster.members.get(player)?.team
+    :credit(_) => replay.is_on_court(before, player)
+  }
+}

@@ -1,0 +1,37 @@
+part of disputes
+
+// If any value differs from the scorebook's, then so does the lowest or the highest.
+proof fn an_extreme_changes_foul_out(
+  records: Records,
+  quarters: [Finding],
+  player: Player,
+  limit: Int,
+  fouls: [List<Int>],
+  possible: Range,
+) {
+  spec figure = Figure.fouls(player)
+  spec written = rules.scorebook(records)
+
+  require quarters.size == records.quarters.size, quarters.size <= 1 << 48
+  require whole_game.are_values_of(fouls, quarters, figure)
+  require possible.high == fouls.sum(options => options.max() else 0)
+  require max(whole_game.total(written, figure), possible.high) >= limit
+  require any at in 0..fouls.size {
+    fouls[at].any(value => value != whole_game.value_in(written[at], figure))
+  }
+
+  claim rules.may_change_foul_out(records, quarters, player, limit)
+
+  spec lowest = whole_game.lowest(quarters, figure)
+  spec highest = whole_game.highest(quarters, figure)
+  whole_game.extremes_are_versions(fouls, quarters, figure)
+  prove whole_game.total(highest, figure) == possible.high
+  if every at in 0..fouls.size {
+    whole_game.value_in(highest[at], figure) == whole_game.value_in(written[at], figure)
+  } {
+    prove whole_game.total(written, figure) == possible.high
+    prove rules.changes_foul_out(lowest, written, player, limit)
+  } else {
+    prove rules.changes_foul_out(highest, written, player, limit)
+  }
+}
