@@ -1,5 +1,5 @@
 // Lays out the commissioner's report.
-import ./disputes
+import ./disputes { Dispute }
 import ./families
 import ./findings { Finding, Proposal }
 import ./game { Quarter, Records, Roster, Sheet, Team }
@@ -20,6 +20,14 @@ pub fn write(records: Records, max_slips: Int, foul_limit: Int) -> Report {
   // The report begins with the scorebook's written totals, whatever the log and the options say.
   claim result.lines.size > 0 and result.lines[0].bytes == official_line(records)
 
+  // Each dispute over the versions has its line, and a ruling is needed just when there is one.
+  claim if findings.examine_all(records, max_slips) returns quarters
+      and disputes.find(records, quarters, foul_limit) returns issues {
+    result.needs_ruling == (issues.size > 0) and every at, issue in issues {
+      result.lines.get(4 + at) == dispute_line(records.roster, issue, foul_limit)
+    }
+  }
+
   roster = records.roster
   quarters = findings.examine_all(records, max_slips)
   issues = disputes.find(records, quarters, foul_limit)
@@ -30,7 +38,7 @@ pub fn write(records: Records, max_slips: Int, foul_limit: Int) -> Report {
     "DISPUTES",
   ]
 
-  for issue in issues { lines.push("- {wording.dispute(roster, issue, foul_limit)}") }
+  for issue in issues { lines.push(dispute_line(roster, issue, foul_limit)) }
   if issues.is_empty() {
     margins = findings.range(quarters, :margin)
     lines.push("None over the winner or the foul limit.")
@@ -46,6 +54,10 @@ pub fn write(records: Records, max_slips: Int, foul_limit: Int) -> Report {
   }
 
   Report { lines, needs_ruling: not issues.is_empty() }
+}
+
+fn dispute_line(roster: Roster, issue: Dispute, foul_limit: Int) -> Text {
+  "- {wording.dispute(roster, issue, foul_limit)}"
 }
 
 fn quarter_section(roster: Roster, name: Str, finding: Finding, max_slips: Int) -> List<Text> {
