@@ -81,6 +81,11 @@ test "the free throws for the last foul may be logged before the substitution" {
   expect find(records, findings.examine_all(records, 3), 2) == [:played_on(0, 0)]
 }
 
+test "a missed last foul is taken to be early, so the player may have played on" {
+  expect disputes_in(["0/2", "-", "2"], ["A 4 foul\nB 4 +2"])
+    == [:foul_limit(0, 2, Range { low: 1, high: 2 }), :played_on(0, 0)]
+}
+
 test "an unexplained quarter is always reported, and counts toward the winner" {
   expect disputes_in(["9", "-", "-"], ["A 4 +2"], max_slips: 1) == [:unexplained(0)]
   expect disputes_in(["9", "-", "3"], ["A 4 +2\nB 4 +3"], max_slips: 1)

@@ -56,6 +56,22 @@ test "names the file and the line that it can't read" with scenarios {
   })
 }
 
+test "names just the file if no one line is at fault" with scenarios {
+  with_files("team A\n4 2", "", () => {
+    expect run_command("book log") == CommandResult {
+      exit_code: 2,
+      stderr: "reconcile: book: expected two teams, each with its players\n",
+    }
+  })
+}
+
+test "three slips are tried unless another number is asked for" with scenarios {
+  with_files("team A\n4 0/4\nteam B\n4 -", "Q1\nA starts 4\nB starts 4", () => {
+    expect run_command("book log").stdout.contains("it takes more than 3 slips to explain.")
+    expect run_command("book log --max-slips 4").stdout.contains("4 slips can explain it")
+  })
+}
+
 const sample_book: Str = embed "../sample/scorebook.txt"
 const sample_log: Str = embed "../sample/log.txt"
 const sample_report: Str = embed "../sample/report.txt"

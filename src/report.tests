@@ -16,6 +16,18 @@ test "lists every way in which the records differ" {
     """)
 }
 
+test "a total is questioned whether it's too high or too low" {
+  total = each(1, 3)
+  expect report_on("team A\n4 2\ntotal {total}\nteam B\n4 -", "Q1\nA starts 4\nB starts 4\nA 4 +2")
+    .contains("The scorebook's total for A is {total}, but its players add up to 2.")
+}
+
+test "an undisputed result includes overtime" {
+  log = ["Q1", "Q2", "Q3", "Q4", "OT1"].map(name => "{name}\nA starts 4\nB starts 4\n").join("")
+  expect report_on("team A\n4 - - - - -\nteam B\n4 - - - - 3", "{log}B 4 +3")
+    .contains("None over the winner or the foul limit.\nThe records support B ahead by 3.")
+}
+
 test "shows each version, with what it changes and the slips that lead to it" {
   log = "Q1\nA starts 4 5\nB starts 4\nA 4 +2"
   expect report_on("team A\n4 -\n5 -\nteam B\n4 2", log).contains("""

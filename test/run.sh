@@ -27,6 +27,12 @@ echo 'A 4 +2' >> log
 expect_exit 1 "$PROGRAM" book log
 expect_text out 'Winner: the records support anything from A ahead by 1 to B ahead by 1.'
 
+# A report that's lost mustn't look like one with nothing to rule on.
+if [ -w /dev/full ]; then
+  expect_exit 3 sh -c '"$0" book log > /dev/full' "$PROGRAM"
+  expect_text err 'the report is incomplete'
+fi
+
 expect_exit 2 "$PROGRAM" book missing
 expect_text err 'no such file or folder'
 
