@@ -16,7 +16,7 @@ pub fn parse(text: Str, book: Scorebook) -> Records {
       reader.read_heading(line, book)
     } else if reader.quarters.is_empty() {
       fail line.error("expected Q1 first")
-    } else if line.words.find_last_where(word => word.equals_no_case_ascii("starts")) is some(at) {
+    } else if starts_keyword(line) is some(at) {
       reader.read_starters(line, at)
     } else {
       reader.read_play(line)
@@ -24,6 +24,14 @@ pub fn parse(text: Str, book: Scorebook) -> Records {
   }
 
   reader.finish(book)
+}
+
+// Where a list of starters has its keyword. In a play, that word can only be part of a team's name.
+fn starts_keyword(line: Line) -> Size? {
+  last = line.words.size - 1
+  if line.has_keyword(last - 1, "for") or line.has_keyword(last, "out") { return none }
+  if stat_named(line.words[last].lower_ascii()) is not none { return none }
+  line.words.find_last_where(word => word.equals_no_case_ascii("starts"))
 }
 
 type Reader {

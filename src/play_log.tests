@@ -39,6 +39,19 @@ test "reads each kind of play, and adds a jersey that the scorebook lacks" {
   expect both.official_result() == game.Score { home: 4, away: 3 }
 }
 
+test "a team's name may have the word starts in it" {
+  plays = ["starts 4", "4 +2", "5 in for 4", "5 out"].map(play => "Fresh Starts {play}\n").join("")
+  both =
+    parse("Q1\nB starts 4\n{plays}", scorebook.parse("team Fresh Starts\n4 2\n5 -\nteam B\n4 -"))
+  expect both.quarters[0].plays == [
+    :starts(2),
+    :starts(0),
+    :credit(Credit { player: 0, stat: :two }),
+    :substitution(1, 0),
+    :leaves(1),
+  ]
+}
+
 test "the quarters have to be in order, and to match the scorebook's" {
   expect problem("") == "0: the scorebook has Q1, but the log doesn't"
   expect problem("Agila 4 +2") == "1: expected Q1 first"
