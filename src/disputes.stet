@@ -96,10 +96,6 @@ pub proof fn no_foul_out_changes_unmentioned(
       and find(records, quarters, limit) returns found {
     found.any(dispute => dispute is :foul_limit(named, _, _) and named == player)
   }
-
-  prove if is_out_in_version != is_out_in_scorebook {
-    rules.changes_foul_out(chosen, rules.scorebook(records), player, limit)
-  }
 }
 
 // Returns none if every version has the winner that the expected margin gives.

@@ -65,7 +65,6 @@ fn has_two_slips_in_a_play(logged: [Play], explanation: [Slip]) -> Bool {
 
   var counts = List.filled(logged.size, 0)
   for done, slip in explanation {
-    invariant counts.size == logged.size
     invariant every at in 0..logged.size {
       counts[at] == explanation[..done].count(other => slip_effects.is_about(other, at))
     }
@@ -86,7 +85,6 @@ fn corrected_plays(logged: [Play], explanation: [Slip]) -> List<Play> {
   var readings = List<Play?>()
   for play in logged { readings.push(play) }
   for done, slip in explanation {
-    invariant order.size == logged.size and readings.size == logged.size
     invariant every at in 0..logged.size {
       readings[at] == slip_effects.reading(logged, explanation[..done], at)
     }
@@ -148,9 +146,7 @@ fn corrected_sheet(roster: Roster, written: Sheet, explanation: [Slip]) -> Sheet
   claim slip_effects.is_corrected_sheet(result, roster, written, explanation)
 
   var sheet = written
-  for at, slip in explanation {
-    invariant slip_effects.is_corrected_sheet(sheet, roster, written, explanation[..at])
-
+  for slip in explanation {
     if slip is :book(mistake) {
       if mistake.written is some(credit) { enter(edit sheet, roster, mistake, credit, -1) }
       if mistake.actual is some(credit) { enter(edit sheet, roster, mistake, credit, 1) }

@@ -25,10 +25,13 @@ proof fn an_extreme_changes_foul_out(
   spec lowest = whole_game.lowest(quarters, figure)
   spec highest = whole_game.highest(quarters, figure)
   whole_game.extremes_are_versions(fouls, quarters, figure)
+
+  // The highest version will do, unless it's just what the scorebook has. Then the lowest will.
   prove whole_game.total(highest, figure) == possible.high
   if every at in 0..fouls.size {
     whole_game.value_in(highest[at], figure) == whole_game.value_in(written[at], figure)
   } {
+    // The scorebook is at the limit.
     prove whole_game.total(written, figure) == possible.high
     prove rules.changes_foul_out(lowest, written, player, limit)
   } else {

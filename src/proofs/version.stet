@@ -28,20 +28,13 @@ proof fn is_only_slip(explanation: [Slip], done: Int, position: Int) {
   require 0 <= done < explanation.size, slip_effects.is_about(explanation[done], position)
   require explanation.count(slip => slip_effects.is_about(slip, position)) <= 1
   claim every slip in explanation[..done] { not slip_effects.is_about(slip, position) }
-
-  prove explanation[..done + 1].count(slip => slip_effects.is_about(slip, position)) <= 1
-  prove explanation[..done].count(slip => slip_effects.is_about(slip, position)) == 0
 }
 
 proof fn log_is_left_alone(logged: [Play], explanation: [Slip]) {
   require explanation.all(slip => slip is :book(_) | :wrong_total(_))
   claim slip_effects.corrected_log(logged, explanation) == logged
 
-  prove every at in 0..logged.size { slip_effects.reading(logged, explanation, at) == logged[at] }
-  prove every at in 0..logged.size { slip_effects.missed_substitutions(explanation, at) == [] }
   prove every count in 0..=logged.size {
     slip_effects.first_places(logged, explanation, count) == logged[..count]
   }
-
-  prove slip_effects.with_missed_credits(logged, explanation) == logged
 }

@@ -54,8 +54,6 @@ pub proof fn extremes_give_the_range(
   claim is_range_of(range, quarters, figure)
 
   extremes_are_versions(values, quarters, figure)
-  prove total(lowest(quarters, figure), figure) == range.low
-  prove total(highest(quarters, figure), figure) == range.high
   prove every chosen: List<Sheet> {
     if is_version(chosen, quarters) { range.low <= total(chosen, figure) <= range.high }
   } by {
