@@ -62,20 +62,41 @@ all the smallest explanations agree. The truth may have taken more slips, and a 
 volunteers made alike can go unseen.
 
 ## What's proved, and what's tested
-**Checked on every run.** Each proposed version passes one check, and the program stops if the
-search offers one that doesn't. It's proved that in a version that passes:
+The proofs start from the two records as they were read, and from the explanations that the search
+offers. They cover the runs that finish.
+
+**Checked on every run.** Each explanation passes one check, and the program stops if the search
+offers one that doesn't. That a good one always passes is only tested. It's proved that in the
+version for each explanation:
 - no basket or foul is credited to someone on the bench
 - the players' points add up to each team's total
-- each player's points and fouls are exactly those in the corrected log.
+- each player's points and fouls are exactly those in the corrected log
+- the scorebook's figures and the log's plays differ from what was written by that explanation's
+  slips alone, and no logged play has two slips.
 
-**Proved.** The program never writes to a file. And given a figure's possible values in each quarter:
-- its range covers every combination of them, so an agreed figure is the same in all
-- if any combination changes the winner, or makes or breaks a tie, the winner is in doubt
-- a player's foul limit is in doubt, unless every combination matches the scorebook's fouls or
-  leaves the player under the limit, as the scorebook does.
+**Proved.** Here a version of the game is any choice of one version from each quarter.
+- The program never writes to a file. The report's first line has the sums of the scorebook's team
+  totals, whatever the log says and whatever is corrected.
+- Grouping explanations into versions loses none and adds none, and an explained quarter counts
+  toward the disputes and the box score with just those versions.
+- The winner is disputed if and only if some version changes it, or makes or breaks a tie. Overtime
+  is disputed if and only if some version isn't level before it.
+- A player's foul limit is disputed if and only if some version changes that player's fouls, and it
+  or the scorebook has the player at the limit.
+- Playing on past the limit, as NOTES.md defines it, is reported if and only if some explanation's
+  log has it, after some version of the earlier quarters.
+- An unexplained quarter is always a dispute, and both records as written count as its versions.
+- Each dispute gets its line in the report, and a ruling is called for just when there is one.
+- A range in a dispute or in a row of the box score runs from the lowest version to the highest. So
+  a cell has a single number if and only if every version agrees on it.
 
-**Only tested.** That the explanations are the smallest, and that none is left out, is compared with
-a brute-force model on 1,600 small quarters, and tried on 300 full-size ones with planted slips.
-Also only tested are reading the files, applying each slip, gathering the versions' values for the
-rules above, the disputes over overtime and playing on past the limit, and printing the report,
-including the official result.
+**Only tested.**
+- That the explanations are the smallest, are made of the slips listed above, and that none is left
+  out. The search is compared with a brute-force model on over 2,000 small quarters with two to
+  eight players, of which 200 are at four slips, with up to five players. It's also tried on 300
+  full-size quarters with planted slips.
+- Reading the files, the mixtures of the two records that an unexplained quarter allows for, the
+  wording of disputes and slips, the listing of each quarter's versions, laying out the box score's
+  rows, printing and the exit code. For these, 320 drawn games go through the whole command, at zero
+  to four slips. Each report is read back, its explanations are compared with the model's, and its
+  disputes and box score are worked out again from the versions that it prints.
