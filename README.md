@@ -18,7 +18,7 @@ That prints [sample/report.txt](sample/report.txt), which begins:
     - Foul limit of 5: Purok 3 #6 Dodong Cruz has 4 fouls in the scorebook, and 4 to 5 after corrections.
 
 `--max-slips N` sets the most slips to try in each quarter, from 0 to 4. The default is 3, which
-takes about a second at worst. With muddled lineups, 4 can take 15 seconds a quarter.
+takes about a second at worst. With muddled lineups, 4 can take half a minute a quarter.
 `--foul-limit N` is 5 by default. The exit code is 0 if there's nothing to rule on, 1 for a dispute
 or an unexplained quarter, 2 for a bad option or file, and 3 if the report couldn't be written.
 
