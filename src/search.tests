@@ -49,6 +49,14 @@ test "a substitution can be late, backwards, twice or for the wrong team" {
     .has([:misread(5, :substitution(2, 0))])
 }
 
+test "the basket beside a late or early substitution can have a slip of its own" {
+  figures = ["2", "2", "2"]
+  expect explanations(figures, "A 4 +2\nA 5 +2\nA 6 +3\nA 6 in for 4")
+    .has([:swapped_plays(5), :misread(5, credit(2, :two))])
+  expect explanations(figures, "A 5 +2\nA 6 in for 4\nA 4 +3\nA 6 +2\nA 5 out")
+    .has([:swapped_plays(4), :misread(5, credit(0, :two))])
+}
+
 test "gives up beyond the limit" {
   expect explanations(["0/3", "-", "-"], "", max_slips: 2) == []
   expect explanations(["0/3", "-", "-"], "", max_slips: 3).map(way => way.size) == [3, 3, 3, 3]
