@@ -81,6 +81,10 @@ fn Model.every_play(self) -> List<Play> {
   plays
 }
 
+pub fn Model.one_slip_from(self, play: Play) -> List<Play> {
+  @every_play().filter(other => @is_one_slip(play, other))
+}
+
 // Collects every possible reading of the log from `at` on that has at most `size` slips in all.
 // `is_swapped` means that the play at `at` has been put off until after the next one.
 fn Model.read_log(
@@ -109,7 +113,7 @@ fn Model.read_log(
 
   @read_log(so_far.then([play], []), if is_swapped { at + 2 } else { at + 1 }, size, edit readings)
   if is_swapped { return }
-  for actual in @every_play().filter(actual => @is_one_slip(play, actual)) {
+  for actual in @one_slip_from(play) {
     @read_log(so_far.then([actual], [:misread(at, actual)]), at + 1, size, edit readings)
   }
 

@@ -1,0 +1,156 @@
+// Has the volunteers record a quarter and slip as they go. The search and the model both work back
+// from the records, so they could overlook the same thing. This works forward from what happened.
+import random
+import ./drawn
+import ./game { Credit, Play, Quarter, Records, Roster, Score, Sheet, Team }
+import ./helpers { read_records }
+import ./model { Model, comparable }
+import ./replay
+import ./search
+import ./slips { BookSlip, Slip }
+
+type Volunteers {
+  rng: random.Rng,
+  roster: Roster,
+  truth: Quarter,
+  logged: List<Play> = [],
+  made: List<Slip> = [],
+}
+
+// What a play could be written as, with one slip. Nobody lists a starter twice.
+fn Volunteers.mistake_for(edit self, play: Play) -> Play? {
+  options = Model { members: @roster.members, quarter: @truth }.one_slip_from(play)
+    .filter(other => {
+      other is not :starts(_) or not (@truth.plays.has(other) or @logged.has(other))
+    })
+
+  @rng.choice(options)
+}
+
+fn Volunteers.log_play(edit self, play: Play, slip_chance: F64) {
+  if @rng.chance(slip_chance) and @mistake_for(play) is some(written) {
+    @made.push(:misread(@logged.size, play))
+    @logged.push(written)
+  } else {
+    @logged.push(play)
+  }
+}
+
+fn is_easily_misplaced(play: Play, neighbor: Play) -> Bool {
+  play is :substitution(_, _) | :leaves(_)
+    and neighbor is not :starts(_)
+    and play.players().any(player => neighbor.players().has(player))
+}
+
+fn Volunteers.keep_log(edit self) {
+  var rest = @truth.plays.reversed()
+  while rest.pop() is some(play) {
+    if rest.last() is some(next) and is_easily_misplaced(play, next) and @rng.chance(0.3) {
+      @made.push(:swapped_plays(@logged.size))
+      @log_play(next, 0.5)
+      @logged.push(play)
+      _ = rest.pop()
+    } else if rest.last() is some(next) and is_easily_misplaced(next, play) and @rng.chance(0.3) {
+      @made.push(:swapped_plays(@logged.size))
+      @logged.push(next)
+      @log_play(play, 0.5)
+      _ = rest.pop()
+    } else {
+      @log_in_order(play)
+    }
+  }
+}
+
+fn Volunteers.log_in_order(edit self, play: Play) {
+  match (play, @rng.below(20)) {
+    (:credit(credit), 0) => @made.push(:missed_credit(credit))
+    (:substitution(entering, leaving), 0 | 1) =>
+      @made.push(:missed_substitution(@logged.size, entering, leaving))
+    (_, 2) if play is not :starts(_) => {
+      @made.push(:extra_play(@logged.size))
+      @logged.append([play, play])
+    }
+    else => @log_play(play, 0.05)
+  }
+}
+
+fn Volunteers.keep_scorebook(edit self) -> Sheet {
+  var in_rows = List<Play>(), in_totals = List<Play>()
+
+  // Two slips in the totals could cancel out, and then there'd be no sign of either.
+  var may_spoil_totals = true
+  for play in copy @truth.plays {
+    :credit(credit) = play else continue
+    slip = @book_slip(credit) else {
+      in_rows.push(play)
+      in_totals.push(play)
+      continue
+    }
+
+    marks = [if slip.actual is none { credit } else { none }, slip.written].filter_map(
+      mark => Play.credit(try mark)
+    )
+    is_in_total = not (may_spoil_totals and @score(marks) != @score([play]) and @rng.chance(0.5))
+    if not is_in_total { may_spoil_totals = false }
+    in_rows.extend(marks)
+    in_totals.append(if is_in_total { marks } else { [play].list() })
+    @made.push(:book(BookSlip { ..slip, is_in_total }))
+  }
+
+  var totals = @score(in_totals)
+  if may_spoil_totals and @rng.chance(0.1) {
+    team = Team.all[@rng.below(2)]
+    totals.add(team, 1 + @rng.below(3))
+    @made.push(:wrong_total(team))
+  }
+
+  Sheet { rows: replay.tally(in_rows, @roster.members.size), totals }
+}
+
+fn Volunteers.book_slip(edit self, credit: Credit) -> BookSlip? {
+  match @rng.below(25) {
+    0 => BookSlip { actual: credit, written: none }
+    1 => BookSlip { actual: none, written: credit }
+    2..=4 => {
+      :credit(written) = try @mistake_for(:credit(credit)) else panic("a credit stays a credit")
+      BookSlip { actual: credit, written }
+    }
+    else => none
+  }
+}
+
+fn Volunteers.score(self, plays: [Play]) -> Score {
+  replay.add_up(@roster, replay.tally(plays, @roster.members.size))
+}
+
+// The two records, as the program reads them from the volunteers' files.
+fn Volunteers.hand_in(edit self) -> Records {
+  @keep_log()
+  sheet = @keep_scorebook()
+  written = Records { roster: @roster, quarters: [Quarter { ..@truth, plays: @logged, sheet }] }
+  read_records(drawn.scorebook(written), drawn.log(written))
+}
+
+test "the slips that were really made are shown, unless fewer would do" {
+  set_time_limit(120s)
+  player_count = each(3, 5, 8)
+  var rng = random.new(player_count), shown = List.filled(5, 0)
+  for _ in 0..1000 {
+    roster = drawn.roster(edit rng, player_count)
+    truth = drawn.quarter(edit rng, roster, max_plays: 20, mistakes: 0)
+    var volunteers = Volunteers { rng: random.new(rng.below(1 << 32)), roster, truth }
+    records = volunteers.hand_in()
+    made = volunteers.made
+    if made.size > 4 { continue }
+
+    found = search.smallest_explanations(records.roster, records.quarters[0], made.size)
+    expect not found.is_empty()
+    if found[0].size == made.size {
+      expect comparable(found).has_all(comparable([made]))
+      shown[made.size] += 1
+    }
+  }
+
+  // Fewer slips mustn't do so often that the test means nothing.
+  expect shown.all(count => count >= 10)
+}
