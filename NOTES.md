@@ -22,7 +22,8 @@
 ## Other rules that a user would notice
 - Each quarter is explained by itself. A basket entered under the wrong quarter is a slip in each.
 - A play has at most one slip in each record. One with both the wrong jersey and the wrong value
-  shows as an extra play and a missed one.
+  shows as an extra play and a missed one. The wrong order is a slip in the substitution alone, so
+  the play beside it may have been misread too.
 - A foul, like a basket, needs its player on the court. Leave a bench's technical fouls out of both
   records.
 - A missed substitution is shown before the first play that needs it. It may have been earlier.

@@ -72,7 +72,7 @@ version for each explanation:
 - the players' points add up to each team's total
 - each player's points and fouls are exactly those in the corrected log
 - the scorebook's figures and the log's plays differ from what was written by that explanation's
-  slips alone, and no logged play has two slips.
+  slips alone, and no logged play is read in two ways or moved twice.
 
 **Proved.** Here a version of the game is any choice of one version from each quarter.
 - The program never writes to a file. The report's first line has the sums of the scorebook's team

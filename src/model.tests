@@ -86,14 +86,14 @@ pub fn Model.one_slip_from(self, play: Play) -> List<Play> {
 }
 
 // Collects every possible reading of the log from `at` on that has at most `size` slips in all.
-// `is_swapped` means that the play at `at` has been put off until after the next one.
+// If the play at `at` has been put off until after the next one, `put_off` is what it really was.
 fn Model.read_log(
   self,
   so_far: Reading,
   at: Size,
   size: Int,
   edit readings: List<Reading>,
-  is_swapped: Bool = false,
+  put_off: Play? = none,
 ) {
   if so_far.slips.size > size or not is_possible(so_far.plays) { return }
   logged = @quarter.plays
@@ -101,7 +101,7 @@ fn Model.read_log(
     for play in @every_play() {
       if play is :substitution(entering, leaving) and @is_wrong_jersey(entering, leaving) {
         missed = so_far.then([play], [:missed_substitution(0, entering, leaving)])
-        @read_log(missed, at, size, edit readings, is_swapped)
+        @read_log(missed, at, size, edit readings, put_off)
       }
     }
   }
@@ -111,19 +111,38 @@ fn Model.read_log(
     return
   }
 
-  @read_log(so_far.then([play], []), if is_swapped { at + 2 } else { at + 1 }, size, edit readings)
-  if is_swapped { return }
-  for actual in @one_slip_from(play) {
-    @read_log(so_far.then([actual], [:misread(at, actual)]), at + 1, size, edit readings)
+  if put_off is some(actual) {
+    @read_log(so_far.then([actual], []), at + 2, size, edit readings)
+    return
+  }
+
+  for (actual, slips) in @meanings(at) {
+    @read_log(so_far.then([actual], slips), at + 1, size, edit readings)
   }
 
   if play is :starts(_) { return }
   @read_log(so_far.then([], [:extra_play(at)]), at + 1, size, edit readings)
-  if logged.get(at + 1) is some(next)
-      and (play is not :credit(_) or next is not :credit(_))
-      and @players().any(player => names(play, player) and names(next, player)) {
-    @read_log(so_far.then([next], [:swapped_plays(at)]), at, size, edit readings, is_swapped: true)
+  if at + 1 == logged.size or so_far.slips.size == size { return }
+  next_meanings = @meanings(at + 1)
+  for (first, first_slips) in @meanings(at) {
+    for (second, second_slips) in next_meanings {
+      // One of the two has to be a substitution with no other slip.
+      has_substitution = (first is not :credit(_) and first_slips.is_empty())
+        or (second is not :credit(_) and second_slips.is_empty())
+      if has_substitution and @players().any(who => names(first, who) and names(second, who)) {
+        swapped = so_far.then([second], first_slips + second_slips + [Slip.swapped_plays(at)])
+        @read_log(swapped, at, size, edit readings, put_off: first)
+      }
+    }
   }
+}
+
+// What a logged play may really have been, and the slip that this takes, if any.
+fn Model.meanings(self, at: Size) -> List<(Play, List<Slip>)> {
+  play = @quarter.plays[at]
+  var found: List<(Play, List<Slip>)> = [(play, [])]
+  for actual in @one_slip_from(play) { found.push((actual, [:misread(at, actual)])) }
+  found
 }
 
 fn Model.add_missed_credits(

@@ -7,7 +7,7 @@ import ./balance { Balance }
 import ./book_search { BookSearch }
 import ./game { Credit, Play, Player, Quarter, Roster }
 import ./replay { Conflict, Court }
-import ./slips { Slip }
+import ./slips { Slip, may_be_misplaced }
 
 // Returns no explanations if it would take more than `max_slips`, and one empty explanation if the
 // records already agree.
@@ -72,26 +72,47 @@ fn Search.replay_from(edit self, lineup: Court, start: Size, first_open: Size, b
 
 fn Search.try_corrections(edit self, court: Court, position: Size, budget_after: Int) {
   logged = @entries[position].play
-  @count(logged, -1)
   for index in 0..@misreadings[position].size {
     actual = @misreadings[position][index]
-    @count(actual, 1)
-    @entries[position].play = actual
+    @read_as(position, actual)
     @follow(:misread(position, actual), court, position, position + 1, budget_after)
-    @count(actual, -1)
   }
 
-  @entries[position].play = logged
-  if logged is not :starts(_) {
-    @follow(:extra_play(position), court, position + 1, position + 1, budget_after)
-  }
+  @read_as(position, logged)
+  if logged is :starts(_) { return }
 
+  @count(logged, -1)
+  @follow(:extra_play(position), court, position + 1, position + 1, budget_after)
   @count(logged, 1)
-  if position + 1 < @entries.size and slips.may_be_swapped(logged, @entries[position + 1].play) {
-    @entries.swap(position, position + 1)
-    @follow(:swapped_plays(position), court, position, position + 2, budget_after)
-    @entries.swap(position, position + 1)
+
+  next = @entries.get(position + 1)?.play else return
+  if logged is not :credit(_) or next is not :credit(_) { @try_swap(court, position, budget_after) }
+}
+
+// The wrong order is the substitution's slip, so the other play may still have one of its own.
+fn Search.try_swap(edit self, court: Court, position: Size, budget_after: Int) {
+  (first, second) = (@entries[position], @entries[position + 1])
+  @entries.swap(position, position + 1)
+  @chosen.push(:swapped_plays(position))
+  if may_be_misplaced(first.play, second.play) or may_be_misplaced(second.play, first.play) {
+    @replay_from(court, position, position + 2, budget_after)
   }
+
+  if budget_after > 0 {
+    for (misplaced, neighbor, place) in [(first, second, position), (second, first, position + 1)] {
+      for actual in @misreadings[neighbor.at].filter(
+        play => may_be_misplaced(misplaced.play, play)
+      ) {
+        @read_as(place, actual)
+        @follow(:misread(neighbor.at, actual), court, position, position + 2, budget_after - 1)
+      }
+
+      @read_as(place, neighbor.play)
+    }
+  }
+
+  _ = @chosen.pop()
+  @entries.swap(position, position + 1)
 }
 
 // A missed substitution is only tried just before the play that needs it. Any earlier moment would
@@ -140,6 +161,12 @@ fn Search.finish(edit self, court: Court, first_credit: Size, budget: Int) {
 
     @balance.add_logged(credit, -1)
   }
+}
+
+fn Search.read_as(edit self, position: Size, play: Play) {
+  @count(@entries[position].play, -1)
+  @entries[position].play = play
+  @count(play, 1)
 }
 
 fn Search.count(edit self, play: Play, times: Int) {

@@ -117,15 +117,22 @@ pub spec fn with_missed_credits(plays: [Play], explanation: [Slip]) -> [Play] {
   others[..entrance + 1] + [Play.credit(credit)] + others[entrance + 1..]
 }
 
-pub spec fn is_about(slip: Slip, position: Int) -> Bool {
+pub spec fn changes_reading(slip: Slip, position: Int) -> Bool {
+  slip is :misread(at, _) | :extra_play(at) and position == at
+}
+
+pub spec fn changes_place(slip: Slip, position: Int) -> Bool {
   match slip {
-    :misread(at, _) | :extra_play(at) => position == at
+    :extra_play(at) => position == at
     :swapped_plays(at) => position == at or position == at + 1
-    :missed_substitution(_, _, _) | :missed_credit(_) | :book(_) | :wrong_total(_) => false
+    else => false
   }
 }
 
-// So that no listed slip can undo or overwrite another.
-pub spec fn has_one_slip_per_play(logged: [Play], explanation: [Slip]) -> Bool {
-  every position in 0..logged.size { explanation.count(slip => is_about(slip, position)) <= 1 }
+// No play is read in two ways or moved twice, so no listed slip can undo or overwrite another.
+pub spec fn has_no_clash(logged: [Play], explanation: [Slip]) -> Bool {
+  every position in 0..logged.size {
+    explanation.count(slip => changes_reading(slip, position)) <= 1
+      and explanation.count(slip => changes_place(slip, position)) <= 1
+  }
 }

@@ -68,7 +68,7 @@ pub fn misreadings(roster: Roster, play: Play) -> List<Play> {
 }
 
 // A substitution is easily logged just before or after a play by one of its own players.
-pub fn may_be_swapped(first: Play, second: Play) -> Bool {
-  if first is :starts(_) or (first is :credit(_) and second is :credit(_)) { return false }
-  first.players().any(player => second.players().has(player))
+pub fn may_be_misplaced(play: Play, neighbor: Play) -> Bool {
+  play is :substitution(_, _) | :leaves(_)
+    and play.players().any(player => neighbor.players().has(player))
 }

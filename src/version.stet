@@ -30,7 +30,7 @@ pub fn correct(roster: Roster, quarter: Quarter, explanation: [Slip]) -> Version
 
   // It differs from the log by the listed slips alone.
   claim if result is some(proposed) {
-    slip_effects.has_one_slip_per_play(quarter.plays, explanation)
+    slip_effects.has_no_clash(quarter.plays, explanation)
       and proposed.plays == slip_effects.corrected_log(quarter.plays, explanation)
   }
 
@@ -46,7 +46,7 @@ pub fn correct(roster: Roster, quarter: Quarter, explanation: [Slip]) -> Version
     proposed.sheet == quarter.sheet
   }
 
-  if has_two_slips_in_a_play(quarter.plays, explanation) { return none }
+  if has_clashing_slips(quarter.plays, explanation) { return none }
   plays = try with_missed_credits(corrected_plays(quarter.plays, explanation), explanation)
   proof if explanation.all(slip => slip is :book(_) | :wrong_total(_)) {
     log_is_left_alone(quarter.plays, explanation)
@@ -60,25 +60,30 @@ pub fn correct(roster: Roster, quarter: Quarter, explanation: [Slip]) -> Version
   Version { plays, sheet }
 }
 
-fn has_two_slips_in_a_play(logged: [Play], explanation: [Slip]) -> Bool {
-  claim result == not slip_effects.has_one_slip_per_play(logged, explanation)
+fn has_clashing_slips(logged: [Play], explanation: [Slip]) -> Bool {
+  claim result == not slip_effects.has_no_clash(logged, explanation)
 
-  var counts = List.filled(logged.size, 0)
+  var readings = List.filled(logged.size, 0), moves = List.filled(logged.size, 0)
   for done, slip in explanation {
     invariant every at in 0..logged.size {
-      counts[at] == explanation[..done].count(other => slip_effects.is_about(other, at))
+      readings[at] == explanation[..done].count(other => slip_effects.changes_reading(other, at))
     }
 
-    if slip is :misread(at, _) | :extra_play(at) | :swapped_plays(at) { counts[at] += 1 }
-    if slip is :swapped_plays(at) { counts[at + 1] += 1 }
+    invariant every at in 0..logged.size {
+      moves[at] == explanation[..done].count(other => slip_effects.changes_place(other, at))
+    }
+
+    if slip is :misread(at, _) | :extra_play(at) { readings[at] += 1 }
+    if slip is :extra_play(at) | :swapped_plays(at) { moves[at] += 1 }
+    if slip is :swapped_plays(at) { moves[at + 1] += 1 }
   }
 
-  counts.any(count => count > 1)
+  readings.any(count => count > 1) or moves.any(count => count > 1)
 }
 
 // Corrects all of the log's slips but the missed baskets and fouls.
 fn corrected_plays(logged: [Play], explanation: [Slip]) -> List<Play> {
-  proved require slip_effects.has_one_slip_per_play(logged, explanation)
+  proved require slip_effects.has_no_clash(logged, explanation)
   claim result == slip_effects.first_places(logged, explanation, logged.size)
 
   var order = List.filled_by(logged.size, at => at)

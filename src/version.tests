@@ -46,11 +46,18 @@ test "the scorebook can't have missed a play that didn't happen" {
   expect corrected("4 -\n5 -\n6 -", "A 4 +2\nA 4 +2", [missed, missed]) is not none
 }
 
-test "a play can't have two slips, since one would hide the other" {
+test "one slip can't hide or undo another" {
   book = "4 2\n5 -\n6 -"
   moved: Slip = :misread(3, credit(0, :two))
   expect corrected(book, "A 5 +2", [:extra_play(3), moved]) is none
   expect corrected(book, "A 5 +2", [:misread(3, credit(2, :three)), moved]) is none
   expect corrected(book, "A 4 +2\nA 4 out", [:swapped_plays(3), :swapped_plays(3)]) is none
   expect corrected(book, "A 4 +2\nA 4 out", [:swapped_plays(3), :extra_play(4)]) is none
+}
+
+test "a play that changes places can still be misread" {
+  expect corrected("4 -\n5 -\n6 2", "A 6 +3\nA 6 in for 4", [
+    :swapped_plays(3),
+    :misread(3, credit(2, :two)),
+  ]) is some(proposed) and proposed.plays[3..] == [:substitution(2, 0), credit(2, :two)]
 }

@@ -1,7 +1,7 @@
 part of version
 
 proof fn swap_moves_two_plays(logged: [Play], explanation: [Slip], done: Int, at: Int) {
-  require slip_effects.has_one_slip_per_play(logged, explanation)
+  require slip_effects.has_no_clash(logged, explanation)
   require 0 <= done < explanation.size, 0 <= at, at + 1 < logged.size
   require explanation[done] is :swapped_plays(first) and first == at
 
@@ -20,14 +20,14 @@ proof fn swap_moves_two_plays(logged: [Play], explanation: [Slip], done: Int, at
       }
   }
 
-  is_only_slip(explanation, done, at)
-  is_only_slip(explanation, done, at + 1)
+  is_only_move(explanation, done, at)
+  is_only_move(explanation, done, at + 1)
 }
 
-proof fn is_only_slip(explanation: [Slip], done: Int, position: Int) {
-  require 0 <= done < explanation.size, slip_effects.is_about(explanation[done], position)
-  require explanation.count(slip => slip_effects.is_about(slip, position)) <= 1
-  claim every slip in explanation[..done] { not slip_effects.is_about(slip, position) }
+proof fn is_only_move(explanation: [Slip], done: Int, position: Int) {
+  require 0 <= done < explanation.size, slip_effects.changes_place(explanation[done], position)
+  require explanation.count(slip => slip_effects.changes_place(slip, position)) <= 1
+  claim every slip in explanation[..done] { not slip_effects.changes_place(slip, position) }
 }
 
 proof fn log_is_left_alone(logged: [Play], explanation: [Slip]) {
