@@ -57,3 +57,10 @@ test "lists a slip's alternatives together" {
         Slip 2: log, missed play: "B 4 foul"
     """)
 }
+
+test "a team with no total line has its players' sum, even if the other team's total stands" {
+  book = "team A\n4 -\ntotal 2\nteam B\n4 2"
+  printed = report_on(book, "Q1\nA starts 4\nB starts 4\nA 4 +2")
+  expect printed.contains("1 slip can explain it, in 1 way, giving 1 version.")
+  expect printed.contains("Version 1: A 2, B 0")
+}
