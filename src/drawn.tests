@@ -108,7 +108,7 @@ pub fn records(edit rng: random.Rng, player_count: Size, max_mistakes: Size) -> 
   Records { roster: squads, quarters }
 }
 
-// The totals are left out if they add up, and so is a last player who can be left to the log.
+// A team's totals are left out if they add up, and so is a last player who can be left to the log.
 pub fn scorebook(drawn: Records) -> Text {
   members = drawn.roster.members
   sheets = drawn.quarters.map(each_quarter => each_quarter.sheet)
@@ -121,12 +121,19 @@ pub fn scorebook(drawn: Records) -> Text {
       text.add("{members[player].jersey} {figures.join(" ")}\n")
     }
 
-    if sheets.any(sheet => sheet.totals != replay.add_up(drawn.roster, sheet.rows)) {
+    if not always_adds_up(drawn.roster, drawn.quarters, team) {
       text.add("total {sheets.map(sheet => "{sheet.totals.of_team(team)}").join(" ")}\n")
     }
   }
 
   text
+}
+
+fn always_adds_up(squads: Roster, quarters: [Quarter], team: Team) -> Bool {
+  quarters.all(each_quarter => {
+    sheet = each_quarter.sheet
+    sheet.totals.of_team(team) == replay.add_up(squads, sheet.rows).of_team(team)
+  })
 }
 
 fn can_be_left_to_log(drawn: Records, player: Player) -> Bool {

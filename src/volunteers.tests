@@ -75,6 +75,7 @@ fn Volunteers.log_in_order(edit self, play: Play) {
 }
 
 fn Volunteers.keep_scorebook(edit self) -> Sheet {
+  teams_with_totals = Team.all.filter(_ => @rng.chance(0.6))
   var in_rows = List<Play>(), in_totals = List<Play>()
 
   // Two slips in the totals could cancel out, and then there'd be no sign of either.
@@ -90,16 +91,20 @@ fn Volunteers.keep_scorebook(edit self) -> Sheet {
     marks = [if slip.actual is none { credit } else { none }, slip.written].filter_map(
       mark => Play.credit(try mark)
     )
-    is_in_total = not (may_spoil_totals and @score(marks) != @score([play]) and @rng.chance(0.5))
+    changes_total = teams_with_totals.any(team => @points(marks, team) != @points([play], team))
+    is_in_total = not (may_spoil_totals and changes_total and @rng.chance(0.5))
     if not is_in_total { may_spoil_totals = false }
     in_rows.extend(marks)
     in_totals.append(if is_in_total { marks } else { [play].list() })
     @made.push(:book(BookSlip { ..slip, is_in_total }))
   }
 
-  var totals = @score(in_totals)
-  if may_spoil_totals and @rng.chance(0.1) {
-    team = Team.all[@rng.below(2)]
+  var totals = Score {}
+  for team in Team.all {
+    totals.add(team, @points(if teams_with_totals.has(team) { in_totals } else { in_rows }, team))
+  }
+
+  if may_spoil_totals and @rng.chance(0.1) and @rng.choice(teams_with_totals) is some(team) {
     totals.add(team, 1 + @rng.below(3))
     @made.push(:wrong_total(team))
   }
@@ -119,8 +124,8 @@ fn Volunteers.book_slip(edit self, credit: Credit) -> BookSlip? {
   }
 }
 
-fn Volunteers.score(self, plays: [Play]) -> Score {
-  replay.add_up(@roster, replay.tally(plays, @roster.members.size))
+fn Volunteers.points(self, plays: [Play], team: Team) -> Int {
+  replay.add_up(@roster, replay.tally(plays, @roster.members.size)).of_team(team)
 }
 
 // The two records, as the program reads them from the volunteers' files.
