@@ -11,7 +11,7 @@ pub type BookSearch {
   by_figure: Map<Figure, List<Size>> = Map(),  // the candidates that change each figure
 }
 
-pub fn BookSearch.new(roster: Roster, as_written: Balance) -> BookSearch {
+pub fn BookSearch.new(roster: Roster, as_written: Balance, summed_teams: [Team]) -> BookSearch {
   var search = BookSearch {}
   miscounted = Team.all.filter(team => as_written.total_gap(team) != 0)
   for mistake in every_book_slip(roster) {
@@ -19,7 +19,8 @@ pub fn BookSearch.new(roster: Roster, as_written: Balance) -> BookSearch {
     for (side, sign) in [(mistake.actual, -1), (mistake.written, 1)] {
       credit = side else continue
       figures.push_unique(figure_of(credit))
-      total_change.add(roster.members[credit.player].team, sign * credit.stat.points)
+      team = roster.members[credit.player].team
+      if not summed_teams.has(team) { total_change.add(team, sign * credit.stat.points) }
     }
 
     search.add(Candidate { slip: :book(mistake), total_change: Score {} }, figures)

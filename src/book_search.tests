@@ -6,7 +6,8 @@ fn ways(figures: Str, plays: Str, budget: Int) -> List<List<Slip>> {
   records = read_records("team A\n{figures}", "Q1\nA starts 4 5\nB starts 4\n{plays}")
   var balance = Balance(records.roster, records.quarters[0])
   var chosen = List<Slip>(), found = List<List<Slip>>()
-  BookSearch(records.roster, balance).settle(edit balance, edit chosen, budget, edit found)
+  search = BookSearch(records.roster, balance, records.quarters[0].summed_teams)
+  search.settle(edit balance, edit chosen, budget, edit found)
   expect balance == Balance(records.roster, records.quarters[0]) and chosen.is_empty()
   found
 }

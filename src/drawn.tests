@@ -105,10 +105,19 @@ pub fn records(edit rng: random.Rng, player_count: Size, max_mistakes: Size) -> 
     quarters.push(next)
   }
 
+  summed_teams = Team.all.filter(team => always_adds_up(squads, quarters, team) and rng.chance(0.5))
+  for edit each_quarter in quarters { each_quarter.summed_teams = summed_teams }
   Records { roster: squads, quarters }
 }
 
-// A team's totals are left out if they add up, and so is a last player who can be left to the log.
+fn always_adds_up(squads: Roster, quarters: [Quarter], team: Team) -> Bool {
+  quarters.all(each_quarter => {
+    sheet = each_quarter.sheet
+    sheet.totals.of_team(team) == replay.add_up(squads, sheet.rows).of_team(team)
+  })
+}
+
+// The last player is left out, if the log can supply that jersey.
 pub fn scorebook(drawn: Records) -> Text {
   members = drawn.roster.members
   sheets = drawn.quarters.map(each_quarter => each_quarter.sheet)
@@ -121,19 +130,12 @@ pub fn scorebook(drawn: Records) -> Text {
       text.add("{members[player].jersey} {figures.join(" ")}\n")
     }
 
-    if not always_adds_up(drawn.roster, drawn.quarters, team) {
+    if not drawn.quarters[0].summed_teams.has(team) {
       text.add("total {sheets.map(sheet => "{sheet.totals.of_team(team)}").join(" ")}\n")
     }
   }
 
   text
-}
-
-fn always_adds_up(squads: Roster, quarters: [Quarter], team: Team) -> Bool {
-  quarters.all(each_quarter => {
-    sheet = each_quarter.sheet
-    sheet.totals.of_team(team) == replay.add_up(squads, sheet.rows).of_team(team)
-  })
 }
 
 fn can_be_left_to_log(drawn: Records, player: Player) -> Bool {

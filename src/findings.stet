@@ -25,7 +25,7 @@ pub type Finding {
 // These slips, and no other change, bring both records to this sheet without breaking a rule.
 spec fn leads_to(explanation: [Slip], sheet: Sheet, roster: Roster, quarter: Quarter) -> Bool {
   plays = slip_effects.corrected_log(quarter.plays, explanation)
-  slip_effects.is_corrected_sheet(sheet, roster, quarter.sheet, explanation)
+  slip_effects.is_corrected_sheet(sheet, roster, quarter, explanation)
     and replay.never_credits_the_bench(plays)
     and sheet.totals.home == replay.sum_of_players(roster, sheet.rows, :home)
     and sheet.totals.away == replay.sum_of_players(roster, sheet.rows, :away)

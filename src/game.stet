@@ -108,8 +108,13 @@ pub fn Play.entering(self) -> Player? {
   }
 }
 
-// What the two volunteers wrote about one quarter. `line_numbers` has each play's line in the log.
-pub data Quarter { plays: List<Play>, line_numbers: List<Int>, sheet: Sheet }
+// What the two volunteers wrote about one quarter.
+pub data Quarter {
+  plays: List<Play>,
+  line_numbers: List<Int>,  // each play's line in the log
+  sheet: Sheet,
+  summed_teams: List<Team> = [],  // those with no total line, whose total always follows their rows
+}
 
 // The scorebook and the log, as they were written.
 pub data Records { roster: Roster, quarters: List<Quarter> }

@@ -133,7 +133,7 @@ test "a drawn game's report has the model's explanations, and just what follows 
     "",
     "",
     () => for _ in 0..40 {
-      records = drawn.records(edit rng, player_count, max_mistakes: max_slips + 1)
+      records = drawn.records(edit rng, player_count, max_mistakes: max(2 * max_slips, 1))
       write_file("book", drawn.scorebook(records))
       write_file("log", drawn.log(records))
       foul_limit = 1 + rng.below(4)

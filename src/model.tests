@@ -232,7 +232,9 @@ fn Model.column_error(self, team: Team) -> Int {
   total - @players().filter(who => @members[who].team == team).sum(who => sheet.rows[who].points)
 }
 
+// What correcting the slip adds to a column that has a written total.
 fn Model.team_gain(self, mistake: BookSlip, team: Team) -> Int {
+  if @quarter.summed_teams.has(team) { return 0 }
   @team_points(mistake.actual, team) - @team_points(mistake.written, team)
 }
 

@@ -45,7 +45,7 @@ fn Reader.read_heading(edit self, line: Line, book: Scorebook) {
   if not line.has_keyword(0, name) { fail line.error("expected {name} or a play") }
   sheet = book.sheets.get(@quarters.size) else fail line.error("the scorebook has no {name}")
   if not @quarters.is_empty() { @check_starters(line.number) }
-  @quarters.push(Quarter { plays: [], line_numbers: [], sheet })
+  @quarters.push(Quarter { plays: [], line_numbers: [], sheet, summed_teams: book.summed_teams })
   @teams_started.clear()
 }
 

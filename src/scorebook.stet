@@ -3,7 +3,8 @@ import unicode
 import ./game { Member, Roster, Row, Score, Sheet, Team }
 import ./source { InputError, Line }
 
-pub data Scorebook { roster: Roster, sheets: List<Sheet> }
+// `summed_teams` have no total line, so their totals in the sheets are the sums of their rows.
+pub data Scorebook { roster: Roster, sheets: List<Sheet>, summed_teams: List<Team> }
 
 pub fn parse(text: Str) -> Scorebook {
   var reader = Reader {}
@@ -96,16 +97,15 @@ fn Reader.finish(self) -> Scorebook {
     fail InputError { line: none, message: "expected two teams, each with its players" }
   }
 
+  summed_teams = Team.all.filter(team => not @teams_with_totals.has(team))
   var sheets = @sheets
   for edit sheet in sheets {
     for player, member in @roster.members {
-      if not @teams_with_totals.has(member.team) {
-        sheet.totals.add(member.team, sheet.rows[player].points)
-      }
+      if summed_teams.has(member.team) { sheet.totals.add(member.team, sheet.rows[player].points) }
     }
   }
 
-  Scorebook { roster: @roster, sheets }
+  Scorebook { roster: @roster, sheets, summed_teams }
 }
 
 // The player's name ends at the first such word.

@@ -42,7 +42,7 @@ fn Search.new(roster: Roster, quarter: Quarter) -> Search {
     roster,
     credits: slips.every_credit(roster),
     misreadings: quarter.plays.map(play => slips.misreadings(roster, play)),
-    book: BookSearch(roster, balance),
+    book: BookSearch(roster, balance, quarter.summed_teams),
     entries: List.filled_by(quarter.plays.size, at => Entry { at, play: quarter.plays[at] }),
     balance,
   }

@@ -1,6 +1,6 @@
 // What a set of slips says about the two records. Only claims use this module, so that a mistake in
 // the code that applies the slips can't be in here too.
-import ./game { Credit, Play, Roster, Sheet, Team }
+import ./game { Credit, Play, Quarter, Roster, Sheet, Team }
 import ./replay
 import ./slips { Slip }
 
@@ -8,14 +8,15 @@ import ./slips { Slip }
 pub spec fn is_corrected_sheet(
   proposed: Sheet,
   roster: Roster,
-  written: Sheet,
+  quarter: Quarter,
   explanation: [Slip],
 ) -> Bool {
+  written = quarter.sheet
   proposed.rows.size == written.rows.size
     and proposed.totals.home
-      == written.totals.home + explanation.sum(slip => total_change(slip, roster, written, :home))
+      == written.totals.home + explanation.sum(slip => total_change(slip, roster, quarter, :home))
     and proposed.totals.away
-      == written.totals.away + explanation.sum(slip => total_change(slip, roster, written, :away))
+      == written.totals.away + explanation.sum(slip => total_change(slip, roster, quarter, :away))
     and every player, row in proposed.rows {
       row.points
           == written.rows[player].points + explanation.sum(slip => points_change(slip, player))
@@ -34,9 +35,10 @@ spec fn fouls_change(slip: Slip, player: Int) -> Int {
   fouls_for(mistake.actual, player) - fouls_for(mistake.written, player)
 }
 
-spec fn total_change(slip: Slip, roster: Roster, written: Sheet, team: Team) -> Int {
+spec fn total_change(slip: Slip, roster: Roster, quarter: Quarter, team: Team) -> Int {
+  written = quarter.sheet
   match slip {
-    :book(mistake) if mistake.is_in_total =>
+    :book(mistake) if mistake.is_in_total or quarter.summed_teams.has(team) =>
       team_points_for(mistake.actual, roster, team) - team_points_for(mistake.written, roster, team)
     :wrong_total(miscounted) if miscounted == team => replay.sum_of_players(
       roster, written.rows, team,

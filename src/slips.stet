@@ -16,7 +16,7 @@ pub type Slip =
 pub data BookSlip {
   actual: Credit?,
   written: Credit?,
-  is_in_total: Bool = true,  // false if the slip is only in the players' rows
+  is_in_total: Bool = true,  // false if the slip is in no total that the volunteer wrote
 }
 
 pub fn every_credit(roster: Roster) -> List<Credit> {

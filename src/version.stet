@@ -25,7 +25,7 @@ pub fn correct(roster: Roster, quarter: Quarter, explanation: [Slip]) -> Version
 
   // It differs from the scorebook by the listed slips alone.
   claim if result is some(proposed) {
-    slip_effects.is_corrected_sheet(proposed.sheet, roster, quarter.sheet, explanation)
+    slip_effects.is_corrected_sheet(proposed.sheet, roster, quarter, explanation)
   }
 
   // It differs from the log by the listed slips alone.
@@ -52,7 +52,7 @@ pub fn correct(roster: Roster, quarter: Quarter, explanation: [Slip]) -> Version
     log_is_left_alone(quarter.plays, explanation)
   }
 
-  sheet = corrected_sheet(roster, quarter.sheet, explanation)
+  sheet = corrected_sheet(roster, quarter, explanation)
   if not replay.conflicts(plays, roster.members.size).is_empty() { return none }
   if sheet.rows != replay.tally(plays, roster.members.size) { return none }
   if sheet.totals != replay.add_up(roster, sheet.rows) { return none }
@@ -147,14 +147,15 @@ fn with_missed_credits(take plays: List<Play>, explanation: [Slip]) -> List<Play
   plays
 }
 
-fn corrected_sheet(roster: Roster, written: Sheet, explanation: [Slip]) -> Sheet {
-  claim slip_effects.is_corrected_sheet(result, roster, written, explanation)
+fn corrected_sheet(roster: Roster, quarter: Quarter, explanation: [Slip]) -> Sheet {
+  claim slip_effects.is_corrected_sheet(result, roster, quarter, explanation)
 
+  written = quarter.sheet
   var sheet = written
   for slip in explanation {
     if slip is :book(mistake) {
-      if mistake.written is some(credit) { enter(edit sheet, roster, mistake, credit, -1) }
-      if mistake.actual is some(credit) { enter(edit sheet, roster, mistake, credit, 1) }
+      if mistake.written is some(credit) { enter(edit sheet, roster, quarter, mistake, credit, -1) }
+      if mistake.actual is some(credit) { enter(edit sheet, roster, quarter, mistake, credit, 1) }
     } else if slip is :wrong_total(team) {
       sum = replay.add_up(roster, written.rows).of_team(team)
       sheet.totals.add(team, sum - written.totals.of_team(team))
@@ -164,11 +165,18 @@ fn corrected_sheet(roster: Roster, written: Sheet, explanation: [Slip]) -> Sheet
   sheet
 }
 
-fn enter(edit sheet: Sheet, roster: Roster, mistake: BookSlip, credit: Credit, sign: Int) {
-  points = sign * credit.stat.points
+fn enter(
+  edit sheet: Sheet,
+  roster: Roster,
+  quarter: Quarter,
+  mistake: BookSlip,
+  credit: Credit,
+  sign: Int,
+) {
+  (team, points) = (roster.members[credit.player].team, sign * credit.stat.points)
   sheet.rows[credit.player].points += points
   sheet.rows[credit.player].fouls += sign * credit.stat.fouls
-  if mistake.is_in_total { sheet.totals.add(roster.members[credit.player].team, points) }
+  if mistake.is_in_total or quarter.summed_teams.has(team) { sheet.totals.add(team, points) }
 }
 
 // The scorebook can only have missed or miswritten a play that happened, and each one only once.

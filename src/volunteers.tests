@@ -74,8 +74,8 @@ fn Volunteers.log_in_order(edit self, play: Play) {
   }
 }
 
-fn Volunteers.keep_scorebook(edit self) -> Sheet {
-  teams_with_totals = Team.all.filter(_ => @rng.chance(0.6))
+fn Volunteers.keep_scorebook(edit self, summed_teams: [Team]) -> Sheet {
+  teams_with_totals = Team.all.filter(team => not summed_teams.has(team))
   var in_rows = List<Play>(), in_totals = List<Play>()
 
   // Two slips in the totals could cancel out, and then there'd be no sign of either.
@@ -131,8 +131,10 @@ fn Volunteers.points(self, plays: [Play], team: Team) -> Int {
 // The two records, as the program reads them from the volunteers' files.
 fn Volunteers.hand_in(edit self) -> Records {
   @keep_log()
-  sheet = @keep_scorebook()
-  written = Records { roster: @roster, quarters: [Quarter { ..@truth, plays: @logged, sheet }] }
+  summed_teams = Team.all.filter(_ => @rng.chance(0.4))
+  sheet = @keep_scorebook(summed_teams)
+  quarter = Quarter { plays: @logged, line_numbers: [], sheet, summed_teams }
+  written = Records { roster: @roster, quarters: [quarter] }
   read_records(drawn.scorebook(written), drawn.log(written))
 }
 
