@@ -86,6 +86,14 @@ test "a missed last foul is taken to be early, so the player may have played on"
     == [:foul_limit(0, 2, Range { low: 1, high: 2 }), :played_on(0, 0)]
 }
 
+test "a missed basket by a substitute isn't held against a player who fouled out in that stoppage" {
+  records = read_records(
+    "team A\n4 3/2\n9 -\nteam B\n4 -\n7 2",
+    "Q1\nA starts 4\nB starts 4\nA 4 +3\nA 4 foul\nA 4 foul\nB 7 in for 4\nA 9 in for 4",
+  )
+  expect find(records, findings.examine_all(records, 3), 2) == []
+}
+
 test "an unexplained quarter is always reported, and counts toward the winner" {
   expect disputes_in(["9", "-", "-"], ["A 4 +2"], max_slips: 1) == [:unexplained(0)]
   expect disputes_in(["9", "-", "3"], ["A 4 +2\nB 4 +3"], max_slips: 1)
