@@ -1,4 +1,6 @@
-import ./helpers { read_records }
+import random
+import ./game { Quarter, Stat }
+import ./helpers { credit, read_records }
 
 // The players are 0 (A #4), 1 (A #5) and 2 (B #4), and two fouls are the limit.
 fn disputes_in(rows: [Str], quarters: [Str], max_slips: Int = 3) -> List<Dispute> {
@@ -98,4 +100,51 @@ test "an unexplained quarter is always reported, and counts toward the winner" {
   expect disputes_in(["9", "-", "-"], ["A 4 +2"], max_slips: 1) == [:unexplained(0)]
   expect disputes_in(["9", "-", "3"], ["A 4 +2\nB 4 +3"], max_slips: 1)
     == [:winner(Range { low: -1, high: 6 }), :unexplained(0)]
+}
+
+// Two on two, with squads of 12. Anyone may be replaced after a foul, in any order and among the
+// free throws, and a player with two fouls always is. Nobody comes back.
+fn lawful_quarter(edit rng: random.Rng) -> List<Play> {
+  var playing: List<Player> = [0, 1, 12, 13], next_in: List<Player> = [2, 14]
+  var plays = playing.map(player => Play.starts(player))
+  for _ in 0..5 {
+    at = rng.below(4)
+    if rng.chance(0.3) {
+      plays.push(credit(playing[at], if rng.chance(0.5) { :two } else { :three }))
+      continue
+    }
+
+    is_out = plays.has(credit(playing[at], :foul))
+    plays.push(credit(playing[at], :foul))
+    for spot in rng.sample([0, 1, 2, 3], 4) {
+      if spot / 2 != at / 2 and rng.chance(0.3) { plays.push(credit(playing[spot], :free_throw)) }
+      if (spot == at and is_out) or rng.chance(0.4) {
+        plays.push(:substitution(next_in[spot / 2], playing[spot]))
+        playing[spot] = next_in[spot / 2]
+        next_in[spot / 2] += 1
+      }
+    }
+  }
+
+  plays
+}
+
+test "nobody who went off in time is said to have played on, whoever else the log overlooked" {
+  squad = List.filled_by(12, jersey => "{jersey} -\n").join("")
+  roster = read_records("team A\n{squad}team B\n{squad}", "Q1\nA starts 0\nB starts 0").roster
+  var rng = random.new(1), foul_outs = 0
+  for _ in 0..300 {
+    plays = lawful_quarter(edit rng)
+    overlooked = rng.sample(plays.filter_map(play => play.entering()), 1 + rng.below(2))
+    rows = replay.tally(plays + overlooked.map(who => credit(who, Stat.all[rng.below(4)])), 24)
+    sheet = Sheet { rows, totals: replay.add_up(roster, rows) }
+    records = Records { roster, quarters: [Quarter { plays, line_numbers: [], sheet }] }
+    for dispute in find(records, findings.examine_all(records, 2), 2) {
+      if dispute is :played_on(player, _) { expect overlooked.has(player) }
+    }
+
+    foul_outs += replay.tally(plays, 24).count(row => row.fouls == 2)
+  }
+
+  expect foul_outs >= 100
 }
