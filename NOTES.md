@@ -28,7 +28,8 @@
   records.
 - A missed substitution is shown before the first play that needs it. It may have been earlier.
 - A missed basket or foul can belong to anyone who played in that quarter. It's taken to be as early
-  as it could be, so a missed last foul also reports that the player may have played on.
+  as it could be, once other players' substitutions and free throws are over. So a missed last foul
+  also reports that the player may have played on.
 - A slip in the scorebook carries into the team's total. If a column doesn't add up in that quarter,
   a slip may also be in the rows alone. A team with no `total` line has its rows' sum either way.
 - A jersey that's only in the log is a player with no points or fouls in the scorebook, and is

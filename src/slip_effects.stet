@@ -107,7 +107,8 @@ pub spec fn missed_substitutions(explanation: [Slip], position: Int) -> [Play] {
   })
 }
 
-// Each goes just after its player first comes onto the court.
+// Each goes after its player first comes onto the court, and after the lineup changes and free
+// throws of others that directly follow.
 pub spec fn with_missed_credits(plays: [Play], explanation: [Slip]) -> [Play] {
   last = explanation.last() else return plays
   others = with_missed_credits(plays, explanation[..explanation.size - 1])
@@ -116,7 +117,14 @@ pub spec fn with_missed_credits(plays: [Play], explanation: [Slip]) -> [Play] {
     play is :starts(who) | :substitution(who, _) and who == credit.player
   }) else return others
 
-  others[..entrance + 1] + [Play.credit(credit)] + others[entrance + 1..]
+  later = others[entrance + 1..]
+  wait = later.find_where(play => match play {
+    :starts(who) | :leaves(who) => who == credit.player
+    :substitution(entering, leaving) => entering == credit.player or leaving == credit.player
+    :credit(next) => next.player == credit.player or next.stat is :two | :three | :foul
+  }) else later.size
+
+  others[..entrance + 1 + wait] + [Play.credit(credit)] + others[entrance + 1 + wait..]
 }
 
 pub spec fn changes_reading(slip: Slip, position: Int) -> Bool {

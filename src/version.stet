@@ -2,7 +2,7 @@
 // slips. This module applies them, and refuses any set that leaves the records in disagreement.
 part proofs/version
 
-import ./game { Credit, Play, Quarter, Roster, Sheet }
+import ./game { Credit, Play, Player, Quarter, Roster, Sheet }
 import ./replay
 import ./slip_effects
 import ./slips { BookSlip, Slip }
@@ -128,8 +128,9 @@ fn corrected_plays(logged: [Play], explanation: [Slip]) -> List<Play> {
   plays
 }
 
-// Nothing says when a missed basket or foul happened, so it goes where its player comes in. Returns
-// none if one belongs to someone who never played in the quarter.
+// Nothing says when a missed basket or foul happened, so it goes where play resumes after its
+// player comes in. Any sooner, and someone who has just fouled out would seem to have stayed on for
+// it. Returns none if one belongs to someone who never played in the quarter.
 fn with_missed_credits(take plays: List<Play>, explanation: [Slip]) -> List<Play>? {
   claim if result is some(full) {
     full == slip_effects.with_missed_credits(old plays, explanation)
@@ -140,11 +141,18 @@ fn with_missed_credits(take plays: List<Play>, explanation: [Slip]) -> List<Play
 
     if slip is :missed_credit(credit) {
       entrance = try plays.find_where(play => play.entering() == credit.player)
-      plays.insert(entrance + 1, :credit(credit))
+      later = plays[entrance + 1..]
+      wait = later.find_where(play => ends_stoppage(play, credit.player)) else later.size
+      plays.insert(entrance + 1 + wait, :credit(credit))
     }
   }
 
   plays
+}
+
+// The clock is stopped for other players' substitutions and free throws.
+fn ends_stoppage(play: Play, player: Player) -> Bool {
+  play.players().has(player) or (play is :credit(credit) and credit.stat is not :free_throw)
 }
 
 fn corrected_sheet(roster: Roster, quarter: Quarter, explanation: [Slip]) -> Sheet {
