@@ -102,6 +102,11 @@ test "an unexplained quarter is always reported, and counts toward the winner" {
     == [:winner(Range { low: -1, high: 6 }), :unexplained(0)]
 }
 
+test "in an unexplained quarter, one team's written total may go with the other's logged points" {
+  expect disputes_in(["6\ntotal 3", "-", "2"], ["A 4 +3\nA 4 +3\nB 4 +2\nB 4 +2"], max_slips: 1)
+    == [:winner(Range { low: -1, high: 4 }), :unexplained(0)]
+}
+
 // Two on two, with squads of 12. Anyone may be replaced after a foul, in any order and among the
 // free throws, and a player with two fouls always is. Nobody comes back.
 fn lawful_quarter(edit rng: random.Rng) -> List<Play> {
