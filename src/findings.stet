@@ -6,7 +6,7 @@ import ./search
 import ./slip_effects
 import ./slips { Slip }
 import ./version { Version }
-import ./whole_game
+import ./whole_game { value_in }
 
 // A version, and all the explanations that lead to its figures.
 pub data Proposal { version: Version, explanations: List<List<Slip>> }
@@ -30,6 +30,15 @@ spec fn leads_to(explanation: [Slip], sheet: Sheet, roster: Roster, quarter: Qua
     and sheet.totals.home == replay.sum_of_players(roster, sheet.rows, :home)
     and sheet.totals.away == replay.sum_of_players(roster, sheet.rows, :away)
     and every player, row in sheet.rows { replay.is_tally_of(row, plays, player) }
+}
+
+spec fn has_best_case(sheets: [Sheet], team: Team, opponent: Team) -> Bool {
+  any best in sheets {
+    every sheet in sheets {
+      value_in(sheet, :total(team)) <= value_in(best, :total(team))
+        and value_in(sheet, :total(opponent)) >= value_in(best, :total(opponent))
+    }
+  }
 }
 
 pub fn examine_all(records: Records, max_slips: Int) -> List<Finding> {
@@ -72,6 +81,13 @@ fn gather(roster: Roster, quarter: Quarter, explanations: [List<Slip>]) -> Findi
         sheet.rows.size == roster.members.size
           and every player, row in sheet.rows { replay.is_tally_of(row, quarter.plays, player) }
       }
+  }
+
+  // Either team may have its most while the other has its least, so a winner that the box score's
+  // totals allow is never ruled out.
+  claim if explanations.size == 0 {
+    has_best_case(result.possible_sheets, :home, :away)
+      and has_best_case(result.possible_sheets, :away, :home)
   }
 
   if explanations.is_empty() {
