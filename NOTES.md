@@ -36,7 +36,7 @@
   marked "(not in the scorebook)".
 - 7, #7 and 07 are one jersey, and 0 and 00 are two. Team names and keywords can be in any case.
 - A quarter that needs too many slips is unexplained, and always needs a ruling. Its figures span
-  both records, player by player.
+  both records, player by player, and either team's written total may stand.
 - A version that could tie the game disputes the winner. So does overtime, if the score before it
   may not have been level.
 - A doubtful foul is a dispute if the scorebook or any version has that player at the limit.

@@ -43,14 +43,20 @@ fn Audit.check_explanations(self, quarter: Quarter, section: PrintedQuarter) {
   }
 }
 
-// The printed versions. With none, either record may be right about each player.
+// The printed versions. With none, either record may be right about each player and each total.
 fn Audit.sheets(self, index: Size) -> List<Sheet> {
   versions = @shown.quarters[index].versions
   if not versions.is_empty() { return versions.map(proposed => proposed.sheet) }
   written = @records.quarters[index].sheet
   logged = replay.tally(@records.quarters[index].plays, written.rows.size)
   mixtures = combinations(List.filled_by(logged.size, at => [written.rows[at], logged[at]].list()))
-  mixtures.map(rows => Sheet { rows, totals: replay.add_up(@records.roster, rows) }) + [written]
+  mixtures.flat_map(rows => {
+    totals = [written.totals, replay.add_up(@records.roster, rows)]
+    totals.flat_map(a => totals.map(b => Sheet {
+      rows,
+      totals: Score { home: a.home, away: b.away },
+    }))
+  })
 }
 
 // Every way that a figure can go, quarter by quarter, in a version of the game.

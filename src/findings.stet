@@ -1,6 +1,6 @@
 // Turns a quarter's explanations into the versions that are put to the commissioner.
 import ./doubt { Range }
-import ./game { Figure, Play, Quarter, Records, Roster, Sheet, Team }
+import ./game { Figure, Play, Quarter, Records, Roster, Row, Score, Sheet, Team }
 import ./replay
 import ./search
 import ./slip_effects
@@ -152,23 +152,45 @@ pub fn range(quarters: [Finding], figure: Figure) -> Range {
   found
 }
 
-// With no explanation, either record may be right about each player. These are the two records,
-// and the mixtures of them that are best for each team.
+// With no explanation, either record may be right about each player and each total. These are the
+// two records, and the mixtures of them that are best for each team.
 fn bounding_sheets(roster: Roster, quarter: Quarter) -> List<Sheet> {
   logged = replay.tally(quarter.plays, roster.members.size)
-  var sheets: List<Sheet> = [
+  [
     quarter.sheet,
     Sheet { rows: logged, totals: replay.add_up(roster, logged) },
+    best_mixture(roster, quarter.sheet, logged, :home),
+    best_mixture(roster, quarter.sheet, logged, :away),
   ]
-  for favored in Team.all {
-    var rows = copy quarter.sheet.rows
-    for player, member in roster.members {
-      (a, b) = (rows[player].points, logged[player].points)
-      rows[player].points = if member.team == favored { max(a, b) } else { min(a, b) }
-    }
+}
 
-    sheets.push(Sheet { rows, totals: replay.add_up(roster, rows) })
+fn best_mixture(roster: Roster, written: Sheet, logged: [Row], favored: Team) -> Sheet {
+  require written.rows.size == logged.size
+  claim every team: Team {
+    if team == favored {
+      value_in(result, :total(team))
+        >= max(value_in(written, :total(team)), replay.sum_of_players(roster, logged, team))
+    } else {
+      value_in(result, :total(team))
+        <= min(value_in(written, :total(team)), replay.sum_of_players(roster, logged, team))
+    }
   }
 
-  sheets
+  rows = List.filled_by(logged.size, player => {
+    (row, team) = (written.rows[player], roster.members[player].team)
+    Row { ..row, points: best_for(favored, team, row.points, logged[player].points) }
+  })
+
+  sums = replay.add_up(roster, rows)
+  totals = Score {
+    home: best_for(favored, :home, written.totals.home, sums.home),
+    away: best_for(favored, :away, written.totals.away, sums.away),
+  }
+
+  Sheet { rows, totals }
+}
+
+// Chooses between two counts of the points that `scorer` made.
+fn best_for(favored: Team, scorer: Team, a: Int, b: Int) -> Int {
+  if scorer == favored { max(a, b) } else { min(a, b) }
 }
