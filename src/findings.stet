@@ -41,9 +41,34 @@ spec fn has_best_case(sheets: [Sheet], team: Team, opponent: Team) -> Bool {
   }
 }
 
+// No explanation is lost or made up, and each is listed under the figures that it leads to.
+spec fn are_grouped(
+  explanations: [List<Slip>],
+  proposals: [Proposal],
+  roster: Roster,
+  quarter: Quarter,
+) -> Bool {
+  (every explanation in explanations {
+    any proposal in proposals { proposal.explanations.has(explanation) }
+  })
+    and every proposal in proposals {
+      proposal.explanations.size > 0 and every explanation in proposal.explanations {
+        explanations.has(explanation)
+          and leads_to(explanation, proposal.version.sheet, roster, quarter)
+      }
+    }
+}
+
 pub fn examine_all(records: Records, max_slips: Int) -> List<Finding> {
   claim result.size == records.quarters.size
   claim every at, finding in result { finding.quarter == records.quarters[at] }
+
+  // The report gets just the explanations that the search finds.
+  claim every finding in result {
+    if search.smallest_explanations(records.roster, finding.quarter, max_slips) returns found {
+      are_grouped(found, finding.proposals, records.roster, finding.quarter)
+    }
+  }
 
   records.quarters.map(quarter => examine(records.roster, quarter, max_slips))
 }
@@ -54,19 +79,7 @@ fn examine(roster: Roster, quarter: Quarter, max_slips: Int) -> Finding {
 
 fn gather(roster: Roster, quarter: Quarter, explanations: [List<Slip>]) -> Finding {
   claim result.quarter == quarter
-
-  // No explanation is lost or made up, and each is listed under the figures that it leads to.
-  claim every explanation in explanations {
-    any proposal in result.proposals { proposal.explanations.has(explanation) }
-  }
-
-  claim every proposal in result.proposals {
-    proposal.explanations.size > 0 and every explanation in proposal.explanations {
-      explanations.has(explanation)
-        and leads_to(explanation, proposal.version.sheet, roster, quarter)
-    }
-  }
-
+  claim are_grouped(explanations, result.proposals, roster, quarter)
   claim if explanations.size > 0 {
     result.possible_logs.size == explanations.size and every at, plays in result.possible_logs {
       plays == slip_effects.corrected_log(quarter.plays, explanations[at])
