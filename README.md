@@ -18,12 +18,14 @@ That prints [sample/report.txt](sample/report.txt), which begins:
     - Foul limit of 5: Purok 3 #6 Dodong Cruz has 4 fouls in the scorebook, and 4 to 5 after corrections.
 
 `--max-slips N` sets the most slips to try in each quarter, from 0 to 4. The default is 3, which
-takes about a second at worst. With muddled lineups, 4 can take half a minute a quarter.
+takes about a second at worst. With muddled lineups, 4 can take 45 seconds a quarter.
 `--foul-limit N` is 5 by default. The exit code is 0 if there's nothing to rule on, 1 for a dispute
 or an unexplained quarter, 2 for a bad option or file, and 3 if the report couldn't be written.
+A pipe that's closed early, as by `| head`, gives the usual 141.
 
 ## The two files
-Both are UTF-8 text. `#` begins a comment, except in a jersey such as `#4`.
+Both are UTF-8 text. A word that starts with `#` begins a comment, unless a digit comes next, as in
+the jersey `#4`.
 
 The **scorebook** has a line for each player: the jersey, a name if you like, and a figure for each
 quarter. `3/1` is three points and one foul, `3` has no fouls, and `-` is nothing. Figures after the
@@ -54,7 +56,8 @@ starters for that quarter, up to five, and then the plays. `out` is for leaving 
 - **A basket or a foul, in either record:** the wrong jersey, the same jersey on the wrong team, a
   three as a two or a two as a three, one that was missed, and one that didn't happen.
 - **A substitution:** a wrong jersey, the wrong team, the wrong way round, missed, extra, or logged
-  one line early or late. A starter's jersey can be wrong too.
+  one line early or late, past a play by one of its own players. A starter's jersey can be wrong
+  too.
 - **A team's total:** added up wrongly, or right where a player's row is wrong.
 
 A *version* is a set of corrected figures, which several explanations may share. "Agreed" means that
@@ -84,8 +87,10 @@ version for each explanation:
 - A player's foul limit is disputed if and only if some version changes that player's fouls, and it
   or the scorebook has the player at the limit.
 - Playing on past the limit, as NOTES.md defines it, is reported if and only if some explanation's
-  log has it, after some version of the earlier quarters.
+  log has it, after some version of the earlier quarters. That log puts a missed play at the one
+  moment that NOTES.md gives, and other moments aren't tried.
 - An unexplained quarter is always a dispute, and both records as written count as its versions.
+  So does each team's highest total there together with the other's lowest.
 - Each dispute gets its line in the report, and a ruling is called for just when there is one.
 - A range in a dispute or in a row of the box score runs from the lowest version to the highest. So
   a cell has a single number if and only if every version agrees on it.
@@ -94,8 +99,9 @@ version for each explanation:
 - That the explanations are the smallest, are made of the slips listed above, and that none is left
   out. The search is compared with a brute-force model on over 2,000 small quarters with two to
   eight players, of which 200 are at four slips, with up to five players. It's also tried on 300
-  full-size quarters with planted slips.
-- Reading the files, the mixtures of the two records that an unexplained quarter allows for, the
+  full-size quarters with planted slips. On over 1,400 small ones, the very slips that were planted
+  have to be found, unless fewer would do.
+- Reading the files, the mixtures of players' figures that an unexplained quarter allows for, the
   wording of disputes and slips, the listing of each quarter's versions, laying out the box score's
   rows, printing and the exit code. For these, 320 drawn games go through the whole command, at zero
   to four slips. Each report is read back, its explanations are compared with the model's, and its
