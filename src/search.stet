@@ -100,9 +100,8 @@ fn Search.try_swap(edit self, court: Court, position: Size, budget_after: Int) {
 
   if budget_after > 0 {
     for (misplaced, neighbor, place) in [(first, second, position), (second, first, position + 1)] {
-      for actual in @misreadings[neighbor.at].filter(
-        play => may_be_misplaced(misplaced.play, play)
-      ) {
+      readings = @misreadings[neighbor.at].filter(play => may_be_misplaced(misplaced.play, play))
+      for actual in readings {
         @read_as(place, actual)
         @follow(:misread(neighbor.at, actual), court, position, position + 2, budget_after - 1)
       }

@@ -135,7 +135,8 @@ pub spec fn changes_place(slip: Slip, position: Int) -> Bool {
   match slip {
     :extra_play(at) => position == at
     :swapped_plays(at) => position == at or position == at + 1
-    else => false
+    :misread(_, _) | :missed_substitution(_, _, _) | :missed_credit(_) => false
+    :book(_) | :wrong_total(_) => false
   }
 }
 
