@@ -33,8 +33,11 @@ proof fn an_extreme_changes_foul_out(
   } {
     // The scorebook is at the limit.
     prove whole_game.total(written, figure) == possible.high
+
+    // So the value that differs is below the scorebook's.
     prove rules.changes_foul_out(lowest, written, player, limit)
   } else {
+    // The highest version differs from the scorebook, and one of them is at the limit.
     prove rules.changes_foul_out(highest, written, player, limit)
   }
 }
