@@ -175,9 +175,10 @@ fn Audit.has_played_on(self, plays: [Play], player: Player, earlier_fouls: Int) 
 
     last_move =
       plays[..at].last_where(move => move is not :credit(_) and move.players().has(player))
-    is_on_court = last_move is some(:starts(who) | :substitution(who, _)) and who == player
+    is_on_court =
+      last_move is some(:starts(who) | :substitution(who, _) | :enters(who)) and who == player
     has_taken_part = match play {
-      :starts(entering) | :substitution(entering, _) => entering == player
+      :starts(entering) | :substitution(entering, _) | :enters(entering) => entering == player
       :leaves(_) => false
       :credit(credit) if credit.player == player => true
       :credit(credit) => is_on_court

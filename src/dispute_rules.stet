@@ -89,7 +89,7 @@ pub spec fn plays_on(roster: Roster, plays: [Play], player: Player, fouls_left: 
 
 pub spec fn is_in_play(roster: Roster, before: [Play], play: Play, player: Player) -> Bool {
   match play {
-    :starts(who) | :substitution(who, _) => who == player
+    :starts(who) | :substitution(who, _) | :enters(who) => who == player
     :leaves(_) => false
     :credit(credit) if credit.player == player => true
     :credit(credit) if credit.stat is :free_throw => replay.is_on_court(before, player)

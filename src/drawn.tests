@@ -26,7 +26,7 @@ pub fn quarter(edit rng: random.Rng, squads: Roster, max_plays: Size, mistakes: 
   first_play = plays.size
   for _ in 0..rng.below(max_plays + 1) {
     plays.push(any_play(edit rng, squads))
-    if not replay.conflicts(plays, count).is_empty() { _ = plays.pop() }
+    if not replay.conflicts(squads, plays).is_empty() { _ = plays.pop() }
   }
 
   var rows = replay.tally(plays, count), miscounts = Score {}
@@ -75,8 +75,9 @@ fn starters(edit rng: random.Rng, squads: Roster) -> List<Play> {
 fn any_play(edit rng: random.Rng, squads: Roster) -> Play {
   player = rng.below(squads.members.size)
   players = squad(squads, squads.members[player].team)
-  match rng.below(10) {
+  match rng.below(11) {
     0 => :leaves(player)
+    10 => :enters(player)
     1..=4 => :substitution(player, players[rng.below(players.size)])
     else => :credit(Credit { player, stat: Stat.all[rng.below(4)] })
   }
@@ -163,6 +164,7 @@ pub fn log(drawn: Records) -> Text {
         :credit(credit) => ["+1", "+2", "+3", "foul"][Int(credit.stat)]
         :substitution(_, leaving) => "in for {members[leaving].jersey}"
         :leaves(_) => "out"
+        :enters(_) => "in"
       }
 
       member = members[play.players()[0]]

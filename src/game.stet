@@ -3,6 +3,8 @@
 // The first and the second team in the scorebook.
 pub type Team = home | away
 
+pub const players_on_court = 5
+
 // A position in the roster.
 pub type Player = Size
 
@@ -10,6 +12,8 @@ pub data Member { team: Team, jersey: Text, name: Text }
 pub data Roster { team_names: List<Text>, members: List<Member> }
 
 pub fn Roster.team_name(self, team: Team) -> Str { @team_names[Int(team)] }
+
+pub fn Roster.team_of(self, player: Player) -> Team { @members[player].team }
 
 pub fn Roster.find(self, team: Team, jersey: Str) -> Player? {
   @members.find_where(member => member.team == team and member.jersey == jersey)
@@ -91,10 +95,11 @@ pub type Play =
   | credit(Credit)
   | substitution(entering: Player, leaving: Player)
   | leaves(Player)  // Nobody comes in, as when a team has run out of players.
+  | enters(Player)  // Nobody goes off, as when a player arrives late.
 
 pub fn Play.players(self) -> List<Player> {
   match self {
-    :starts(player) | :leaves(player) => [player]
+    :starts(player) | :leaves(player) | :enters(player) => [player]
     :credit(credit) => [credit.player]
     :substitution(entering, leaving) => [entering, leaving]
   }
@@ -103,7 +108,7 @@ pub fn Play.players(self) -> List<Player> {
 // Who comes onto the court in this play.
 pub fn Play.entering(self) -> Player? {
   match self {
-    :starts(player) | :substitution(player, _) => player
+    :starts(player) | :substitution(player, _) | :enters(player) => player
     :credit(_) | :leaves(_) => none
   }
 }

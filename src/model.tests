@@ -58,7 +58,8 @@ fn Model.is_wrong_team(self, a: Player, b: Player) -> Bool {
 fn Model.is_one_slip(self, logged: Play, actual: Play) -> Bool {
   match (logged, actual) {
     (:starts(a), :starts(b)) => @is_wrong_jersey(a, b)
-    (:leaves(a), :leaves(b)) => @is_wrong_jersey(a, b) or @is_wrong_team(a, b)
+    (:leaves(a), :leaves(b)) | (:enters(a), :enters(b)) =>
+      @is_wrong_jersey(a, b) or @is_wrong_team(a, b)
     (:credit(a), :credit(b)) if a.stat == b.stat =>
       @is_wrong_jersey(a.player, b.player) or @is_wrong_team(a.player, b.player)
     (:credit(a), :credit(b)) => a.player == b.player and worth(a.stat) + worth(b.stat) == 5
@@ -74,7 +75,7 @@ fn Model.is_one_slip(self, logged: Play, actual: Play) -> Bool {
 fn Model.every_play(self) -> List<Play> {
   var plays = @credits().map(credit => Play.credit(credit))
   for player in @players() {
-    plays.append([:starts(player), :leaves(player)])
+    plays.append([:starts(player), :leaves(player), :enters(player)])
     for other in @players() { plays.push(:substitution(player, other)) }
   }
 
@@ -95,7 +96,7 @@ fn Model.read_log(
   edit readings: List<Reading>,
   put_off: Play? = none,
 ) {
-  if so_far.slips.size > size or not is_possible(so_far.plays) { return }
+  if so_far.slips.size > size or not @is_possible(so_far.plays) { return }
   logged = @quarter.plays
   if logged.get(at) is not some(:starts(_)) {
     for play in @every_play() {
@@ -251,17 +252,19 @@ table worth(stat: Stat) -> Int {
 
 fn names(play: Play, player: Player) -> Bool {
   match play {
-    :starts(who) | :leaves(who) => who == player
+    :starts(who) | :leaves(who) | :enters(who) => who == player
     :credit(credit) => credit.player == player
     :substitution(entering, leaving) => entering == player or leaving == player
   }
 }
 
-fn is_possible(plays: [Play]) -> Bool {
+fn Model.is_possible(self, plays: [Play]) -> Bool {
   var playing = Set<Player>()
   plays.all(play => match play {
     :starts(player) => playing.add(player)
     :credit(credit) => playing.has(credit.player)
+    :enters(player) =>
+      playing.add(player) and playing.count(who => @members[who].team == @members[player].team) <= 5
     :leaves(player) => playing.swap_remove(player)
     :substitution(entering, leaving) =>
       playing.has(leaving) and playing.add(entering) and playing.swap_remove(leaving)

@@ -5,8 +5,6 @@ import ./game { Credit, Member, Play, Player, Quarter, Records, Roster, Row, Sta
 import ./scorebook { Scorebook }
 import ./source { InputError, Line }
 
-const players_on_court = 5
-
 // Returns both records, quarter by quarter. A jersey that only the log has joins the roster, with
 // no points or fouls in the scorebook.
 pub fn parse(text: Str, book: Scorebook) -> Records {
@@ -29,7 +27,8 @@ pub fn parse(text: Str, book: Scorebook) -> Records {
 // Where a list of starters has its keyword. In a play, that word can only be part of a team's name.
 fn starts_keyword(line: Line) -> Size? {
   last = line.words.size - 1
-  if line.has_keyword(last - 1, "for") or line.has_keyword(last, "out") { return none }
+  if line.has_keyword(last - 1, "for") { return none }
+  if line.has_keyword(last, "in") or line.has_keyword(last, "out") { return none }
   if stat_named(line.words[last].lower_ascii()) is not none { return none }
   line.words.find_last_where(word => word.equals_no_case_ascii("starts"))
 }
@@ -58,7 +57,7 @@ fn Reader.read_starters(edit self, line: Line, keyword_at: Size) {
   @teams_started.push(team)
   var starters = List<Player>()
   for at in keyword_at + 1..line.words.size { starters.push(@player(team, line, at)) }
-  if not (1 <= starters.size <= players_on_court) or Set.of(starters).size < starters.size {
+  if not (1 <= starters.size <= game.players_on_court) or Set.of(starters).size < starters.size {
     fail line.error("expected up to five different jerseys after \"starts\"")
   }
 
@@ -72,6 +71,8 @@ fn Reader.read_play(edit self, line: Line) {
   play: Play = if line.has_keyword(last - 2, "in") and line.has_keyword(last - 1, "for") {
     entering = @player_after_team(line, last - 3)
     :substitution(entering, @player(@roster.members[entering].team, line, last))
+  } else if line.has_keyword(last, "in") {
+    :enters(@player_after_team(line, last - 1))
   } else if line.has_keyword(last, "out") {
     :leaves(@player_after_team(line, last - 1))
   } else {
@@ -82,7 +83,8 @@ fn Reader.read_play(edit self, line: Line) {
   @add(line, play)
 }
 
-const expected_play = "expected a team, a jersey, and +1, +2, +3, foul, out or \"in for\" a jersey"
+const expected_play =
+  "expected a team, a jersey, and +1, +2, +3, foul, in, out or \"in for\" a jersey"
 
 table stat_named(word: Str) -> Stat? {
   "+1"   => :free_throw

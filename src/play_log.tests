@@ -40,7 +40,9 @@ test "reads each kind of play, and adds a jersey that the scorebook lacks" {
 }
 
 test "a team's name may have the word starts in it" {
-  plays = ["starts 4", "4 +2", "5 in for 4", "5 out"].map(play => "Fresh Starts {play}\n").join("")
+  plays = ["starts 4", "4 +2", "5 in for 4", "5 out", "4 in"]
+    .map(play => "Fresh Starts {play}\n")
+    .join("")
   both =
     parse("Q1\nB starts 4\n{plays}", scorebook.parse("team Fresh Starts\n4 2\n5 -\nteam B\n4 -"))
   expect both.quarters[0].plays == [
@@ -49,6 +51,7 @@ test "a team's name may have the word starts in it" {
     :credit(Credit { player: 0, stat: :two }),
     :substitution(1, 0),
     :leaves(1),
+    :enters(0),
   ]
 }
 
@@ -74,7 +77,7 @@ test "each quarter has to begin with both teams' starters" {
 test "says what's wrong with a play" {
   expect problem("{opening}Agilla 4 +2") == "4: expected Purok 3 or Agila, but found \"Agilla\""
   expect problem("{opening}Agila Bong +2") == "4: expected a jersey number, but found \"Bong\""
-  expect problem("{opening}{each("Agila 4 +4", "4 +2", "in for 4", "Agila 4 in for")}")
+  expect problem("{opening}{each("Agila 4 +4", "4 +2", "in for 4", "4 in", "Agila 4 in for")}")
     == "4: {expected_play}"
 }
 

@@ -170,6 +170,7 @@ fn Reader.play(self, text: Str) -> Play {
   match text.words().list() {
     [team, "starts", jersey] => :starts(@player(team, jersey))
     [team, jersey, "out"] => :leaves(@player(team, jersey))
+    [team, jersey, "in"] => :enters(@player(team, jersey))
     [team, jersey, "in", "for", other] => :substitution(@player(team, jersey), @player(team, other))
     [team, jersey, stat] =>
       :credit(Credit { player: @player(team, jersey), stat: stat_named(stat) })

@@ -5,7 +5,7 @@ import ./game { Play, Player, Roster, Row, Score, Stat, Team }
 pub spec fn is_on_court(plays: [Play], player: Player) -> Bool {
   last = plays.last() else return false
   match last {
-    :starts(who) | :substitution(who, _) if who == player => true
+    :starts(who) | :substitution(who, _) | :enters(who) if who == player => true
     :leaves(who) | :substitution(_, who) if who == player => false
     else => is_on_court(plays[..plays.size - 1], player)
   }
@@ -36,7 +36,7 @@ pub spec fn sum_of_players(roster: Roster, rows: [Row], team: Team) -> Int {
 }
 
 // A play that can't have happened with the players who were on the court.
-pub type Conflict = on_bench(Player) | already_playing(Player)
+pub type Conflict = on_bench(Player) | already_playing(Player) | no_room_for(Player)
 
 pub type Court { pub readonly is_playing: List<Bool>, pub readonly has_played: List<Bool> }
 
@@ -45,14 +45,24 @@ pub fn Court.new(player_count: Size) -> Court {
   Court { is_playing: nobody, has_played: nobody }
 }
 
-pub fn Court.conflict(self, play: Play) -> Conflict? {
+pub fn Court.conflict(self, roster: Roster, play: Play) -> Conflict? {
   match play {
-    :starts(player) if @is_playing[player] => :already_playing(player)
+    :starts(player) | :enters(player) if @is_playing[player] => :already_playing(player)
     :credit(credit) if not @is_playing[credit.player] => :on_bench(credit.player)
     :substitution(_, leaving) | :leaves(leaving) if not @is_playing[leaving] => :on_bench(leaving)
     :substitution(entering, _) if @is_playing[entering] => :already_playing(entering)
+    :enters(player) if @is_full(roster, roster.team_of(player)) => :no_room_for(player)
     else => none
   }
+}
+
+fn Court.is_full(self, roster: Roster, team: Team) -> Bool {
+  var count = 0
+  for player, is_playing in @is_playing {
+    if is_playing and roster.team_of(player) == team { count += 1 }
+  }
+
+  count >= game.players_on_court
 }
 
 pub fn Court.apply(edit self, play: Play) {
@@ -64,16 +74,16 @@ pub fn Court.apply(edit self, play: Play) {
 }
 
 // Returns each impossible play's position, and what's wrong with it.
-pub fn conflicts(plays: [Play], player_count: Size) -> List<(Size, Conflict)> {
+pub fn conflicts(roster: Roster, plays: [Play]) -> List<(Size, Conflict)> {
   claim if result.is_empty() { never_credits_the_bench(plays) }
 
-  var court = Court(player_count), found = List<(Size, Conflict)>()
+  var court = Court(roster.members.size), found = List<(Size, Conflict)>()
   for at, play in plays {
     invariant every player in 0..court.is_playing.size {
       court.is_playing[player] == is_on_court(plays[..at], player)
     }
 
-    if court.conflict(play) is some(conflict) { found.push((at, conflict)) }
+    if court.conflict(roster, play) is some(conflict) { found.push((at, conflict)) }
     court.apply(play)
   }
 

@@ -1,4 +1,12 @@
-import ./helpers { credit }
+import ./helpers { credit, read_records }
+
+// Players 0 to 6 are in one team, and 7 is in the other.
+fn squads() -> Roster {
+  read_records(
+    "team A\n0 -\n1 -\n2 -\n3 -\n4 -\n5 -\n6 -\nteam B\n7 -",
+    "Q1\nA starts 0\nB starts 7",
+  ).roster
+}
 
 test "a player can score only between coming in and going out" {
   plays: List<Play> = [
@@ -11,14 +19,25 @@ test "a player can score only between coming in and going out" {
     credit(1, :free_throw),
   ]
 
-  expect conflicts(plays, 2) == [(1, :on_bench(1)), (4, :on_bench(0)), (6, :on_bench(1))]
+  expect conflicts(squads(), plays) == [(1, :on_bench(1)), (4, :on_bench(0)), (6, :on_bench(1))]
   expect tally(plays, 2) == [Row { fouls: 1 }, Row { points: 6 }]
 }
 
 test "a substitution takes one player from the bench and one from the court" {
-  expect conflicts([:starts(0), :starts(1), :substitution(1, 0)], 3) == [(2, :already_playing(1))]
-  expect conflicts([:starts(0), :substitution(1, 2)], 3) == [(1, :on_bench(2))]
-  expect conflicts([:starts(0), :substitution(0, 0)], 3) == [(1, :already_playing(0))]
-  expect conflicts([:starts(0), :starts(0), :leaves(1)], 3)
+  expect conflicts(squads(), [:starts(0), :starts(1), :substitution(1, 0)])
+    == [(2, :already_playing(1))]
+  expect conflicts(squads(), [:starts(0), :substitution(1, 2)]) == [(1, :on_bench(2))]
+  expect conflicts(squads(), [:starts(0), :substitution(0, 0)]) == [(1, :already_playing(0))]
+  expect conflicts(squads(), [:starts(0), :starts(0), :leaves(1)])
     == [(1, :already_playing(0)), (2, :on_bench(1))]
+}
+
+test "an in takes a player from the bench, while that team has room" {
+  four = List.filled_by(4, player => Play.starts(player))
+  five = four + [Play.enters(4)]
+  expect conflicts(squads(), four + [:enters(7), :enters(4), credit(4, :two)]) == []
+  expect conflicts(squads(), five + [:enters(7), :leaves(0), :enters(5)]) == []
+  expect conflicts(squads(), five + [:enters(0)]) == [(5, :already_playing(0))]
+  expect conflicts(squads(), five + [:enters(5), :substitution(6, 0), :enters(0)])
+    == [(5, :no_room_for(5)), (7, :no_room_for(0))]
 }

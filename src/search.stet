@@ -55,7 +55,7 @@ fn Search.replay_from(edit self, lineup: Court, start: Size, first_open: Size, b
   for position in start..@entries.size {
     if budget > 0 and position >= first_open { @try_corrections(court, position, budget - 1) }
     play = @entries[position].play
-    if court.conflict(play) is some(conflict) {
+    if court.conflict(@roster, play) is some(conflict) {
       if budget > 0 and play is not :starts(_) {
         next_open = max(first_open, position + 1)
         @try_missed_substitutions(court, conflict, position, next_open, budget - 1)
@@ -127,10 +127,11 @@ fn Search.try_missed_substitutions(
   pairs: List<(Player, Player)> = match conflict {
     :on_bench(player) => @roster.teammates(player).map(other => (player, other))
     :already_playing(player) => @roster.teammates(player).map(other => (other, player))
+    :no_room_for(_) => []
   }
 
   for (entering, leaving) in pairs {
-    if court.conflict(:substitution(entering, leaving)) is not none { continue }
+    if court.conflict(@roster, :substitution(entering, leaving)) is not none { continue }
     var changed = copy court
     changed.apply(:substitution(entering, leaving))
     slip: Slip = :missed_substitution(@entries[position].at, entering, leaving)

@@ -114,12 +114,12 @@ pub spec fn with_missed_credits(plays: [Play], explanation: [Slip]) -> [Play] {
   others = with_missed_credits(plays, explanation[..explanation.size - 1])
   :missed_credit(credit) = last else return others
   entrance = others.find_where(play => {
-    play is :starts(who) | :substitution(who, _) and who == credit.player
+    play is :starts(who) | :substitution(who, _) | :enters(who) and who == credit.player
   }) else return others
 
   later = others[entrance + 1..]
   wait = later.find_where(play => match play {
-    :starts(who) | :leaves(who) => who == credit.player
+    :starts(who) | :leaves(who) | :enters(who) => who == credit.player
     :substitution(entering, leaving) => entering == credit.player or leaving == credit.player
     :credit(next) => next.player == credit.player or next.stat is :two | :three | :foul
   }) else later.size

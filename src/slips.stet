@@ -53,6 +53,7 @@ pub fn misreadings(roster: Roster, play: Play) -> List<Play> {
     :starts(player) => roster.teammates(player).map(other => Play.starts(other))
     :credit(credit) => mix_ups(roster, credit).map(other => Play.credit(other))
     :leaves(player) => lookalikes(roster, player).map(other => Play.leaves(other))
+    :enters(player) => lookalikes(roster, player).map(other => Play.enters(other))
     :substitution(entering, leaving) => {
       var others = roster.teammates(entering).map(other => Play.substitution(other, leaving))
       for other in roster.teammates(leaving) { others.push(:substitution(entering, other)) }
@@ -69,6 +70,6 @@ pub fn misreadings(roster: Roster, play: Play) -> List<Play> {
 
 // A substitution is easily logged just before or after a play by one of its own players.
 pub fn may_be_misplaced(play: Play, neighbor: Play) -> Bool {
-  play is :substitution(_, _) | :leaves(_)
+  play is :substitution(_, _) | :leaves(_) | :enters(_)
     and play.players().any(player => neighbor.players().has(player))
 }

@@ -53,7 +53,7 @@ pub fn correct(roster: Roster, quarter: Quarter, explanation: [Slip]) -> Version
   }
 
   sheet = corrected_sheet(roster, quarter, explanation)
-  if not replay.conflicts(plays, roster.members.size).is_empty() { return none }
+  if not replay.conflicts(roster, plays).is_empty() { return none }
   if sheet.rows != replay.tally(plays, roster.members.size) { return none }
   if sheet.totals != replay.add_up(roster, sheet.rows) { return none }
   if not has_miswritten_plays(plays, explanation) { return none }

@@ -37,7 +37,7 @@ fn Volunteers.log_play(edit self, play: Play, slip_chance: F64) {
 }
 
 fn is_easily_misplaced(play: Play, neighbor: Play) -> Bool {
-  play is :substitution(_, _) | :leaves(_)
+  play is :substitution(_, _) | :leaves(_) | :enters(_)
     and neighbor is not :starts(_)
     and play.players().any(player => neighbor.players().has(player))
 }

@@ -98,6 +98,7 @@ fn log_line(roster: Roster, play: Play) -> Text {
     :credit(credit) => "{member.jersey} +{credit.stat.points}"
     :substitution(_, leaving) => "{member.jersey} in for {roster.members[leaving].jersey}"
     :leaves(_) => "{member.jersey} out"
+    :enters(_) => "{member.jersey} in"
   }
 
   "\"{roster.team_name(member.team)} {rest}\""
