@@ -21,11 +21,45 @@ pub fn roster(edit rng: random.Rng, player_count: Size) -> Roster {
 // A quarter of up to `max_plays` plays after the starters. Each of the `mistakes` spoils a play, a
 // player's figure or a total, and may take no slips to explain, or several.
 pub fn quarter(edit rng: random.Rng, squads: Roster, max_plays: Size, mistakes: Size) -> Quarter {
+  continue_quarter(edit rng, squads, starters(edit rng, squads), max_plays, mistakes, any_play)
+}
+
+// Six players in one team, and one in the other.
+pub fn crowded_roster() -> Roster {
+  members = List.filled_by(7, at => {
+    Member { team: if at < 6 { :home } else { :away }, jersey: "{at % 6}", name: "" }
+  })
+
+  Roster { team_names: ["A", "B"], members }
+}
+
+// A quarter for that roster, in which players keep coming and going with four or five on.
+pub fn crowded_quarter(edit rng: random.Rng, max_plays: Size, mistakes: Size) -> Quarter {
+  opening = List.filled_by(4 + rng.below(2), player => Play.starts(player)) + [Play.starts(6)]
+  continue_quarter(edit rng, crowded_roster(), opening, max_plays, mistakes, coming_or_going)
+}
+
+fn coming_or_going(edit rng: random.Rng, squads: Roster) -> Play {
+  match rng.below(8) {
+    0 => :leaves(3 + rng.below(3))
+    1..=4 => :enters(4 + rng.below(2))
+    else => any_play(edit rng, squads)
+  }
+}
+
+fn continue_quarter(
+  edit rng: random.Rng,
+  squads: Roster,
+  opening: [Play],
+  max_plays: Size,
+  mistakes: Size,
+  next_play: fn(edit random.Rng, Roster) -> Play,
+) -> Quarter {
   count = squads.members.size
-  var plays = starters(edit rng, squads)
+  var plays = opening.list()
   first_play = plays.size
   for _ in 0..rng.below(max_plays + 1) {
-    plays.push(any_play(edit rng, squads))
+    plays.push(next_play(edit rng, squads))
     if not replay.conflicts(squads, plays).is_empty() { _ = plays.pop() }
   }
 
@@ -38,7 +72,7 @@ pub fn quarter(edit rng: random.Rng, squads: Roster, max_plays: Size, mistakes: 
       else => {
         at = first_play + rng.below(plays.size - first_play + 1)
         if at < plays.size and rng.chance(0.5) { _ = plays.remove(at) }
-        if rng.chance(0.8) { plays.insert(at, any_play(edit rng, squads)) }
+        if rng.chance(0.8) { plays.insert(at, next_play(edit rng, squads)) }
         if rng.chance(0.5) { rows = replay.tally(plays, count) }
       }
     }

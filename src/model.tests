@@ -4,10 +4,14 @@ import ./game { Credit, Member, Play, Player, Quarter, Row, Stat, Team }
 import ./slips { BookSlip, Slip }
 
 // One way to read the log, and the slips that it takes.
-type Reading { plays: List<Play> = [], slips: List<Slip> = [] }
+type Reading {
+  plays: List<Play> = [],
+  slips: List<Slip> = [],
+  missed_outs: List<Size> = [],  // where they are in `plays`
+}
 
 fn Reading.then(self, plays: [Play], slips: [Slip]) -> Reading {
-  Reading { plays: @plays + plays, slips: @slips + slips }
+  Reading { ..self, plays: @plays + plays, slips: @slips + slips }
 }
 
 pub type Model { pub members: List<Member>, pub quarter: Quarter }
@@ -30,11 +34,7 @@ pub fn comparable(found: [List<Slip>]) -> Set<List<Text>> {
     found.map(
       way => way
         .map(slip => {
-          if slip is :missed_substitution(_, entering, leaving) {
-            "{entering} for {leaving}"
-          } else {
-            "{slip}"
-          }
+          if slip is :missed_substitution(_, change) { "missed {change}" } else { "{slip}" }
         })
         .sorted()
     )
@@ -98,17 +98,17 @@ fn Model.read_log(
 ) {
   if so_far.slips.size > size or not @is_possible(so_far.plays) { return }
   logged = @quarter.plays
-  if logged.get(at) is not some(:starts(_)) {
+  if so_far.slips.size < size and logged.get(at) is not some(:starts(_)) {
     for play in @every_play() {
-      if play is :substitution(entering, leaving) and @is_wrong_jersey(entering, leaving) {
-        missed = so_far.then([play], [:missed_substitution(0, entering, leaving)])
-        @read_log(missed, at, size, edit readings, put_off)
-      }
+      if not @can_be_missed(play, so_far.plays) { continue }
+      var missed = so_far.then([play], [:missed_substitution(0, play)])
+      if play is :leaves(_) { missed.missed_outs.push(so_far.plays.size) }
+      @read_log(missed, at, size, edit readings, put_off)
     }
   }
 
   play = logged.get(at) else {
-    readings.push(so_far)
+    if so_far.missed_outs.all(out => @makes_room(so_far.plays[out..])) { readings.push(so_far) }
     return
   }
 
@@ -136,6 +136,28 @@ fn Model.read_log(
       }
     }
   }
+}
+
+fn Model.can_be_missed(self, play: Play, earlier: [Play]) -> Bool {
+  match play {
+    :starts(_) | :credit(_) => false
+    :substitution(entering, leaving) => @is_wrong_jersey(entering, leaving)
+    :enters(player) => @on_court(earlier, @members[player].team) < 5
+    :leaves(player) => @on_court(earlier, @members[player].team) == 5
+  }
+}
+
+fn Model.on_court(self, plays: [Play], team: Team) -> Int {
+  plays.sum(play => match play {
+    :starts(who) | :enters(who) if @members[who].team == team => 1
+    :leaves(who) if @members[who].team == team => -1
+    else => 0
+  })
+}
+
+// Whether these plays begin with an "out" and then a teammate's "in".
+fn Model.makes_room(self, plays: [Play]) -> Bool {
+  plays is [:leaves(leaving), :enters(entering), ..] and @is_wrong_jersey(entering, leaving)
 }
 
 // What a logged play may really have been, and the slip that this takes, if any.

@@ -129,8 +129,7 @@ fn Reader.slip(self, text: Str) -> Slip {
       expect @position(next, none) == at + 1
       :swapped_plays(at)
     }
-    ("log,", ["came", "before", "line", next]) if play is :substitution(entering, leaving) =>
-      :missed_substitution(@position(next, none), entering, leaving)
+    ("log,", ["came", "before", "line", next]) => :missed_substitution(@position(next, none), play)
     ("log,", []) if play is :credit(credit) => :missed_credit(credit)
     else => panic("can't read {text}")
   }

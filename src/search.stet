@@ -5,7 +5,7 @@
 // slips that are left. At the end of the log, it tries missed plays and then the scorebook's slips.
 import ./balance { Balance }
 import ./book_search { BookSearch }
-import ./game { Credit, Play, Player, Quarter, Roster }
+import ./game { Credit, Play, Quarter, Roster }
 import ./replay { Conflict, Court }
 import ./slips { Slip, may_be_misplaced }
 
@@ -124,18 +124,23 @@ fn Search.try_missed_substitutions(
   first_open: Size,
   budget_after: Int,
 ) {
-  pairs: List<(Player, Player)> = match conflict {
-    :on_bench(player) => @roster.teammates(player).map(other => (player, other))
-    :already_playing(player) => @roster.teammates(player).map(other => (other, player))
-    :no_room_for(_) => []
-  }
-
-  for (entering, leaving) in pairs {
-    if court.conflict(@roster, :substitution(entering, leaving)) is not none { continue }
+  for change in remedies(@roster, conflict) {
+    if court.conflict(@roster, change) is not none { continue }
     var changed = copy court
-    changed.apply(:substitution(entering, leaving))
-    slip: Slip = :missed_substitution(@entries[position].at, entering, leaving)
+    changed.apply(change)
+    slip: Slip = :missed_substitution(@entries[position].at, change)
     @follow(slip, changed, position, first_open, budget_after)
+  }
+}
+
+// The changes of lineup that would get rid of the conflict, if they could have happened.
+fn remedies(roster: Roster, conflict: Conflict) -> List<Play> {
+  match conflict {
+    :on_bench(player) => roster.teammates(player).map(other => Play.substitution(player, other))
+      + [Play.enters(player)]
+    :already_playing(player) =>
+      roster.teammates(player).map(other => Play.substitution(other, player))
+    :no_room_for(player) => roster.teammates(player).map(other => Play.leaves(other))
   }
 }
 

@@ -35,8 +35,12 @@ test "a basket from the bench is moved off it, and the scorebook isn't blamed" {
 }
 
 test "if both records credit the bench, the lineup is wrong" {
-  expect explanations(["2", "-", "2"], "A 4 +2\nA 6 +2")
-    == [[:misread(1, :starts(2))], [:missed_substitution(4, 2, 0)], [:missed_substitution(4, 2, 1)]]
+  expect explanations(["2", "-", "2"], "A 4 +2\nA 6 +2") == [
+    [:misread(1, :starts(2))],
+    [:missed_substitution(4, :substitution(2, 0))],
+    [:missed_substitution(4, :substitution(2, 1))],
+    [:missed_substitution(4, :enters(2))],
+  ]
 }
 
 test "a substitution can be late, backwards, twice or for the wrong team" {
@@ -143,4 +147,21 @@ test "matches the model at four slips" {
   }
 
   expect sizes.count(size => size == 4) >= 3
+}
+
+test "matches the model when a team has four or five on the court" {
+  set_time_limit(120s)
+  var rng = random.new(each(0..4)), missed = List<Play>()
+  roster = drawn.crowded_roster()
+  for _ in 0..50 {
+    quarter = drawn.crowded_quarter(edit rng, max_plays: 8, mistakes: 1 + rng.below(3))
+    _ = compare_with_model(roster, quarter, 3)
+    for way in smallest_explanations(roster, quarter, 3) {
+      for slip in way {
+        if slip is :missed_substitution(_, change) { missed.push(change) }
+      }
+    }
+  }
+
+  expect missed.any(play => play is :enters(_)) and missed.any(play => play is :leaves(_))
 }

@@ -100,9 +100,7 @@ pub spec fn reading(logged: [Play], explanation: [Slip], position: Int) -> Play?
 
 pub spec fn missed_substitutions(explanation: [Slip], position: Int) -> [Play] {
   explanation.flat_map(slip => match slip {
-    :missed_substitution(before, entering, leaving) if before == position => [
-      Play.substitution(entering, leaving),
-    ]
+    :missed_substitution(before, change) if before == position => [change]
     else => []
   })
 }
@@ -135,7 +133,7 @@ pub spec fn changes_place(slip: Slip, position: Int) -> Bool {
   match slip {
     :extra_play(at) => position == at
     :swapped_plays(at) => position == at or position == at + 1
-    :misread(_, _) | :missed_substitution(_, _, _) | :missed_credit(_) => false
+    :misread(_, _) | :missed_substitution(_, _) | :missed_credit(_) => false
     :book(_) | :wrong_total(_) => false
   }
 }

@@ -5,8 +5,8 @@ import ./game { Credit, Play, Player, Roster, Stat, Team }
 pub type Slip =
   | misread(at: Size, actual: Play)
   | extra_play(at: Size)
-  | swapped_plays(at: Size)  // This play really came after the next one.
-  | missed_substitution(before: Size, entering: Player, leaving: Player)
+  | swapped_plays(at: Size)                          // This play really came after the next one.
+  | missed_substitution(before: Size, change: Play)  // or a missed "in" or "out"
   | missed_credit(Credit)
   | book(BookSlip)
   | wrong_total(Team)  // The team's column in the scorebook was added up wrongly.

@@ -105,7 +105,7 @@ fn corrected_plays(logged: [Play], explanation: [Slip]) -> List<Play> {
         order.swap(at, at + 1)
         proof swap_moves_two_plays(logged, explanation, done, at)
       }
-      :missed_substitution(_, _, _) | :missed_credit(_) | :book(_) | :wrong_total(_) => {}
+      :missed_substitution(_, _) | :missed_credit(_) | :book(_) | :wrong_total(_) => {}
     }
   }
 
@@ -117,9 +117,7 @@ fn corrected_plays(logged: [Play], explanation: [Slip]) -> List<Play> {
     for done, slip in explanation {
       invariant plays == earlier + slip_effects.missed_substitutions(explanation[..done], at)
 
-      if slip is :missed_substitution(before, entering, leaving) and before == at {
-        plays.push(:substitution(entering, leaving))
-      }
+      if slip is :missed_substitution(before, change) and before == at { plays.push(change) }
     }
 
     if readings[at] is some(play) { plays.push(play) }

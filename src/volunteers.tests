@@ -64,8 +64,8 @@ fn Volunteers.keep_log(edit self) {
 fn Volunteers.log_in_order(edit self, play: Play) {
   match (play, @rng.below(20)) {
     (:credit(credit), 0) => @made.push(:missed_credit(credit))
-    (:substitution(entering, leaving), 0 | 1) =>
-      @made.push(:missed_substitution(@logged.size, entering, leaving))
+    (:substitution(_, _) | :enters(_), 0 | 1) =>
+      @made.push(:missed_substitution(@logged.size, play))
     (_, 2) if play is not :starts(_) => {
       @made.push(:extra_play(@logged.size))
       @logged.append([play, play])

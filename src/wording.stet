@@ -41,10 +41,8 @@ pub fn slip(roster: Roster, quarter: Quarter, mistake: Slip) -> Text {
       early = log_line(roster, quarter.plays[at])
       "log line {lines[at]}, wrong order: {early} came after line {lines[at + 1]}"
     }
-    :missed_substitution(before, entering, leaving) => {
-      missing = log_line(roster, :substitution(entering, leaving))
-      "log, missed substitution: {missing} came before line {lines[before]}"
-    }
+    :missed_substitution(before, change) =>
+      "log, missed substitution: {log_line(roster, change)} came before line {lines[before]}"
     :missed_credit(credit) => "log, missed play: {log_line(roster, :credit(credit))}"
     :book(entry) => {
       note = if entry.is_in_total { "" } else { " (the total wasn't affected)" }

@@ -17,7 +17,7 @@ test "a slip in the log is shown in the log's own words" {
     == `log line 5, wrong way round: "A 5 in for 4" should be "A 4 in for 5"`
   expect said(:extra_play(4)) == `log line 6, extra play: "B 4 out" didn't happen`
   expect said(:swapped_plays(2)) == `log line 4, wrong order: "A 4 +2" came after line 5`
-  expect said(:missed_substitution(2, 1, 0))
+  expect said(:missed_substitution(2, :substitution(1, 0)))
     == `log, missed substitution: "A 5 in for 4" came before line 4`
   expect said(:missed_credit(Credit { player: 1, stat: :foul })) == `log, missed play: "A 5 foul"`
 }
