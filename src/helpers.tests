@@ -1,7 +1,10 @@
 import ./game { Credit, Play, Player, Records, Stat }
 import ./play_log
 import ./scorebook
+import ./slips { Move, Slip }
 
 pub fn read_records(book: Str, log: Str) -> Records { play_log.parse(log, scorebook.parse(book)) }
 
 pub fn credit(player: Player, stat: Stat) -> Play { :credit(Credit { player, stat }) }
+
+pub fn misplaced(at: Size, past: Size) -> Slip { :misplaced(Move { at, past }) }

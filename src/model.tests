@@ -1,6 +1,7 @@
 // A slow, plain search to compare the real one with. It tries every set of slips, with missed
 // substitutions at every moment, and shares only the data types with the program.
 import ./game { Credit, Member, Play, Player, Quarter, Row, Stat, Team }
+import ./helpers { misplaced }
 import ./slips { BookSlip, Slip }
 
 // One way to read the log, and the slips that it takes.
@@ -131,7 +132,7 @@ fn Model.read_log(
       has_substitution = (first is not :credit(_) and first_slips.is_empty())
         or (second is not :credit(_) and second_slips.is_empty())
       if has_substitution and @players().any(who => names(first, who) and names(second, who)) {
-        swapped = so_far.then([second], first_slips + second_slips + [Slip.swapped_plays(at)])
+        swapped = so_far.then([second], first_slips + second_slips + [misplaced(at, at + 1)])
         @read_log(swapped, at, size, edit readings, put_off: first)
       }
     }

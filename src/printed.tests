@@ -1,5 +1,6 @@
 // Reads a printed report as the commissioner would, using none of the code that wrote it.
 import ./game { Credit, Play, Player, Quarter, Records, Roster, Score, Sheet, Stat, Team }
+import ./helpers { misplaced }
 import ./slips { BookSlip, Slip }
 
 pub data PrintedVersion { sheet: Sheet, explanations: List<List<Slip>> }
@@ -124,10 +125,10 @@ fn Reader.slip(self, text: Str) -> Slip {
   match (words[0], parts[2].words().list()) {
     ("log", ["should", "be"]) => :misread(@position(words[2], play), @play(parts[3]))
     ("log", ["didn't", "happen"]) => :extra_play(@position(words[2], play))
-    ("log", ["came", "after", "line", next]) => {
-      at = @position(words[2], play)
-      expect @position(next, none) == at + 1
-      :swapped_plays(at)
+    ("log", ["came", side, "line", other]) => {
+      (at, past) = (@position(words[2], play), @position(other, none))
+      expect side == if past < at { "before" } else { "after" }
+      misplaced(at, past)
     }
     ("log,", ["came", "before", "line", next]) => :missed_substitution(@position(next, none), play)
     ("log,", []) if play is :credit(credit) => :missed_credit(credit)

@@ -7,7 +7,7 @@ import ./balance { Balance }
 import ./book_search { BookSearch }
 import ./game { Credit, Play, Quarter, Roster }
 import ./replay { Conflict, Court }
-import ./slips { Slip, may_be_misplaced }
+import ./slips { Move, Slip, may_be_misplaced }
 
 // Returns no explanations if it would take more than `max_slips`, and one empty explanation if the
 // records already agree.
@@ -93,7 +93,7 @@ fn Search.try_corrections(edit self, court: Court, position: Size, budget_after:
 fn Search.try_swap(edit self, court: Court, position: Size, budget_after: Int) {
   (first, second) = (@entries[position], @entries[position + 1])
   @entries.swap(position, position + 1)
-  @chosen.push(:swapped_plays(position))
+  @chosen.push(:misplaced(Move { at: position, past: position + 1 }))
   if may_be_misplaced(first.play, second.play) or may_be_misplaced(second.play, first.play) {
     @replay_from(court, position, position + 2, budget_after)
   }

@@ -3,7 +3,7 @@ import ./drawn
 import ./game { Records, Stat, Team }
 import ./model { Model, comparable }
 import ./version
-import ./helpers { credit, read_records }
+import ./helpers { credit, misplaced, read_records }
 import ./slips { BookSlip }
 
 // The players are 0 (A #4), 1 (A #5), 2 (A #6, on the bench), 3 (B #4) and 4 (B #6).
@@ -45,7 +45,7 @@ test "if both records credit the bench, the lineup is wrong" {
 
 test "a substitution can be late, backwards, twice or for the wrong team" {
   figures = ["2", "2", "2"]
-  expect explanations(figures, "A 4 +2\nA 5 +2\nA 6 +2\nA 6 in for 4") == [[:swapped_plays(5)]]
+  expect explanations(figures, "A 4 +2\nA 5 +2\nA 6 +2\nA 6 in for 4") == [[misplaced(5, 6)]]
   expect explanations(figures, "A 4 +2\nA 5 +2\nA 4 in for 6\nA 6 +2")
     == [[:misread(5, :substitution(2, 0))]]
   expect explanations(["2", "-", "-"], "A 4 +2\nB 6 in for 4\nB 6 in for 4").has([:extra_play(5)])
@@ -56,9 +56,9 @@ test "a substitution can be late, backwards, twice or for the wrong team" {
 test "the basket beside a late or early substitution can have a slip of its own" {
   figures = ["2", "2", "2"]
   expect explanations(figures, "A 4 +2\nA 5 +2\nA 6 +3\nA 6 in for 4")
-    .has([:swapped_plays(5), :misread(5, credit(2, :two))])
+    .has([misplaced(5, 6), :misread(5, credit(2, :two))])
   expect explanations(figures, "A 5 +2\nA 6 in for 4\nA 4 +3\nA 6 +2\nA 5 out")
-    .has([:swapped_plays(4), :misread(5, credit(0, :two))])
+    .has([misplaced(4, 5), :misread(5, credit(0, :two))])
 }
 
 test "gives up beyond the limit" {

@@ -2,7 +2,7 @@
 // the code that applies the slips can't be in here too.
 import ./game { Credit, Play, Quarter, Roster, Sheet, Team }
 import ./replay
-import ./slips { Slip }
+import ./slips { Move, Slip }
 
 // Each figure is the written one, with what the scorebook's slips add to it or take from it.
 pub spec fn is_corrected_sheet(
@@ -75,17 +75,27 @@ pub spec fn corrected_log(logged: [Play], explanation: [Slip]) -> [Play] {
 // The first `count` places of the log, each with the play that belongs there.
 pub spec fn first_places(logged: [Play], explanation: [Slip], count: Int) -> [Play] {
   if count <= 0 { return [] }
-  at = logged_position(explanation, count - 1)
+  at = true_order(logged.size, explanation).get(count - 1) else return []
   first_places(logged, explanation, count - 1)
     + missed_substitutions(explanation, at)
     + if reading(logged, explanation, at) is some(play) { [play] } else { [] }
 }
 
-// Where the log has the play that really came in this place.
-pub spec fn logged_position(explanation: [Slip], place: Int) -> Int {
-  if explanation.any(slip => slip is :swapped_plays(at) and at == place) { return place + 1 }
-  if explanation.any(slip => slip is :swapped_plays(at) and at + 1 == place) { return place - 1 }
-  place
+// Where the log has the play that really came in each place. The early plays are moved first, from
+// the bottom of the log up, and then the late ones, from the top down.
+pub spec fn true_order(count: Int, explanation: [Slip]) -> [Int] {
+  moves = explanation.filter_map(slip => if slip is :misplaced(move) { move } else { none })
+  after_moves(count, moves.sorted_by(move => if move.past < move.at { move.at } else { -move.at }))
+}
+
+pub spec fn after_moves(count: Int, moves: [Move]) -> [Int] {
+  last = moves.last() else return range_list(0, count)
+  order = after_moves(count, moves[..moves.size - 1])
+  from = order.find(last.at) else return order
+  others = order[..from] + order[from + 1..]
+  neighbor = others.find(last.past) else return order
+  to = if last.at < last.past { neighbor + 1 } else { neighbor }
+  others[..to] + [last.at] + others[to..]
 }
 
 // What the logged play really was, or none if it didn't happen.
@@ -132,15 +142,22 @@ pub spec fn changes_reading(slip: Slip, position: Int) -> Bool {
 pub spec fn changes_place(slip: Slip, position: Int) -> Bool {
   match slip {
     :extra_play(at) => position == at
-    :swapped_plays(at) => position == at or position == at + 1
+    :misplaced(move) => position == move.at
     :misread(_, _) | :missed_substitution(_, _) | :missed_credit(_) => false
     :book(_) | :wrong_total(_) => false
   }
 }
 
-// No play is read in two ways or moved twice, so no listed slip can undo or overwrite another.
+spec fn moves_next_to_extra_play(explanation: [Slip]) -> Bool {
+  any slip in explanation {
+    slip is :misplaced(move) and explanation.has(:extra_play(move.past))
+  }
+}
+
+// No play is read in two ways, moved twice or put next to one that didn't happen, so no listed slip
+// can undo or overwrite another.
 pub spec fn has_no_clash(logged: [Play], explanation: [Slip]) -> Bool {
-  every position in 0..logged.size {
+  not moves_next_to_extra_play(explanation) and every position in 0..logged.size {
     explanation.count(slip => changes_reading(slip, position)) <= 1
       and explanation.count(slip => changes_place(slip, position)) <= 1
   }

@@ -1,15 +1,20 @@
 // The mistakes that a volunteer can make. Each counts as one slip.
 import ./game { Credit, Play, Player, Roster, Stat, Team }
+import ./slip_effects
 
 // A position is an index in the quarter's plays, as they were logged.
 pub type Slip =
   | misread(at: Size, actual: Play)
   | extra_play(at: Size)
-  | swapped_plays(at: Size)                          // This play really came after the next one.
+  | misplaced(Move)
   | missed_substitution(before: Size, change: Play)  // or a missed "in" or "out"
   | missed_credit(Credit)
   | book(BookSlip)
   | wrong_total(Team)  // The team's column in the scorebook was added up wrongly.
+
+// The play at `at` really came on the other side of the one at `past`, which is the last play that
+// it passes. If two neighbors change places, it's always the first that's said to move.
+pub data Move { at: Size, past: Size }
 
 // The scorebook has `written` where it should have `actual`. If it missed a play, `written` is
 // none, and if it has one too many, `actual` is none.
@@ -72,4 +77,26 @@ pub fn misreadings(roster: Roster, play: Play) -> List<Play> {
 pub fn may_be_misplaced(play: Play, neighbor: Play) -> Bool {
   play is :substitution(_, _) | :leaves(_) | :enters(_)
     and play.players().any(player => neighbor.players().has(player))
+}
+
+// The positions of a log's `count` plays, in the order in which they happened.
+pub fn true_order(count: Size, explanation: [Slip]) -> List<Size> {
+  claim result == slip_effects.true_order(count, explanation)
+
+  // A play is moved before any that goes next to it, and those that go next to the same one keep
+  // their order. So it doesn't matter how the slips are listed.
+  moves = explanation
+    .filter_map(slip => if slip is :misplaced(move) { move } else { none })
+    .sorted_by(move => if move.past < move.at { move.at } else { -move.at })
+
+  var order = List.filled_by(count, at => Size(at))
+  for done, move in moves {
+    invariant order == slip_effects.after_moves(count, moves[..done])
+
+    _ = order.remove(order.find(move.at) else panic("a misplaced play is in the log"))
+    place = order.find(move.past) else panic("a misplaced play passes another in the log")
+    order.insert(if move.past < move.at { place } else { place + 1 }, move.at)
+  }
+
+  order
 }

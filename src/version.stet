@@ -74,19 +74,19 @@ fn has_clashing_slips(logged: [Play], explanation: [Slip]) -> Bool {
     }
 
     if slip is :misread(at, _) | :extra_play(at) { readings[at] += 1 }
-    if slip is :extra_play(at) | :swapped_plays(at) { moves[at] += 1 }
-    if slip is :swapped_plays(at) { moves[at + 1] += 1 }
+    if slip is :extra_play(at) { moves[at] += 1 }
+    if slip is :misplaced(move) { moves[move.at] += 1 }
   }
 
-  readings.any(count => count > 1) or moves.any(count => count > 1)
+  readings.any(count => count > 1)
+    or moves.any(count => count > 1)
+    or explanation.any(slip => slip is :misplaced(move) and explanation.has(:extra_play(move.past)))
 }
 
 // Corrects all of the log's slips but the missed baskets and fouls.
 fn corrected_plays(logged: [Play], explanation: [Slip]) -> List<Play> {
-  proved require slip_effects.has_no_clash(logged, explanation)
   claim result == slip_effects.first_places(logged, explanation, logged.size)
 
-  var order = List.filled_by(logged.size, at => at)
   var readings = List<Play?>()
   for play in logged { readings.push(play) }
   for done, slip in explanation {
@@ -94,23 +94,19 @@ fn corrected_plays(logged: [Play], explanation: [Slip]) -> List<Play> {
       readings[at] == slip_effects.reading(logged, explanation[..done], at)
     }
 
-    invariant every at in 0..logged.size {
-      order[at] == slip_effects.logged_position(explanation[..done], at)
-    }
-
     match slip {
       :misread(at, actual) => readings[at] = actual
       :extra_play(at) => readings[at] = none
-      :swapped_plays(at) => {
-        order.swap(at, at + 1)
-        proof swap_moves_two_plays(logged, explanation, done, at)
-      }
-      :missed_substitution(_, _) | :missed_credit(_) | :book(_) | :wrong_total(_) => {}
+      :misplaced(_)
+        | :missed_substitution(_, _)
+        | :missed_credit(_)
+        | :book(_)
+        | :wrong_total(_) => {}
     }
   }
 
   var plays = List<Play>()
-  for place, at in order {
+  for place, at in slips.true_order(logged.size, explanation) {
     invariant plays == slip_effects.first_places(logged, explanation, place)
 
     spec earlier = plays

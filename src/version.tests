@@ -1,5 +1,5 @@
 import ./game { Row, Score }
-import ./helpers { credit, read_records }
+import ./helpers { credit, misplaced, read_records }
 
 // The players are 0 (A #4), 1 (A #5), 2 (A #6) and 3 (B #4). Plays 0 to 2 are the starters.
 fn corrected(team_a: Str, plays: Str, explanation: [Slip]) -> Version? {
@@ -25,7 +25,7 @@ test "a correction that credits the bench is refused, though the figures would a
   expect corrected(book, "", [:missed_credit(two_by(2))]) is none
   expect corrected(book, "A 6 +2", []) is none
   expect corrected(book, "A 6 +2", [:missed_substitution(3, :substitution(2, 0))]) is not none
-  expect corrected(book, "A 6 +2\nA 6 in for 4", [:swapped_plays(3)]) is not none
+  expect corrected(book, "A 6 +2\nA 6 in for 4", [misplaced(3, 4)]) is not none
   expect corrected(book, "A 6 in for 4\nA 4 in for 6", [:missed_credit(two_by(2))]) is not none
 }
 
@@ -51,13 +51,21 @@ test "one slip can't hide or undo another" {
   moved: Slip = :misread(3, credit(0, :two))
   expect corrected(book, "A 5 +2", [:extra_play(3), moved]) is none
   expect corrected(book, "A 5 +2", [:misread(3, credit(2, :three)), moved]) is none
-  expect corrected(book, "A 4 +2\nA 4 out", [:swapped_plays(3), :swapped_plays(3)]) is none
-  expect corrected(book, "A 4 +2\nA 4 out", [:swapped_plays(3), :extra_play(4)]) is none
+  expect corrected(book, "A 4 +2\nA 4 out", [misplaced(3, 4), misplaced(3, 4)]) is none
+  expect corrected(book, "A 4 +2\nA 4 out", [misplaced(3, 4), :extra_play(4)]) is none
+}
+
+test "a line can be moved past several plays, and one of those may be extra" {
+  book = "4 -\n5 1\n6 2"
+  plays = "A 6 +2\nA 5 +1\nA 5 +1\nA 6 in for 4"
+  expect corrected(book, plays, [:extra_play(4), misplaced(6, 4)]) is none
+  expect corrected(book, plays, [:extra_play(4), misplaced(6, 3)]) is some(proposed)
+    and proposed.plays[3..] == [:substitution(2, 0), credit(2, :two), credit(1, :free_throw)]
 }
 
 test "a play that changes places can still be misread" {
   expect corrected("4 -\n5 -\n6 2", "A 6 +3\nA 6 in for 4", [
-    :swapped_plays(3),
+    misplaced(3, 4),
     :misread(3, credit(2, :two)),
   ]) is some(proposed) and proposed.plays[3..] == [:substitution(2, 0), credit(2, :two)]
 }

@@ -3,7 +3,7 @@
 import random
 import ./drawn
 import ./game { Credit, Play, Quarter, Records, Roster, Score, Sheet, Team }
-import ./helpers { read_records }
+import ./helpers { misplaced, read_records }
 import ./model { Model, comparable }
 import ./replay
 import ./search
@@ -46,12 +46,12 @@ fn Volunteers.keep_log(edit self) {
   var rest = @truth.plays.reversed()
   while rest.pop() is some(play) {
     if rest.last() is some(next) and is_easily_misplaced(play, next) and @rng.chance(0.3) {
-      @made.push(:swapped_plays(@logged.size))
+      @made.push(misplaced(@logged.size, @logged.size + 1))
       @log_play(next, 0.5)
       @logged.push(play)
       _ = rest.pop()
     } else if rest.last() is some(next) and is_easily_misplaced(next, play) and @rng.chance(0.3) {
-      @made.push(:swapped_plays(@logged.size))
+      @made.push(misplaced(@logged.size, @logged.size + 1))
       @logged.push(next)
       @log_play(play, 0.5)
       _ = rest.pop()

@@ -37,9 +37,10 @@ pub fn slip(roster: Roster, quarter: Quarter, mistake: Slip) -> Text {
     }
     :extra_play(at) =>
       "log line {lines[at]}, extra play: {log_line(roster, quarter.plays[at])} didn't happen"
-    :swapped_plays(at) => {
-      early = log_line(roster, quarter.plays[at])
-      "log line {lines[at]}, wrong order: {early} came after line {lines[at + 1]}"
+    :misplaced(move) => {
+      play = log_line(roster, quarter.plays[move.at])
+      side = if move.past < move.at { "before" } else { "after" }
+      "log line {lines[move.at]}, wrong order: {play} came {side} line {lines[move.past]}"
     }
     :missed_substitution(before, change) =>
       "log, missed substitution: {log_line(roster, change)} came before line {lines[before]}"

@@ -1,4 +1,4 @@
-import ./helpers { credit, read_records }
+import ./helpers { credit, misplaced, read_records }
 
 // The players are 0 (A #4 Jun), 1 (A #5) and 2 (B #4).
 fn said(mistake: Slip) -> Text {
@@ -16,7 +16,8 @@ test "a slip in the log is shown in the log's own words" {
   expect said(:misread(3, :substitution(0, 1)))
     == `log line 5, wrong way round: "A 5 in for 4" should be "A 4 in for 5"`
   expect said(:extra_play(4)) == `log line 6, extra play: "B 4 out" didn't happen`
-  expect said(:swapped_plays(2)) == `log line 4, wrong order: "A 4 +2" came after line 5`
+  expect said(misplaced(2, 3)) == `log line 4, wrong order: "A 4 +2" came after line 5`
+  expect said(misplaced(4, 2)) == `log line 6, wrong order: "B 4 out" came before line 4`
   expect said(:missed_substitution(2, :substitution(1, 0)))
     == `log, missed substitution: "A 5 in for 4" came before line 4`
   expect said(:missed_credit(Credit { player: 1, stat: :foul })) == `log, missed play: "A 5 foul"`
