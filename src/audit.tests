@@ -1,6 +1,6 @@
 // Holds a printed report against the two records and the rules in NOTES.md.
 import ./game { Play, Player, Quarter, Records, Score, Sheet, Team }
-import ./model { Model, comparable }
+import ./model { Model }
 import ./printed { Printed, PrintedQuarter, combinations }
 import ./replay
 import ./version
@@ -24,9 +24,7 @@ pub fn Audit.check(self) {
 // Every smallest explanation is printed once, under the figures that it leads to, and no other is.
 fn Audit.check_explanations(self, quarter: Quarter, section: PrintedQuarter) {
   ways = section.versions.flat_map(proposed => proposed.explanations)
-  expected = Model { members: @records.roster.members, quarter }.smallest_explanations(@max_slips)
-  expect comparable(ways) == comparable(expected)
-  expect Set.of(ways.map(way => way.map(slip => "{slip}").sorted())).size == ways.size
+  Model { members: @records.roster.members, quarter }.check(ways, @max_slips)
   expect Set.of(section.versions.map(proposed => proposed.sheet)).size == section.versions.size
   for proposed in section.versions {
     expect not proposed.explanations.is_empty()

@@ -105,6 +105,8 @@ pub fn Play.players(self) -> List<Player> {
   }
 }
 
+pub fn Play.is_lineup_change(self) -> Bool { self is :substitution(_, _) | :leaves(_) | :enters(_) }
+
 // Who comes onto the court in this play.
 pub fn Play.entering(self) -> Player? {
   match self {

@@ -100,3 +100,82 @@ test "a missed in that brings back a player who has fouled out is reported" {
   expect printed.contains(`log, missed substitution: "Agila 4 in" came before line 7`)
   expect printed.contains("Agila #4 may have played in Q1 after reaching it.")
 }
+
+test "two substitutions logged after the basket take one slip" {
+  plays = ["Bayan 1 +1", "Agila 9 +2", "Agila 10 in for 5", "Agila 9 in for 4"]
+  expect_one_slip(
+    report_on("4 -, 5 -, 6 -, 7 -, 8 -, 9 2, 10 -", "1 1, 2 -", "4 5 6 7 8", plays),
+    "At log line 5, Agila #9 is on the bench.",
+    "Agila 2, Bayan 1",
+    `log line 7, wrong order: "Agila 9 in for 4" came before line 5`,
+  )
+}
+
+test "an early substitution moves to just after its player's basket" {
+  plays = [
+    "Agila 9 in for 4", "Bayan 1 +3", "Bayan 2 foul", "Agila 4 +2", "Agila 5 +2", "Agila 6 foul",
+    "Agila 7 +1", "Agila 8 foul", "Agila 9 +2",
+  ]
+
+  expect_one_slip(
+    report_on("4 2, 5 2, 6 0/1, 7 1, 8 0/1, 9 2", "1 3, 2 0/1", "4 5 6 7 8", plays),
+    "At log line 7, Agila #4 is on the bench.",
+    "Agila 7, Bayan 3",
+    `log line 4, wrong order: "Agila 9 in for 4" came after line 7`,
+  )
+}
+
+test "five plays late is one slip, and six isn't" {
+  squad = "4 -, 5 -, 6 -, 7 -, 8 -, 9 3, 10 -, 11 -, 12 -"
+  plays = "Agila 9 +3\nBayan 1 +2\nAgila 10 in for 5\nAgila 11 in for 6\nAgila 12 in for 7"
+  expect_one_slip(
+    report_on(squad, "1 2, 2 -", "4 5 6 7 8", [plays, "Agila 9 in for 4"], max_slips: 1),
+    "At log line 4, Agila #9 is on the bench.",
+    "Agila 3, Bayan 2",
+    `log line 9, wrong order: "Agila 9 in for 4" came before line 4`,
+  )
+
+  later = [plays, "Bayan 2 foul", "Agila 9 in for 4"]
+  printed = report_on(squad, "1 2, 2 0/1", "4 5 6 7 8", later, max_slips: 1)
+  expect printed.contains("- Q1 is unexplained, so even the figures given for it may be wrong.")
+  expect printed.ends_with(
+    "more than 1 slip to explain.\n  At log line 4, Agila #9 is on the bench."
+  )
+}
+
+test "five plays early is one slip and six isn't, not counting comments and blank lines" {
+  between = each(4, 5)
+  plays = ["Agila 4 out", "# a timeout\n", "Bayan 1 +1\n".repeat(between), "Agila 4 +2"]
+  printed = report_on("4 2, 5 -", "1 {between}, 2 -", "4 5", plays)
+  expect printed.contains(`wrong order: "Agila 4 out" came after line`) == (between == 4)
+}
+
+test "an early in moves to just after a teammate's out" {
+  plays = [
+    "Agila 9 in", "Agila 4 out", "Agila 9 +2", "Bayan 1 +3", "Agila 5 foul", "Agila 6 +2",
+    "Agila 7 +1", "Agila 8 foul",
+  ]
+
+  expect_one_slip(
+    report_on("4 -, 5 0/1, 6 2, 7 1, 8 0/1, 9 2", "1 3, 2 -", "4 5 6 7 8", plays),
+    "At log line 4, Agila already has five on the court.",
+    "Agila 5, Bayan 3",
+    `log line 4, wrong order: "Agila 9 in" came after line 5`,
+  )
+}
+
+test "an out and an in that are both early take a slip each, whichever was logged first" {
+  (first, second, first_passes) =
+    each(("Agila 4 out", "Agila 9 in", 6), ("Agila 9 in", "Agila 4 out", 5))
+  baskets = [4, 5, 6, 7, 8, 9].map(jersey => "Agila {jersey} +2").join("\n")
+  printed =
+    report_on("4 2, 5 2, 6 2, 7 2, 8 2, 9 2", "1 -, 2 -", "4 5 6 7 8", [first, second, baskets])
+  expect printed.contains("2 slips can explain it")
+  expect printed.contains("log line 4, wrong order: \"{first}\" came after line {first_passes}")
+  expect printed.contains("log line 5, wrong order: \"{second}\" came after line 6")
+}
+
+test "two substitutions that change places are shown once" {
+  plays = ["Agila 10 in for 9", "Agila 9 in for 4"]
+  expect report_on("4 -, 9 -, 10 -", "1 -, 2 -", "4", plays).count("wrong order") == 1
+}

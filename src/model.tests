@@ -1,11 +1,14 @@
-// A slow, plain search to compare the real one with. It tries every set of slips, with missed
-// substitutions at every moment, and shares only the data types with the program.
+// A slow, plain search to compare the real one with. It tries every set of slips, with misplaced
+// lines in every place and missed substitutions at every moment. It shares only the data types with
+// the program.
 import ./game { Credit, Member, Play, Player, Quarter, Row, Stat, Team }
 import ./helpers { misplaced }
 import ./slips { BookSlip, Slip }
 
 // One way to read the log, and the slips that it takes.
 type Reading {
+  order: List<Size>,  // the logged positions, as they happened
+  moved: List<Size> = [],
   plays: List<Play> = [],
   slips: List<Slip> = [],
   missed_outs: List<Size> = [],  // where they are in `plays`
@@ -17,11 +20,26 @@ fn Reading.then(self, plays: [Play], slips: [Slip]) -> Reading {
 
 pub type Model { pub members: List<Member>, pub quarter: Quarter }
 
-pub fn Model.smallest_explanations(self, max_slips: Int) -> List<List<Slip>> {
-  var found = List<List<Slip>>()
+// These have to be the smallest explanations, all of them, and each just once.
+pub fn Model.check(self, found: [List<Slip>], max_slips: Int) {
+  expected = @smallest_explanations(max_slips)
+  orders = Map.of(expected, reading => (comparable(reading.slips), reading.order))
+  var outcomes = Set<(List<Size>, List<Text>)>(), printed = Set<(List<Size>, List<Text>)>()
+  for way in found {
+    order = slips.true_order(@quarter.plays.size, way)
+    expect orders.get(comparable(way)) == order
+    outcomes.add(outcome(order, way))
+    expect printed.add((order, without_moves(way).map(slip => "{slip}").sorted()))
+  }
+
+  expect outcomes == Set.of(expected.map(reading => outcome(reading.order, reading.slips)))
+}
+
+fn Model.smallest_explanations(self, max_slips: Int) -> List<Reading> {
+  var found = List<Reading>()
   for size in 0..=max_slips {
     var readings = List<Reading>()
-    @read_log(Reading {}, 0, size, edit readings)
+    for start in @arrangements(size) { @read_log(start, 0, size, edit readings) }
     for reading in readings { @add_missed_credits(reading, 0, size, edit found) }
     if not found.is_empty() { break }
   }
@@ -30,16 +48,88 @@ pub fn Model.smallest_explanations(self, max_slips: Int) -> List<List<Slip>> {
 }
 
 // Leaves out the order of the slips and the moment of a missed substitution.
-pub fn comparable(found: [List<Slip>]) -> Set<List<Text>> {
-  Set.of(
-    found.map(
-      way => way
-        .map(slip => {
-          if slip is :missed_substitution(_, change) { "missed {change}" } else { "{slip}" }
-        })
-        .sorted()
-    )
-  )
+fn comparable(way: [Slip]) -> List<Text> {
+  way
+    .map(slip => if slip is :missed_substitution(_, change) { "missed {change}" } else { "{slip}" })
+    .sorted()
+}
+
+fn without_moves(way: [Slip]) -> List<Slip> { way.filter(slip => slip is not :misplaced(_)) }
+
+// Moves that put the lines in the same order are one explanation.
+pub fn outcome(order: List<Size>, way: [Slip]) -> (List<Size>, List<Text>) {
+  (order, comparable(without_moves(way)))
+}
+
+// Every way to take up to `size` changes of lineup out of the log, and put them back elsewhere.
+fn Model.arrangements(self, size: Int) -> List<Reading> {
+  logged = @quarter.plays
+  var partial = [Reading { order: List.filled_by(logged.size, at => Size(at)) }].list()
+  for at, play in logged {
+    if play is :starts(_) | :credit(_) { continue }
+    for start in partial.filter(start => start.moved.size < size) {
+      others = start.order.filter(other => other != at)
+      partial.push(Reading { order: others, moved: start.moved + [at] })
+    }
+  }
+
+  partial.flat_map(start => {
+    var orders = [start.order].list()
+    for at in start.moved {
+      orders = orders.flat_map(order => {
+        List.filled_by(order.size + 1, place => order[..place] + [at] + order[place..])
+      })
+    }
+
+    orders.filter_map(order => @with_moves(Reading { ..start, order }))
+  })
+}
+
+fn Model.with_moves(self, take reading: Reading) -> Reading? {
+  for at in copy reading.moved {
+    path = try reading.path(at)
+    (past, home) = (last_passed(at, path), path[path.size - 1])
+    if (at - home).abs() > 5 or @quarter.plays[home] is :starts(_) { return none }
+    reading.slips.push(if at == home + 1 { misplaced(home, at) } else { misplaced(at, past) })
+  }
+
+  reading
+}
+
+// The lines from beside a moved one as far as the play that stayed in its place. Returns none if
+// they haven't all passed that play from the same side.
+fn Reading.path(self, at: Size) -> List<Size>? {
+  place = @order.find(at) else panic("every line is in the order")
+  for (lines, sign) in [(@order[place + 1..].list(), 1), (@order[..place].reversed(), -1)] {
+    end = lines.find_where(line => not @moved.has(line)) else continue
+    if (lines[..end] + [at]).all(line => (line - lines[end]).sign() == sign) {
+      return lines[..=end]
+    }
+  }
+
+  none
+}
+
+fn is_late(at: Size, path: [Size]) -> Bool { at > path[path.size - 1] }
+
+fn last_passed(at: Size, path: [Size]) -> Size {
+  path.first_where(line => (at > line) == is_late(at, path)) else panic("it passes the last")
+}
+
+// Whether the moved line is next to a play that it belongs with, as that play really was.
+fn Model.is_well_placed(self, reading: Reading, at: Size) -> Bool {
+  path = reading.path(at) else return false
+  if path.any(line => reading.slips.has(:extra_play(line))) { return false }
+  line = @quarter.plays[at]
+  [path[0], last_passed(at, path)].any(other => {
+    var play = @quarter.plays[other]
+    for slip in reading.slips {
+      if slip is :misread(misread_at, actual) and misread_at == other { play = actual }
+    }
+
+    @players().any(who => names(line, who) and names(play, who))
+      or (not is_late(at, path) and @makes_room([play, line]))
+  })
 }
 
 fn Model.players(self) -> List<Player> { List.filled_by(@members.size, player => player) }
@@ -87,55 +177,39 @@ pub fn Model.one_slip_from(self, play: Play) -> List<Play> {
   @every_play().filter(other => @is_one_slip(play, other))
 }
 
-// Collects every possible reading of the log from `at` on that has at most `size` slips in all.
-// If the play at `at` has been put off until after the next one, `put_off` is what it really was.
-fn Model.read_log(
-  self,
-  so_far: Reading,
-  at: Size,
-  size: Int,
-  edit readings: List<Reading>,
-  put_off: Play? = none,
-) {
-  if so_far.slips.size > size or not @is_possible(so_far.plays) { return }
-  logged = @quarter.plays
-  if so_far.slips.size < size and logged.get(at) is not some(:starts(_)) {
+// Collects every possible reading of the log from `place` on that has at most `size` slips in all.
+fn Model.read_log(self, so_far: Reading, place: Size, size: Int, edit readings: List<Reading>) {
+  if not @is_possible(so_far.plays) { return }
+  next = so_far.order.get(place)
+  is_starter = next is some(line) and @quarter.plays[line] is :starts(_)
+  may_slip = so_far.slips.size < size
+  if may_slip and not is_starter {
     for play in @every_play() {
       if not @can_be_missed(play, so_far.plays) { continue }
       var missed = so_far.then([play], [:missed_substitution(0, play)])
       if play is :leaves(_) { missed.missed_outs.push(so_far.plays.size) }
-      @read_log(missed, at, size, edit readings, put_off)
+      @read_log(missed, place, size, edit readings)
     }
   }
 
-  play = logged.get(at) else {
-    if so_far.missed_outs.all(out => @makes_room(so_far.plays[out..])) { readings.push(so_far) }
-    return
-  }
-
-  if put_off is some(actual) {
-    @read_log(so_far.then([actual], []), at + 2, size, edit readings)
-    return
-  }
-
-  for (actual, slips) in @meanings(at) {
-    @read_log(so_far.then([actual], slips), at + 1, size, edit readings)
-  }
-
-  if play is :starts(_) { return }
-  @read_log(so_far.then([], [:extra_play(at)]), at + 1, size, edit readings)
-  if at + 1 == logged.size or so_far.slips.size == size { return }
-  next_meanings = @meanings(at + 1)
-  for (first, first_slips) in @meanings(at) {
-    for (second, second_slips) in next_meanings {
-      // One of the two has to be a substitution with no other slip.
-      has_substitution = (first is not :credit(_) and first_slips.is_empty())
-        or (second is not :credit(_) and second_slips.is_empty())
-      if has_substitution and @players().any(who => names(first, who) and names(second, who)) {
-        swapped = so_far.then([second], first_slips + second_slips + [misplaced(at, at + 1)])
-        @read_log(swapped, at, size, edit readings, put_off: first)
-      }
+  at = next else {
+    if so_far.missed_outs.all(out => @makes_room(so_far.plays[out..]))
+        and so_far.moved.all(line => @is_well_placed(so_far, line)) {
+      readings.push(so_far)
     }
+
+    return
+  }
+
+  play = @quarter.plays[at]
+  @read_log(so_far.then([play], []), place + 1, size, edit readings)
+  if not may_slip or so_far.moved.has(at) { return }
+  for actual in @one_slip_from(play) {
+    @read_log(so_far.then([actual], [:misread(at, actual)]), place + 1, size, edit readings)
+  }
+
+  if not is_starter {
+    @read_log(so_far.then([], [:extra_play(at)]), place + 1, size, edit readings)
   }
 }
 
@@ -161,20 +235,12 @@ fn Model.makes_room(self, plays: [Play]) -> Bool {
   plays is [:leaves(leaving), :enters(entering), ..] and @is_wrong_jersey(entering, leaving)
 }
 
-// What a logged play may really have been, and the slip that this takes, if any.
-fn Model.meanings(self, at: Size) -> List<(Play, List<Slip>)> {
-  play = @quarter.plays[at]
-  var found: List<(Play, List<Slip>)> = [(play, [])]
-  for actual in @one_slip_from(play) { found.push((actual, [:misread(at, actual)])) }
-  found
-}
-
 fn Model.add_missed_credits(
   self,
   reading: Reading,
   first: Size,
   size: Int,
-  edit found: List<List<Slip>>,
+  edit found: List<Reading>,
 ) {
   @add_book_slips(reading, @book_slips(reading.plays), size, edit found)
   if reading.slips.size == size { return }
@@ -214,10 +280,10 @@ fn Model.add_book_slips(
   reading: Reading,
   options: [Slip],
   size: Int,
-  edit found: List<List<Slip>>,
+  edit found: List<Reading>,
 ) {
   if reading.slips.size == size {
-    if @agrees(reading) { found.push(reading.slips) }
+    if @agrees(reading) { found.push(reading) }
     return
   }
 

@@ -3,11 +3,14 @@
 // It replays the log from the top, and at each play it branches on the slips that could be in it.
 // A branch ends at a play that can't have happened, or when the records are too far apart for the
 // slips that are left. At the end of the log, it tries missed plays and then the scorebook's slips.
+//
+// A misplaced line is tried from the play that it moves next to. A late one is fetched from further
+// down the log, and an early one has been set aside to wait for that play.
 import ./balance { Balance }
 import ./book_search { BookSearch }
 import ./game { Credit, Play, Quarter, Roster }
 import ./replay { Conflict, Court }
-import ./slips { Move, Slip, may_be_misplaced }
+import ./slips { Move, Slip, longest_move }
 
 // Returns no explanations if it would take more than `max_slips`, and one empty explanation if the
 // records already agree.
@@ -18,11 +21,31 @@ pub fn smallest_explanations(roster: Roster, quarter: Quarter, max_slips: Int) -
     if not search.found.is_empty() { break }
   }
 
-  search.found
+  without_repeats(quarter, search.found)
+}
+
+// Different moves can put the lines in the same order, as when two substitutions change places.
+fn without_repeats(quarter: Quarter, take found: List<List<Slip>>) -> List<List<Slip>> {
+  var seen = Set<(List<Size>, List<Text>)>()
+  found.retain(explanation => {
+    others = explanation.filter(slip => slip is not :misplaced(_))
+    if others.size == explanation.size { return true }
+    order = slips.true_order(quarter.plays.size, explanation)
+    seen.add((order, others.map(slip => "{slip}").sorted()))
+  })
+
+  found
 }
 
 // A play as the search now reads it, and its position in the log as written.
 type Entry { at: Size, play: Play }
+
+// An early line that's been set aside, and the place that's kept for its slip in `chosen`.
+type Waiting { line: Entry, slip_index: Size }
+
+// The entries `start..end`: a play that stays where it was logged, at `middle`, with the late lines
+// that have been put before it and the early ones after it. Their slips begin at `first_slip`.
+type Spot { start: Size, middle: Size, end: Size, first_slip: Size }
 
 // Each method that tries a slip undoes it afterward, so only `found` ever changes for good.
 type Search {
@@ -32,6 +55,7 @@ type Search {
   book: BookSearch,
   entries: List<Entry>,
   balance: Balance,
+  waiting: List<Waiting> = [],  // in the order of the log
   chosen: List<Slip> = [],
   found: List<List<Slip>> = [],
 }
@@ -53,7 +77,15 @@ fn Search.replay_from(edit self, lineup: Court, start: Size, first_open: Size, b
   if @balance.fewest_slips() > budget { return }
   var court = copy lineup
   for position in start..@entries.size {
-    if budget > 0 and position >= first_open { @try_corrections(court, position, budget - 1) }
+    if position >= first_open {
+      if @waiting.first() is some(early) {
+        if @entries[position].at - early.line.at > longest_move { return }
+        @try_early_lines(court, @spot_at(position), budget)
+      }
+
+      if budget > 0 { @try_corrections(court, position, budget - 1) }
+    }
+
     play = @entries[position].play
     if court.conflict(@roster, play) is some(conflict) {
       if budget > 0 and play is not :starts(_) {
@@ -67,51 +99,111 @@ fn Search.replay_from(edit self, lineup: Court, start: Size, first_open: Size, b
     court.apply(play)
   }
 
-  @finish(court, 0, budget)
+  if @waiting.is_empty() { @finish(court, 0, budget) }
+}
+
+fn Search.spot_at(self, position: Size) -> Spot {
+  Spot { start: position, middle: position, end: position + 1, first_slip: @chosen.size }
 }
 
 fn Search.try_corrections(edit self, court: Court, position: Size, budget_after: Int) {
-  logged = @entries[position].play
-  for index in 0..@misreadings[position].size {
-    actual = @misreadings[position][index]
-    @read_as(position, actual)
-    @follow(:misread(position, actual), court, position, position + 1, budget_after)
-  }
-
-  @read_as(position, logged)
+  (logged, spot) = (@entries[position].play, @spot_at(position))
+  @with_each_misreading(position, (edit search) => search.replay_spot(court, spot, budget_after))
   if logged is :starts(_) { return }
 
   @count(logged, -1)
-  @follow(:extra_play(position), court, position + 1, position + 1, budget_after)
+  @follow(:extra_play(@entries[position].at), court, position + 1, position + 1, budget_after)
   @count(logged, 1)
 
-  next = @entries.get(position + 1)?.play else return
-  if logged is not :credit(_) or next is not :credit(_) { @try_swap(court, position, budget_after) }
+  if logged.is_lineup_change() { @set_aside(court, position, budget_after) }
+
+  // The wrong order is the late line's slip, so this play may still have one of its own.
+  @try_late_lines(court, spot, budget_after + 1)
+  if budget_after > 0 {
+    @with_each_misreading(
+      position,
+      (edit search) => search.try_late_lines(court, spot, budget_after),
+    )
+  }
 }
 
-// The wrong order is the substitution's slip, so the other play may still have one of its own.
-fn Search.try_swap(edit self, court: Court, position: Size, budget_after: Int) {
-  (first, second) = (@entries[position], @entries[position + 1])
-  @entries.swap(position, position + 1)
-  @chosen.push(:misplaced(Move { at: position, past: position + 1 }))
-  if may_be_misplaced(first.play, second.play) or may_be_misplaced(second.play, first.play) {
-    @replay_from(court, position, position + 2, budget_after)
+fn Search.with_each_misreading(edit self, position: Size, attempt: fn(edit Search)) {
+  (at, logged) = (@entries[position].at, @entries[position].play)
+  for index in 0..@misreadings[at].size {
+    actual = @misreadings[at][index]
+    @read_as(position, actual)
+    @chosen.push(:misread(at, actual))
+    attempt(edit self)
+    _ = @chosen.pop()
   }
 
-  if budget_after > 0 {
-    for (misplaced, neighbor, place) in [(first, second, position), (second, first, position + 1)] {
-      readings = @misreadings[neighbor.at].filter(play => may_be_misplaced(misplaced.play, play))
-      for actual in readings {
-        @read_as(place, actual)
-        @follow(:misread(neighbor.at, actual), court, position, position + 2, budget_after - 1)
-      }
+  @read_as(position, logged)
+}
 
-      @read_as(place, neighbor.play)
+// The slip counts from here, though it isn't known yet how far the line goes.
+fn Search.set_aside(edit self, court: Court, position: Size, budget_after: Int) {
+  line = @entries.remove(position)
+  @waiting.push(Waiting { line, slip_index: @chosen.size })
+  @follow(:misplaced(Move { at: line.at, past: line.at }), court, position, position, budget_after)
+  _ = @waiting.pop()
+  @entries.insert(position, line)
+}
+
+// Goes on from this spot as it is, and then with early lines added to it.
+fn Search.replay_spot(edit self, court: Court, spot: Spot, budget: Int) {
+  if @balance.fewest_slips() > budget { return }
+  @replay_from(court, spot.start, spot.end, budget)
+  @try_early_lines(court, spot, budget)
+}
+
+// Puts one or more late lines at the start of the spot. Each has to belong before the next play
+// there, or before the last one that it passes.
+fn Search.try_late_lines(edit self, court: Court, spot: Spot, budget: Int) {
+  if budget <= @balance.fewest_slips() { return }
+  home = @entries[spot.middle].at
+  for position in spot.end..@entries.size {
+    line = @entries[position]
+    if line.at - home > longest_move { break }
+    if not line.play.is_lineup_change() { continue }
+    passed = @entries[spot.start..].first_where(other => other.at < line.at)
+      else panic("it passes the play in the middle")
+    neighbors = [@entries[spot.start].play, passed.play]
+    if not neighbors.any(play => slips.may_move_before(line.play, play)) { continue }
+
+    move = if line.at == home + 1 {
+      Move { at: home, past: line.at }
+    } else {
+      Move { at: line.at, past: passed.at }
     }
-  }
 
-  _ = @chosen.pop()
-  @entries.swap(position, position + 1)
+    @chosen.insert(spot.first_slip, :misplaced(move))
+    @entries.insert(spot.start, @entries.remove(position))
+    wider = Spot { ..spot, middle: spot.middle + 1, end: spot.end + 1 }
+    @replay_spot(court, wider, budget - 1)
+    @try_late_lines(court, wider, budget - 1)
+    @entries.insert(position, @entries.remove(spot.start))
+    _ = @chosen.remove(spot.first_slip)
+  }
+}
+
+// Puts one or more of the waiting lines at the end of the spot. Each has to belong after the
+// previous play there, or after the last one that it passes.
+fn Search.try_early_lines(edit self, court: Court, spot: Spot, budget: Int) {
+  for index in 0..@waiting.size {
+    early = @waiting[index]
+    line = early.line
+    passed = @entries[..spot.end].last_where(other => other.at > line.at)
+      else panic("it passes the play in the middle")
+    neighbors = [@entries[spot.end - 1].play, passed.play]
+    if not neighbors.any(play => slips.may_move_after(@roster, line.play, play)) { continue }
+
+    @chosen[early.slip_index] = :misplaced(Move { at: line.at, past: passed.at })
+    _ = @waiting.remove(index)
+    @entries.insert(spot.end, line)
+    @replay_spot(court, Spot { ..spot, end: spot.end + 1 }, budget)
+    _ = @entries.remove(spot.end)
+    @waiting.insert(index, early)
+  }
 }
 
 // A missed substitution is only tried just before the play that needs it. Any earlier moment would

@@ -1,7 +1,7 @@
 import random
 import ./drawn
 import ./game { Records, Stat, Team }
-import ./model { Model, comparable }
+import ./model { Model }
 import ./version
 import ./helpers { credit, misplaced, read_records }
 import ./slips { BookSlip }
@@ -100,9 +100,7 @@ fn small_quarter(edit rng: random.Rng) -> Records {
 // Returns how many slips the smallest explanations have, or -1 if there are none.
 fn compare_with_model(roster: Roster, quarter: Quarter, max_slips: Int) -> Int {
   found = smallest_explanations(roster, quarter, max_slips)
-  expected = Model { members: roster.members, quarter }.smallest_explanations(max_slips)
-  expect comparable(found) == comparable(expected)
-  expect Set.of(found.map(way => way.map(slip => "{slip}").sorted())).size == found.size
+  Model { members: roster.members, quarter }.check(found, max_slips)
   expect found.all(way => version.correct(roster, quarter, way) is not none)
   found.first()?.size else -1
 }

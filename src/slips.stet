@@ -73,10 +73,21 @@ pub fn misreadings(roster: Roster, play: Play) -> List<Play> {
   }
 }
 
-// A substitution is easily logged just before or after a play by one of its own players.
-pub fn may_be_misplaced(play: Play, neighbor: Play) -> Bool {
-  play is :substitution(_, _) | :leaves(_) | :enters(_)
-    and play.players().any(player => neighbor.players().has(player))
+// How many plays early or late a substitution can be, and still be one slip.
+pub const longest_move = 5
+
+// Whether a line that was logged late can move to just before this play.
+pub fn may_move_before(line: Play, play: Play) -> Bool {
+  line.is_lineup_change() and line.players().any(player => play.players().has(player))
+}
+
+// Whether a line that was logged early can move to just after this play.
+pub fn may_move_after(roster: Roster, line: Play, play: Play) -> Bool {
+  if line is :enters(entering) and play is :leaves(leaving) {
+    return roster.team_of(entering) == roster.team_of(leaving)
+  }
+
+  may_move_before(line, play)
 }
 
 // The positions of a log's `count` plays, in the order in which they happened.

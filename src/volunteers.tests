@@ -4,7 +4,7 @@ import random
 import ./drawn
 import ./game { Credit, Play, Quarter, Records, Roster, Score, Sheet, Team }
 import ./helpers { misplaced, read_records }
-import ./model { Model, comparable }
+import ./model { Model, outcome }
 import ./replay
 import ./search
 import ./slips { BookSlip, Slip }
@@ -153,7 +153,10 @@ test "the slips that were really made are shown, unless fewer would do" {
     found = search.smallest_explanations(records.roster, records.quarters[0], made.size)
     expect not found.is_empty()
     if found[0].size == made.size {
-      expect comparable(found).has_all(comparable([made]))
+      count = records.quarters[0].plays.size
+      expect found
+        .map(way => outcome(slips.true_order(count, way), way))
+        .has(outcome(slips.true_order(count, made), made))
       shown[made.size] += 1
     }
   }
