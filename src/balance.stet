@@ -45,6 +45,12 @@ pub fn Balance.add_to_total(edit self, team: Team, points: Int) { @totals.add(te
 pub fn Balance.total_gap(self, team: Team) -> Int { @totals.of_team(team) }
 pub fn Balance.has_unmatched(self, credit: Credit) -> Bool { @unmatched[slot(credit)] > 0 }
 
+// Whether both records have the same figure where this basket or foul counts.
+pub fn Balance.agrees_on(self, credit: Credit) -> Bool {
+  gaps = if credit.stat is :foul { @fouls } else { @points }
+  gaps.by_player[credit.player] == 0
+}
+
 // No explanation can be smaller than this, since no slip changes both points and fouls.
 pub fn Balance.fewest_slips(self) -> Int { @points.fewest_slips() + @fouls.fewest_slips() }
 

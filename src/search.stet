@@ -108,6 +108,12 @@ fn Search.spot_at(self, position: Size) -> Spot {
 
 fn Search.try_corrections(edit self, court: Court, position: Size, budget_after: Int) {
   (logged, spot) = (@entries[position].play, @spot_at(position))
+
+  // The last slip can't change a figure on which the records agree.
+  if budget_after == 0 and logged is :credit(credit) and @balance.agrees_on(credit) {
+    return @try_late_lines(court, spot, 1)
+  }
+
   @with_each_misreading(position, (edit search) => search.replay_spot(court, spot, budget_after))
   if logged is :starts(_) { return }
 
