@@ -38,27 +38,57 @@ fn Volunteers.log_play(edit self, play: Play, slip_chance: F64) {
 
 fn is_easily_misplaced(play: Play, neighbor: Play) -> Bool {
   play is :substitution(_, _) | :leaves(_) | :enters(_)
-    and neighbor is not :starts(_)
     and play.players().any(player => neighbor.players().has(player))
 }
 
+fn Volunteers.is_replacement(self, first: Play, second: Play) -> Bool {
+  first is :leaves(leaving)
+    and second is :enters(entering)
+    and @roster.teammates(leaving).has(entering)
+}
+
 fn Volunteers.keep_log(edit self) {
-  var rest = @truth.plays.reversed()
-  while rest.pop() is some(play) {
-    if rest.last() is some(next) and is_easily_misplaced(play, next) and @rng.chance(0.3) {
-      @made.push(misplaced(@logged.size, @logged.size + 1))
-      @log_play(next, 0.5)
-      @logged.push(play)
-      _ = rest.pop()
-    } else if rest.last() is some(next) and is_easily_misplaced(next, play) and @rng.chance(0.3) {
-      @made.push(misplaced(@logged.size, @logged.size + 1))
-      @logged.push(next)
-      @log_play(play, 0.5)
-      _ = rest.pop()
-    } else {
-      @log_in_order(play)
+  plays = copy @truth.plays
+  var at = 0
+  while at < plays.size {
+    stretch = plays[at..].first_items(2 + @rng.below(5))
+    if plays[at] is not :starts(_) and stretch.size > 1 and @log_out_of_order(stretch) {
+      at += stretch.size
+      continue
     }
+
+    if @made_room(plays[..at], stretch) and @rng.chance(0.5) {
+      @made.push(:missed_substitution(@logged.size, plays[at]))
+    } else {
+      @log_in_order(plays[at])
+    }
+
+    at += 1
   }
+}
+
+// May log the first of these plays last, or the last one first. Returns whether it did.
+fn Volunteers.log_out_of_order(edit self, plays: [Play]) -> Bool {
+  (top, distance) = (@logged.size, plays.size - 1)
+  (previous, last) = (plays[distance - 1], plays[distance])
+  if is_easily_misplaced(plays[0], plays[1]) and @rng.chance(0.3) {
+    @made.push(if distance == 1 { misplaced(top, top + 1) } else { misplaced(top + distance, top) })
+    for play in plays[1..] { @log_play(play, 0.5 / F64(distance)) }
+    @logged.push(plays[0])
+  } else if (is_easily_misplaced(last, previous) or @is_replacement(previous, last))
+      and @rng.chance(0.3) {
+    @made.push(misplaced(top, top + distance))
+    @logged.push(last)
+    for play in plays[..distance] { @log_play(play, 0.5 / F64(distance)) }
+  }
+
+  @logged.size > top
+}
+
+// Whether the next play is an "out" that a teammate's "in" follows, and the team is full.
+fn Volunteers.made_room(self, earlier: [Play], next: [Play]) -> Bool {
+  [first, second, ..] = next else return false
+  @is_replacement(first, second) and not replay.conflicts(@roster, earlier + [second]).is_empty()
 }
 
 fn Volunteers.log_in_order(edit self, play: Play) {
@@ -140,11 +170,16 @@ fn Volunteers.hand_in(edit self) -> Records {
 
 test "the slips that were really made are shown, unless fewer would do" {
   set_time_limit(120s)
-  player_count = each(3, 5, 8)
-  var rng = random.new(player_count), shown = List.filled(5, 0)
+  (player_count, is_crowded) = each((3, false), (5, false), (8, false), (7, true))
+  var rng = random.new(player_count), shown = List.filled(5, 0), distances = Set<Int>()
   for _ in 0..1000 {
-    roster = drawn.roster(edit rng, player_count)
-    truth = drawn.quarter(edit rng, roster, max_plays: 20, mistakes: 0)
+    roster = if is_crowded { drawn.crowded_roster() } else { drawn.roster(edit rng, player_count) }
+    truth = if is_crowded {
+      drawn.crowded_quarter(edit rng, max_plays: 20, mistakes: 0)
+    } else {
+      drawn.quarter(edit rng, roster, max_plays: 20, mistakes: 0)
+    }
+
     var volunteers = Volunteers { rng: random.new(rng.below(1 << 32)), roster, truth }
     records = volunteers.hand_in()
     made = volunteers.made
@@ -158,9 +193,14 @@ test "the slips that were really made are shown, unless fewer would do" {
         .map(way => outcome(slips.true_order(count, way), way))
         .has(outcome(slips.true_order(count, made), made))
       shown[made.size] += 1
+      for slip in made {
+        if slip is :misplaced(move) { distances.add(move.past - move.at) }
+      }
     }
   }
 
   // Fewer slips mustn't do so often that the test means nothing.
   expect shown.all(count => count >= 10)
+  expect Set.of(distances.map(distance => distance.abs())) == Set.of([1, 2, 3, 4, 5])
+  expect distances.any(distance => distance < 0)
 }
