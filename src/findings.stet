@@ -27,6 +27,7 @@ spec fn leads_to(explanation: [Slip], sheet: Sheet, roster: Roster, quarter: Qua
   plays = slip_effects.corrected_log(quarter.plays, explanation)
   slip_effects.is_corrected_sheet(sheet, roster, quarter, explanation)
     and replay.never_credits_the_bench(plays)
+    and replay.never_has_six_on(roster, plays)
     and sheet.totals.home == replay.sum_of_players(roster, sheet.rows, :home)
     and sheet.totals.away == replay.sum_of_players(roster, sheet.rows, :away)
     and every player, row in sheet.rows { replay.is_tally_of(row, plays, player) }

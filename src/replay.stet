@@ -1,4 +1,6 @@
 // Replays a quarter's plays, to find who was on the court and what each player did.
+part proofs/replay
+
 import ./game { Play, Player, Roster, Row, Score, Stat, Team }
 
 // The last of these plays that moves the player decides it. Everyone begins on the bench.
@@ -14,6 +16,22 @@ pub spec fn is_on_court(plays: [Play], player: Player) -> Bool {
 pub spec fn never_credits_the_bench(plays: [Play]) -> Bool {
   every at in 0..plays.size {
     if plays[at] is :credit(credit) { is_on_court(plays[..at], credit.player) }
+  }
+}
+
+spec fn is_playing_for(roster: Roster, plays: [Play], player: Int, team: Team) -> Bool {
+  0 <= player < roster.members.size
+    and roster.members[player].team == team
+    and is_on_court(plays, player)
+}
+
+spec fn players_on(roster: Roster, plays: [Play], team: Team) -> Int {
+  range_list(0, roster.members.size).count(player => is_playing_for(roster, plays, player, team))
+}
+
+pub spec fn never_has_six_on(roster: Roster, plays: [Play]) -> Bool {
+  every count in 0..=plays.size {
+    every team: Team { players_on(roster, plays[..count], team) <= 5 }
   }
 }
 
@@ -51,14 +69,20 @@ pub fn Court.conflict(self, roster: Roster, play: Play) -> Conflict? {
     :credit(credit) if not @is_playing[credit.player] => :on_bench(credit.player)
     :substitution(_, leaving) | :leaves(leaving) if not @is_playing[leaving] => :on_bench(leaving)
     :substitution(entering, _) if @is_playing[entering] => :already_playing(entering)
-    :enters(player) if @is_full(roster, roster.team_of(player)) => :no_room_for(player)
+    :substitution(entering, leaving) if roster.team_of(entering) == roster.team_of(leaving) => none
+    :starts(player) | :enters(player) | :substitution(player, _)
+      if @is_full(roster, roster.team_of(player)) => :no_room_for(player)
     else => none
   }
 }
 
 fn Court.is_full(self, roster: Roster, team: Team) -> Bool {
+  claim result == (marked_as_playing(roster, @is_playing, team, @is_playing.size) >= 5)
+
   var count = 0
   for player, is_playing in @is_playing {
+    invariant count == marked_as_playing(roster, @is_playing, team, player)
+
     if is_playing and roster.team_of(player) == team { count += 1 }
   }
 
@@ -75,7 +99,9 @@ pub fn Court.apply(edit self, play: Play) {
 
 // Returns each impossible play's position, and what's wrong with it.
 pub fn conflicts(roster: Roster, plays: [Play]) -> List<(Size, Conflict)> {
-  claim if result.is_empty() { never_credits_the_bench(plays) }
+  claim if result.is_empty() {
+    never_credits_the_bench(plays) and never_has_six_on(roster, plays)
+  }
 
   var court = Court(roster.members.size), found = List<(Size, Conflict)>()
   for at, play in plays {
@@ -83,8 +109,15 @@ pub fn conflicts(roster: Roster, plays: [Play]) -> List<(Size, Conflict)> {
       court.is_playing[player] == is_on_court(plays[..at], player)
     }
 
+    invariant if found.is_empty() { never_has_six_on(roster, plays[..at]) }
+
+    proof count_on_court(roster, plays[..at], court.is_playing)
     if court.conflict(roster, play) is some(conflict) { found.push((at, conflict)) }
     court.apply(play)
+    proof one_more_play(roster, plays, at, :home)
+    proof one_more_play(roster, plays, at, :away)
+    prove if found.is_empty() { players_on(roster, plays[..at + 1], :home) <= 5 }
+    prove if found.is_empty() { players_on(roster, plays[..at + 1], :away) <= 5 }
   }
 
   found

@@ -41,3 +41,9 @@ test "an in takes a player from the bench, while that team has room" {
   expect conflicts(squads(), five + [:enters(5), :substitution(6, 0), :enters(0)])
     == [(5, :no_room_for(5)), (7, :no_room_for(0))]
 }
+
+test "no play of any kind can put a sixth player on" {
+  lineups = List.filled_by(5, player => Play.starts(player)) + [Play.starts(7)]
+  sixth: Play = each(:starts(5), :enters(5), :substitution(5, 7))
+  expect conflicts(squads(), lineups + [sixth]) == [(6, :no_room_for(5))]
+}

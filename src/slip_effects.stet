@@ -2,7 +2,7 @@
 // the code that applies the slips can't be in here too.
 import ./game { Credit, Play, Quarter, Roster, Sheet, Team }
 import ./replay
-import ./slips { Move, Slip }
+import ./slips { Slip }
 
 // Each figure is the written one, with what the scorebook's slips add to it or take from it.
 pub spec fn is_corrected_sheet(
@@ -84,18 +84,38 @@ pub spec fn first_places(logged: [Play], explanation: [Slip], count: Int) -> [Pl
 // Where the log has the play that really came in each place. The early plays are moved first, from
 // the bottom of the log up, and then the late ones, from the top down.
 pub spec fn true_order(count: Int, explanation: [Slip]) -> [Int] {
-  moves = explanation.filter_map(slip => if slip is :misplaced(move) { move } else { none })
-  after_moves(count, moves.sorted_by(move => if move.past < move.at { move.at } else { -move.at }))
+  with_late_moves(count, explanation, count)
 }
 
-pub spec fn after_moves(count: Int, moves: [Move]) -> [Int] {
-  last = moves.last() else return range_list(0, count)
-  order = after_moves(count, moves[..moves.size - 1])
-  from = order.find(last.at) else return order
+// The order once the early plays from `first` on have been moved.
+pub spec fn with_early_moves(count: Int, explanation: [Slip], first: Int) -> [Int] {
+  if first >= count { return range_list(0, count) }
+  order = with_early_moves(count, explanation, first + 1)
+  past = destination(explanation, first) else return order
+  if past > first { moved(order, first, past) } else { order }
+}
+
+// The order once the late plays before `end` have been moved too.
+pub spec fn with_late_moves(count: Int, explanation: [Slip], end: Int) -> [Int] {
+  if end <= 0 { return with_early_moves(count, explanation, 0) }
+  order = with_late_moves(count, explanation, end - 1)
+  past = destination(explanation, end - 1) else return order
+  if past < end - 1 { moved(order, end - 1, past) } else { order }
+}
+
+// The play that this one is said to move next to.
+pub spec fn destination(explanation: [Slip], position: Int) -> Size? {
+  last = explanation.last() else return none
+  if last is :misplaced(move) and move.at == position { return move.past }
+  destination(explanation[..explanation.size - 1], position)
+}
+
+pub spec fn moved(order: [Int], position: Int, past: Int) -> [Int] {
+  from = order.find(position) else return order
   others = order[..from] + order[from + 1..]
-  neighbor = others.find(last.past) else return order
-  to = if last.at < last.past { neighbor + 1 } else { neighbor }
-  others[..to] + [last.at] + others[to..]
+  neighbor = others.find(past) else return order
+  to = if position < past { neighbor + 1 } else { neighbor }
+  others[..to] + [position] + others[to..]
 }
 
 // What the logged play really was, or none if it didn't happen.

@@ -94,20 +94,44 @@ pub fn may_move_after(roster: Roster, line: Play, play: Play) -> Bool {
 pub fn true_order(count: Size, explanation: [Slip]) -> List<Size> {
   claim result == slip_effects.true_order(count, explanation)
 
+  // No play is lost or repeated.
+  claim is_permutation(result, range_list(0, count))
+
   // A play is moved before any that goes next to it, and those that go next to the same one keep
   // their order. So it doesn't matter how the slips are listed.
-  moves = explanation
-    .filter_map(slip => if slip is :misplaced(move) { move } else { none })
-    .sorted_by(move => if move.past < move.at { move.at } else { -move.at })
-
   var order = List.filled_by(count, at => Size(at))
-  for done, move in moves {
-    invariant order == slip_effects.after_moves(count, moves[..done])
+  for at in reverse 0..count {
+    invariant order == slip_effects.with_early_moves(count, explanation, at)
+    invariant is_permutation(order, range_list(0, count))
 
-    _ = order.remove(order.find(move.at) else panic("a misplaced play is in the log"))
-    place = order.find(move.past) else panic("a misplaced play passes another in the log")
-    order.insert(if move.past < move.at { place } else { place + 1 }, move.at)
+    if last_passed(explanation, at) is some(past) and past > at { move_past(edit order, at, past) }
+  }
+
+  for at in 0..count {
+    invariant order == slip_effects.with_late_moves(count, explanation, at)
+    invariant is_permutation(order, range_list(0, count))
+
+    if last_passed(explanation, at) is some(past) and past < at { move_past(edit order, at, past) }
   }
 
   order
+}
+
+fn last_passed(explanation: [Slip], at: Size) -> Size? {
+  claim result == slip_effects.destination(explanation, at)
+
+  for slip in reverse explanation {
+    if slip is :misplaced(move) and move.at == at { return move.past }
+  }
+
+  none
+}
+
+fn move_past(edit order: List<Size>, at: Size, past: Size) {
+  claim order == slip_effects.moved(old order, at, past)
+  claim is_permutation(order, old order)
+
+  _ = order.remove(order.find(at) else panic("a misplaced play is in the log"))
+  place = order.find(past) else panic("a misplaced play passes another in the log")
+  order.insert(if past < at { place } else { place + 1 }, at)
 }

@@ -13,6 +13,7 @@ pub type Version { pub readonly plays: List<Play>, pub readonly sheet: Sheet }
 pub fn correct(roster: Roster, quarter: Quarter, explanation: [Slip]) -> Version? {
   claim if result is some(proposed) {
     replay.never_credits_the_bench(proposed.plays)
+      and replay.never_has_six_on(roster, proposed.plays)
       and proposed.sheet.totals.home == replay.sum_of_players(roster, proposed.sheet.rows, :home)
       and proposed.sheet.totals.away == replay.sum_of_players(roster, proposed.sheet.rows, :away)
   }
