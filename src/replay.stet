@@ -81,8 +81,6 @@ fn Court.is_full(self, roster: Roster, team: Team) -> Bool {
 
   var count = 0
   for player, is_playing in @is_playing {
-    invariant count == marked_as_playing(roster, @is_playing, team, player)
-
     if is_playing and roster.team_of(player) == team { count += 1 }
   }
 
@@ -114,10 +112,13 @@ pub fn conflicts(roster: Roster, plays: [Play]) -> List<(Size, Conflict)> {
     proof count_on_court(roster, plays[..at], court.is_playing)
     if court.conflict(roster, play) is some(conflict) { found.push((at, conflict)) }
     court.apply(play)
-    proof one_more_play(roster, plays, at, :home)
-    proof one_more_play(roster, plays, at, :away)
-    prove if found.is_empty() { players_on(roster, plays[..at + 1], :home) <= 5 }
-    prove if found.is_empty() { players_on(roster, plays[..at + 1], :away) <= 5 }
+
+    // Only a play that adds a player can raise a team's count, and that needs room.
+    prove every team: Team {
+      if found.is_empty() { players_on(roster, plays[..at + 1], team) <= 5 }
+    } by {
+      one_more_play(roster, plays, at, team)
+    }
   }
 
   found

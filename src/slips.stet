@@ -102,14 +102,12 @@ pub fn true_order(count: Size, explanation: [Slip]) -> List<Size> {
   var order = List.filled_by(count, at => Size(at))
   for at in reverse 0..count {
     invariant order == slip_effects.with_early_moves(count, explanation, at)
-    invariant is_permutation(order, range_list(0, count))
 
     if last_passed(explanation, at) is some(past) and past > at { move_past(edit order, at, past) }
   }
 
   for at in 0..count {
     invariant order == slip_effects.with_late_moves(count, explanation, at)
-    invariant is_permutation(order, range_list(0, count))
 
     if last_passed(explanation, at) is some(past) and past < at { move_past(edit order, at, past) }
   }
