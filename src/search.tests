@@ -163,3 +163,28 @@ test "matches the model when a team has four or five on the court" {
 
   expect missed.any(play => play is :enters(_)) and missed.any(play => play is :leaves(_))
 }
+
+test "matches the model when several lines are out of order" {
+  set_time_limit(120s)
+  var rng = random.new(each(0..4)), move_counts = List<Int>(), compared = 0
+  while compared < 150 {
+    is_crowded = rng.chance(0.5)
+    roster = if is_crowded { drawn.crowded_roster() } else { drawn.roster(edit rng, 4) }
+    var quarter = if is_crowded {
+      drawn.crowded_quarter(edit rng, max_plays: 30, mistakes: 0)
+    } else {
+      drawn.quarter(edit rng, roster, max_plays: 30, mistakes: 0)
+    }
+
+    starters = quarter.plays.count(play => play is :starts(_))
+    if not (6 <= quarter.plays.size - starters <= 9) { continue }
+    compared += 1
+    rng.shuffle(edit quarter.plays[starters..])
+    _ = compare_with_model(roster, quarter, 3)
+    for way in smallest_explanations(roster, quarter, 3) {
+      move_counts.push(way.count(slip => slip is :misplaced(_)))
+    }
+  }
+
+  expect move_counts.has(2) and move_counts.has(3)
+}
