@@ -17,8 +17,9 @@ That prints [sample/report.txt](sample/report.txt), which begins:
     - Winner: the records support anything from Tamaraws ahead by 1 to a tie.
     - Foul limit of 5: Purok 3 #6 Dodong Cruz has 4 fouls in the scorebook, and 4 to 5 after corrections.
 
-`--max-slips N` sets the most slips to try in each quarter, from 0 to 4. The default is 3, which
-takes about a second at worst. With muddled lineups, 4 can take 45 seconds a quarter.
+`--max-slips N` sets the most slips to try in each quarter, from 0 to 4. The default is 3. With
+that, an ordinary game takes a fraction of a second, and one with muddled lineups in every quarter
+about a second. With muddled lineups, 4 can take half a minute a quarter.
 `--foul-limit N` is 5 by default. The exit code is 0 if there's nothing to rule on, 1 for a dispute
 or an unexplained quarter, 2 for a bad option or file, and 3 if the report couldn't be written.
 A pipe that's closed early, as by `| head`, gives the usual 141.
@@ -40,7 +41,8 @@ fourth are overtimes. Without a `total` line, a team's total is the sum of its p
     6  Dodong Cruz   1
 
 The **log** has a heading for each quarter (`Q1` to `Q4`, then `OT1` and so on), each team's
-starters for that quarter, up to five, and then the plays. `out` is for leaving with no replacement.
+starters for that quarter, up to five, and then the plays. `out` is for leaving with no replacement,
+and `in` is for joining a team that's short of five.
 
     Q1
     Tamaraws starts 4 5 7 10 12
@@ -51,13 +53,17 @@ starters for that quarter, up to five, and then the plays. `out` is for leaving 
     Tamaraws 15 in for 4
     Tamaraws 15 +2
     Purok 3 6 out
+    Purok 3 23 in
 
 ## The slips that it tries
 - **A basket or a foul, in either record:** the wrong jersey, the same jersey on the wrong team, a
   three as a two or a two as a three, one that was missed, and one that didn't happen.
 - **A substitution:** a wrong jersey, the wrong team, the wrong way round, missed, extra, or logged
-  one line early or late, past a play by one of its own players. A starter's jersey can be wrong
-  too.
+  up to five plays early or late, past a play by one of its own players. A starter's jersey can be
+  wrong too.
+- **An `in` or an `out`:** a wrong jersey, the wrong team, extra, or early or late in the same way.
+  An `in` may also belong after a teammate's `out`. An `in` can be missed while the team is short,
+  as with a forgotten starter, and an `out` just before an `in` that would make six.
 - **A team's total:** added up wrongly, or right where a player's row is wrong.
 
 A *version* is a set of corrected figures, which several explanations may share. "Agreed" means that
@@ -72,10 +78,13 @@ offers. They cover the runs that finish.
 offers one that doesn't. That a good one always passes is only tested. It's proved that in the
 version for each explanation:
 - no basket or foul is credited to someone on the bench
+- neither team ever has more than five on the court
 - the players' points add up to each team's total
 - each player's points and fouls are exactly those in the corrected log
 - the scorebook's figures and the log's plays differ from what was written by that explanation's
-  slips alone, and no logged play is read in two ways or moved twice.
+  slips alone
+- no logged play is read in two ways or has two moves listed, and moving lines loses none and
+  repeats none.
 
 **Proved.** Here a version of the game is any choice of one version from each quarter.
 - The program never writes to a file. The report's first line has the sums of the scorebook's team
@@ -96,11 +105,14 @@ version for each explanation:
   a cell has a single number if and only if every version agrees on it.
 
 **Only tested.**
-- That the explanations are the smallest, are made of the slips listed above, and that none is left
-  out. The search is compared with a brute-force model on over 2,000 small quarters with two to
-  eight players, of which 200 are at four slips, with up to five players. It's also tried on 300
-  full-size quarters with planted slips. On over 1,400 small ones, the very slips that were planted
-  have to be found, unless fewer would do.
+- That the explanations are the smallest, that none is left out or shown twice, and that they're
+  made of the slips listed above. That includes how far a line may move and where to, and when an
+  `in` or an `out` may be missed. The search is compared with a brute-force model on over 3,000
+  small quarters with two to eight players. Of those, 600 have shuffled lines, 200 others have a
+  team with four or five on, and 200 are at four slips, with up to five players. It's also tried on
+  300 full-size quarters with planted slips. On over 1,400 small ones, the very slips that were
+  planted have to be found, unless fewer would do.
+- That a full game takes under a second. One game with nine slips is timed.
 - Reading the files, the mixtures of players' figures that an unexplained quarter allows for, the
   wording of disputes and slips, the listing of each quarter's versions, laying out the box score's
   rows, printing and the exit code. For these, 320 drawn games go through the whole command, at zero
