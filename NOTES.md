@@ -1,21 +1,22 @@
 # Notes
 
 ## Open questions about the spec
-- **May a late `in` move back to just after a teammate's `out`?** It's taken that only an early one
-  moves there. A late one goes just before the play that needs it, so it's shown once.
-- **Should a late `out` move to just before a teammate's `in`?** It doesn't, since that `in` doesn't
-  name its player. So `9 +2`, `4 out`, `9 in`, with five on, isn't read as two late lines. It gets
-  other explanations, which can put figures in doubt.
+- **Is "someone whom the log never brings on" judged by the log as written, or as corrected?** It's
+  taken as corrected, and in that quarter. So a player whose only entrance was a wrong jersey may
+  still come on at the end.
+- **Should a ruled total narrow its players' ranges in an unexplained quarter?** It doesn't, since
+  they "span both records". So the box score can show a total there that its rows can't reach.
 
 ## Rules that must always hold
 1. No corrected log credits anyone on the bench, or has more than five of a team on the court.
 2. In each proposed version, the players' points add up to their team's total.
 3. In each proposed version, the scorebook and the log agree on every player's points and fouls.
-4. The official result is never changed, and neither are the volunteers' files.
-5. Only the smallest explanations are shown, and each that's equally small is shown once.
+4. The official result is never changed, even by a ruling, and neither are the volunteers' files.
+5. Only the smallest explanations that fit the rulings are shown, and each of them is shown once.
 6. If a version would change the winner, or whether a player reached the foul limit, I'm told.
 7. A statistic is called agreed only if every version has the same figure.
-8. An ordinary full game takes under a second with the default options.
+8. An ordinary full game takes under a second with the default options, even with a dozen rulings.
+9. Every version shown fits every ruling.
 
 ## Other rules that a user would notice
 - A slip may be in either record, and every slip counts as one, however likely it is.
@@ -33,6 +34,7 @@
 - A late line moves to just before a play that names one of its players, and an early line to just
   after one. An early `in` may also move to just after a teammate's `out`. That play has to have
   happened, and it's taken as corrected.
+- A late `in` doesn't move back to a teammate's `out`, nor a late `out` to a teammate's `in`.
 - Each misplaced line is a slip of its own, and a play that it passes may have its own slip too.
   Several may move to one spot, where one may be the play that another moves next to. Moves that put
   the lines in the same order are one explanation.
@@ -44,14 +46,20 @@
 - A missed basket or foul can belong to anyone who played in that quarter. It's taken to be as early
   as it could be, once other players' substitutions and free throws are over. So a missed last foul
   can also report that the player may have played on.
+- In a quarter with rulings, it can also belong to someone whom the log never brings on. That takes
+  a missed substitution or `in` as well, tried only after the last play. If two come on there, one
+  may replace the other, and the same two changes in either order are one explanation.
 - A slip in the scorebook carries into the team's total. If a column doesn't add up in that quarter,
   a slip may also be in the rows alone. A team with no `total` line has its rows' sum either way.
 - A jersey that's only in the log is a player for the whole game, with no points or fouls in the
   scorebook, and is marked "(not in the scorebook)".
 - 7, #7 and 07 are one jersey, and 0 and 00 are two. Team names and keywords can be in any case.
-- A quarter that needs too many slips is unexplained, and always needs a ruling. Its figures span
-  both records, player by player, and either team's written total may stand. Nothing in it is
-  corrected, so they may include a basket from the bench.
+- A quarter that needs too many slips is unexplained, and is always a dispute. A ruled figure
+  there has just its ruled value, though playing on in that quarter goes by the log. Other players'
+  figures span both records. Nothing is corrected, so they may include a basket from the bench.
+- An unexplained quarter's total, unless it's ruled, runs from the sum of its players' lowest points
+  to the sum of their highest. It stretches to the written total only if that column, as written,
+  doesn't add up.
 - The official result is the scorebook's team totals, as written. A game that ends level needs no
   ruling if the records agree.
 - A version that could tie the game disputes the winner. So does overtime, if the score before it
@@ -63,3 +71,15 @@
   quarter is named.
 - A correction may bring back a player who has fouled out, and that's reported as playing on.
 - The two files must have the same number of quarters, which may be fewer than four, as at halftime.
+- A ruling is about its own quarter, and isn't a slip. Fitting it may take more slips, even where
+  the records agree. Disputes are still judged against the scorebook as written.
+- A log line that stands is never misread or extra, but may be out of order. If it's a list of
+  starters, each of them stands, and a forgotten one may still be a missed `in`.
+- The rulings' headings may come in any order, and more than once. A repeated ruling is shown once,
+  where it first came. A ruled number is plain digits, and no larger than the scorebook's may be.
+- The rulings are refused at the first line that can't be read, names what neither record has, or
+  makes the figures impossible: one has two values, a team's ruled points exceed its ruled total, or
+  all its players' points are ruled and fall short. Its players include those only in the log.
+- A quarter's rulings follow its first line. `Without the rulings, 1 slip would do.` comes next if
+  the records differ and the rulings exclude every explanation that would have been shown. If the
+  records agree but don't fit, the first line says that they `differ from the rulings`.

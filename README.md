@@ -42,7 +42,8 @@ fourth are overtimes. Without a `total` line, a team's total is the sum of its p
 
 The **log** has a heading for each quarter (`Q1` to `Q4`, then `OT1` and so on), each team's
 starters for that quarter, up to five, and then the plays. `out` is for leaving with no replacement,
-and `in` is for joining a team that's short of five.
+and `in` is for joining a team that's short of five. **Log a replacement as one `in for` line,** and
+not as an `out` and an `in`. If those two are logged late, they aren't moved back together.
 
     Q1
     Tamaraws starts 4 5 7 10 12
