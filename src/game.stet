@@ -115,12 +115,28 @@ pub fn Play.entering(self) -> Player? {
   }
 }
 
-// What the two volunteers wrote about one quarter.
+// What the commissioner has established about one quarter.
+pub type Ruling =
+  | figure(RuledFigure, value: Int)
+  | stands(line: Int)  // That line of the log is neither misread nor extra.
+
+pub type RuledFigure = Figure where it is not :margin
+
+// What the two volunteers wrote about one quarter, and what has been ruled on it.
 pub data Quarter {
   plays: List<Play>,
   line_numbers: List<Int>,  // each play's line in the log
   sheet: Sheet,
   summed_teams: List<Team> = [],  // those with no total line, whose total always follows their rows
+  rulings: List<Ruling> = [],
+}
+
+pub fn Quarter.ruled_value(self, figure: Figure) -> Int? {
+  for ruling in @rulings {
+    if ruling is :figure(ruled, value) and ruled == figure { return value }
+  }
+
+  none
 }
 
 // The scorebook and the log, as they were written.

@@ -1,6 +1,5 @@
 // Reads the play log. Only its form is checked here. A play that can't have happened, such as a
 // basket from the bench, is a slip to explain and not a reason to refuse the file.
-import unicode
 import ./game { Credit, Member, Play, Player, Quarter, Records, Roster, Row, Stat, Team }
 import ./scorebook { Scorebook }
 import ./source { InputError, Line }
@@ -49,7 +48,7 @@ fn Reader.read_heading(edit self, line: Line, book: Scorebook) {
 }
 
 fn Reader.read_starters(edit self, line: Line, keyword_at: Size) {
-  team = @team(line, keyword_at)
+  team = line.team(@roster, keyword_at)
   if @teams_started.has(team) {
     fail line.error("this team already has its starters for the quarter")
   }
@@ -94,21 +93,13 @@ table stat_named(word: Str) -> Stat? {
   else   => none
 }
 
-// Returns the team that the line's first words name.
-fn Reader.team(self, line: Line, word_count: Size) -> Team {
-  name = line.words[..word_count].join(" ")
-  Team.all.first_where(team => unicode.name_key(@roster.team_name(team)) == unicode.name_key(name))
-    else fail line.error("expected {@roster.team_names.join(" or ")}, but found \"{name}\"")
-}
-
 fn Reader.player_after_team(edit self, line: Line, at: Int) -> Player {
   if at < 1 { fail line.error(expected_play) }
-  @player(@team(line, at), line, at)
+  @player(line.team(@roster, at), line, at)
 }
 
 fn Reader.player(edit self, team: Team, line: Line, at: Int) -> Player {
-  jersey = source.parse_jersey(line.words[at])
-    else fail line.error("expected a jersey number, but found \"{line.words[at]}\"")
+  jersey = line.jersey(at)
   if @roster.find(team, jersey) is some(player) { return player }
   @roster.members.push(Member { team, jersey, name: "(not in the scorebook)" })
   @roster.members.size - 1

@@ -116,8 +116,7 @@ fn parse_row(figure: Str) -> Row? {
   Row { points: try parse_count(points), fouls: try parse_count(fouls else "0") }
 }
 
-// A u32 is far more than any game needs, and keeps every sum from overflowing.
 fn parse_count(text: Str) -> Int? {
   if text == "-" { return 0 }
-  Int(try u32.of(try text.parse_digits(10)))
+  source.parse_count(text)
 }

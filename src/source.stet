@@ -1,5 +1,6 @@
-// What the two file formats share: lines of words, comments and jerseys.
+// What the file formats share: lines of words, comments, teams, jerseys and counts.
 import unicode
+import ./game { Roster, Team }
 
 // A file that can't be understood. `line` is none if no single line is at fault.
 pub data InputError { line: Int?, message: Text }
@@ -11,6 +12,17 @@ pub fn Line.error(self, message: Str) -> InputError { InputError { line: @number
 // Whether the line has this word at this position, in any case.
 pub fn Line.has_keyword(self, at: Int, keyword: Str) -> Bool {
   @words.get(at) is some(word) and word.equals_no_case_ascii(keyword)
+}
+
+// Returns the team that the line's first words name.
+pub fn Line.team(self, roster: Roster, word_count: Size) -> Team {
+  name = @words[..word_count].join(" ")
+  Team.all.first_where(team => unicode.name_key(roster.team_name(team)) == unicode.name_key(name))
+    else fail @error("expected {roster.team_names.join(" or ")}, but found \"{name}\"")
+}
+
+pub fn Line.jersey(self, at: Int) -> Text {
+  parse_jersey(@words[at]) else fail @error("expected a jersey number, but found \"{@words[at]}\"")
 }
 
 // Returns the lines that aren't blank, without their comments.
@@ -33,6 +45,9 @@ pub fn lines(text: Str) -> List<Line> {
 fn starts_comment(word: Str) -> Bool {
   word.starts_with("#") and not (word.get(1) is some(next) and next.is_digit())
 }
+
+// A u32 is far more than any game needs, and keeps every sum from overflowing.
+pub fn parse_count(word: Str) -> Int? { Int(try u32.of(try word.parse_digits(10))) }
 
 // 7, #7 and 07 are the same jersey, but 0 and 00 are two.
 pub fn parse_jersey(word: Str) -> Text? {

@@ -1,0 +1,96 @@
+// Reads what the commissioner has established. A ruling may go against both records, but not
+// against the other rulings.
+import ./game { Player, Quarter, Records, Roster, Ruling, Team }
+import ./source { Line }
+
+// Returns the records with each quarter's rulings, in the file's order and without repeats.
+pub fn parse(text: Str, records: Records) -> Records {
+  var quarters = records.quarters, current: Size? = none
+  for line in source.lines(text) {
+    if line.words.size == 1 {
+      current = read_heading(line, quarters.size)
+      continue
+    }
+
+    at = current else fail line.error("expected a quarter, such as Q1, first")
+    ruling = read_ruling(line, records.roster)
+    if objection(records.roster, quarters[at], ruling) is some(reason) {
+      fail line.error("in {game.quarter_name(at)}, {reason}")
+    }
+
+    quarters[at].rulings.push_unique(ruling)
+  }
+
+  Records { ..records, quarters }
+}
+
+fn read_heading(line: Line, quarter_count: Size) -> Size {
+  names = List.filled_by(quarter_count, at => game.quarter_name(at))
+  names.find_where(name => line.has_keyword(0, name))
+    else fail line.error("expected a ruling, or one of this game's quarters: {names.join(", ")}")
+}
+
+const expected_ruling =
+  `expected "TEAM JERSEY has N points" or "fouls", "TEAM total N" or "line N stands"`
+
+// Like a play, a ruling is read from its end, because a team's name may have any words in it.
+fn read_ruling(line: Line, roster: Roster) -> Ruling {
+  (words, last) = (line.words.map(word => word.lower_ascii()), line.words.size - 1)
+  match words {
+    ["line", _, "stands"] => :stands(read_number(line, 1))
+    [_, .., "total", _] => :figure(:total(line.team(roster, last - 1)), read_number(line, last))
+    [_, _, .., "has", _, "point" | "points"] =>
+      :figure(:points(read_player(line, roster, last - 3)), read_number(line, last - 1))
+    [_, _, .., "has", _, "foul" | "fouls"] =>
+      :figure(:fouls(read_player(line, roster, last - 3)), read_number(line, last - 1))
+    else => fail line.error(expected_ruling)
+  }
+}
+
+fn read_player(line: Line, roster: Roster, at: Size) -> Player {
+  (team, jersey) = (line.team(roster, at), line.jersey(at))
+  roster.find(team, jersey)
+    else fail line.error("neither record has {roster.team_name(team)} #{jersey}")
+}
+
+fn read_number(line: Line, at: Size) -> Int {
+  source.parse_count(line.words[at])
+    else fail line.error("expected a number, but found \"{line.words[at]}\"")
+}
+
+// Why the ruling can't join those that the quarter already has, or none if it can.
+fn objection(roster: Roster, quarter: Quarter, ruling: Ruling) -> Text? {
+  match ruling {
+    :stands(line) if quarter.line_numbers.has(line) => none
+    :stands(line) => "log line {line} isn't a play or starters"
+    :figure(figure, value) => {
+      if quarter.ruled_value(figure) is some(earlier) and earlier != value {
+        return "that figure is already ruled to be {earlier}"
+      }
+
+      ruled = Quarter { ..quarter, rulings: quarter.rulings + [ruling] }
+      impossible_total(roster, ruled, :home) else impossible_total(roster, ruled, :away)
+    }
+  }
+}
+
+fn impossible_total(roster: Roster, quarter: Quarter, team: Team) -> Text? {
+  total = try quarter.ruled_value(:total(team))
+  var sum = 0, is_everyone_ruled = true
+  for player, member in roster.members {
+    if member.team != team { continue }
+    match quarter.ruled_value(:points(player)) {
+      some(points) => sum += points
+      none => is_everyone_ruled = false
+    }
+  }
+
+  name = roster.team_name(team)
+  if sum > total {
+    "the points ruled for {name} come to {sum}, which is more than its ruled total of {total}"
+  } else if is_everyone_ruled and sum < total {
+    "the points ruled for all of {name} come to {sum}, which is short of its ruled total of {total}"
+  } else {
+    none
+  }
+}
