@@ -1,9 +1,10 @@
-// How far apart the two records are, kept up to date as the search tries each slip.
-import ./game { Credit, Figure, Player, Quarter, Roster, Score, Stat, Team }
+// How far the two records are from each other and from the ruled figures, kept up to date as the
+// search tries each slip.
+import ./game { Credit, Figure, Player, Quarter, Roster, Row, Score, Sheet, Stat, Team }
 import ./replay
 
 pub type Balance {
-  points: Gaps,
+  points: Gaps,  // each player's figure in the log less the one in the scorebook
   fouls: Gaps,
   totals: Score,         // each team's total in the scorebook, less the sum of its rows there
   unmatched: List<Int>,  // how many of each credit the log has that no scorebook slip is about
@@ -48,34 +49,78 @@ pub fn Balance.has_unmatched(self, credit: Credit) -> Bool { @unmatched[slot(cre
 // Whether both records have the same figure where this basket or foul counts.
 pub fn Balance.agrees_on(self, credit: Credit) -> Bool {
   gaps = if credit.stat is :foul { @fouls } else { @points }
-  gaps.by_player[credit.player] == 0
+  gaps.values[credit.player] == 0
 }
 
 // No explanation can be smaller than this, since no slip changes both points and fouls.
 pub fn Balance.fewest_slips(self) -> Int { @points.fewest_slips() + @fouls.fewest_slips() }
 
 pub fn Balance.first_wrong_figure(self) -> Figure? {
-  if @points.by_player.find_where(gap => gap != 0) is some(player) { return :points(player) }
-  if @fouls.by_player.find_where(gap => gap != 0) is some(player) { return :fouls(player) }
+  if @points.values.find_where(gap => gap != 0) is some(player) { return :points(player) }
+  if @fouls.values.find_where(gap => gap != 0) is some(player) { return :fouls(player) }
   :total(try Team.all.first_where(team => @total_gap(team) != 0))
 }
 
 fn slot(credit: Credit) -> Int { credit.player * Stat.all.size + Int(credit.stat) }
 
-// Each player's figure in the log less the one in the scorebook, and how many slips it would take
-// to bring down all the gaps above zero, and to bring up all those below.
-type Gaps { by_player: List<Int>, most_per_slip: Int, slips_down: Int = 0, slips_up: Int = 0 }
+// One record's figures less the ruled ones. A figure that isn't ruled never has a gap.
+pub type RuledGaps { rows: List<RuledRow>, points: Gaps, fouls: Gaps, totals: Gaps }
 
-fn Gaps.new(by_player: [Int], most_per_slip: Int) -> Gaps {
-  var gaps = Gaps { by_player: List.filled(by_player.size, 0), most_per_slip }
-  for player, gap in by_player { gaps.shift(player, gap) }
+// Which of the figures that a player adds to are ruled.
+type RuledRow { has_points: Bool, has_fouls: Bool, total: Team? }
+
+pub fn RuledGaps.new(roster: Roster, quarter: Quarter, rows: [Row]) -> RuledGaps {
+  sheet = Sheet { rows, totals: replay.add_up(roster, rows) }
+  points = List.filled_by(rows.size, player => ruled_gap(quarter, sheet, :points(player)))
+  fouls = List.filled_by(rows.size, player => ruled_gap(quarter, sheet, :fouls(player)))
+  totals = Team.all.map(team => ruled_gap(quarter, sheet, :total(team)))
+  RuledGaps {
+    rows: List.filled_by(rows.size, player => RuledRow(quarter, player, roster.team_of(player))),
+    points: Gaps(points, most_per_slip: Stat.three.points),
+    fouls: Gaps(fouls, most_per_slip: 1),
+    totals: Gaps(totals, most_per_slip: Stat.three.points),
+  }
+}
+
+fn RuledRow.new(quarter: Quarter, player: Player, team: Team) -> RuledRow {
+  RuledRow {
+    has_points: quarter.ruled_value(:points(player)) is not none,
+    has_fouls: quarter.ruled_value(:fouls(player)) is not none,
+    total: if quarter.ruled_value(:total(team)) is none { none } else { team },
+  }
+}
+
+fn ruled_gap(quarter: Quarter, sheet: Sheet, figure: Figure) -> Int {
+  if quarter.ruled_value(figure) is some(value) { sheet.figure(figure) - value } else { 0 }
+}
+
+pub fn RuledGaps.add(edit self, credit: Credit, count: Int) {
+  row = @rows[credit.player]
+  if row.has_points { @points.shift(credit.player, count * credit.stat.points) }
+  if row.has_fouls { @fouls.shift(credit.player, count * credit.stat.fouls) }
+  if row.total is some(team) { @totals.shift(Int(team), count * credit.stat.points) }
+}
+
+// This is 0 just when the record has every ruled figure. One slip can mend both a player's points
+// and a total.
+pub fn RuledGaps.fewest_slips(self) -> Int {
+  max(@points.fewest_slips(), @totals.fewest_slips()) + @fouls.fewest_slips()
+}
+
+// Each player's or team's figure less what it's compared with, and how many slips it would take to
+// bring down all the gaps above zero, and to bring up all those below.
+type Gaps { values: List<Int>, most_per_slip: Int, slips_down: Int = 0, slips_up: Int = 0 }
+
+fn Gaps.new(values: [Int], most_per_slip: Int) -> Gaps {
+  var gaps = Gaps { values: List.filled(values.size, 0), most_per_slip }
+  for at, gap in values { gaps.shift(at, gap) }
   gaps
 }
 
-fn Gaps.shift(edit self, player: Player, change: Int) {
-  before = @by_player[player]
+fn Gaps.shift(edit self, at: Size, change: Int) {
+  before = @values[at]
   after = before + change
-  @by_player[player] = after
+  @values[at] = after
   @slips_down += @slips_above_zero(after) - @slips_above_zero(before)
   @slips_up += @slips_above_zero(-after) - @slips_above_zero(-before)
 }

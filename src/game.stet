@@ -139,6 +139,11 @@ pub fn Quarter.ruled_value(self, figure: Figure) -> Int? {
   none
 }
 
+// Whether the play at this position is on a line that's ruled to stand.
+pub fn Quarter.stands(self, at: Size) -> Bool {
+  @rulings.any(ruling => ruling is :stands(line) and line == @line_numbers[at])
+}
+
 // The scorebook and the log, as they were written.
 pub data Records { roster: Roster, quarters: List<Quarter> }
 

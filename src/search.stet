@@ -1,12 +1,13 @@
-// Finds all the smallest sets of slips that explain a quarter.
+// Finds all the smallest sets of slips that explain a quarter and fit its rulings.
 //
 // It replays the log from the top, and at each play it branches on the slips that could be in it.
-// A branch ends at a play that can't have happened, or when the records are too far apart for the
-// slips that are left. At the end of the log, it tries missed plays and then the scorebook's slips.
+// A branch ends at a play that can't have happened, or when the records are too far from each other
+// or from the rulings for the slips that are left. At the end of the log, it tries missed plays.
+// Once the log has the ruled figures, it tries the scorebook's slips.
 //
 // A misplaced line is tried from the play that it moves next to. A late one is fetched from further
 // down the log, and an early one has been set aside to wait for that play.
-import ./balance { Balance }
+import ./balance { Balance, RuledGaps }
 import ./book_search { BookSearch }
 import ./game { Credit, Play, Quarter, Roster }
 import ./replay { Conflict, Court }
@@ -52,9 +53,12 @@ type Search {
   roster: Roster,
   credits: List<Credit>,
   misreadings: List<List<Play>>,  // for each logged play
+  stands: List<Bool>,             // for each logged play
   book: BookSearch,
   entries: List<Entry>,
   balance: Balance,
+  ruled_gaps: RuledGaps,        // for the log as it's now read
+  ruled_book_slips: Int,        // the fewest slips that could give the scorebook the ruled figures
   waiting: List<Waiting> = [],  // in the order of the log
   chosen: List<Slip> = [],
   found: List<List<Slip>> = [],
@@ -66,15 +70,23 @@ fn Search.new(roster: Roster, quarter: Quarter) -> Search {
     roster,
     credits: slips.every_credit(roster),
     misreadings: quarter.plays.map(play => slips.misreadings(roster, play)),
+    stands: List.filled_by(quarter.plays.size, at => quarter.stands(at)),
     book: BookSearch(roster, balance, quarter.summed_teams),
     entries: List.filled_by(quarter.plays.size, at => Entry { at, play: quarter.plays[at] }),
     balance,
+    ruled_gaps: RuledGaps(roster, quarter, replay.tally(quarter.plays, roster.members.size)),
+    ruled_book_slips: RuledGaps(roster, quarter, quarter.sheet.rows).fewest_slips(),
   }
+}
+
+// It takes at least this many more. Each record needs its own slips to reach a ruled figure.
+fn Search.fewest_slips(self) -> Int {
+  max(@balance.fewest_slips(), @ruled_gaps.fewest_slips() + @ruled_book_slips)
 }
 
 // A play has at most one slip in it, so those before `first_open` aren't corrected any further.
 fn Search.replay_from(edit self, lineup: Court, start: Size, first_open: Size, budget: Int) {
-  if @balance.fewest_slips() > budget { return }
+  if @fewest_slips() > budget { return }
   var court = copy lineup
   for position in start..@entries.size {
     if position >= first_open {
@@ -117,9 +129,12 @@ fn Search.try_corrections(edit self, court: Court, position: Size, budget_after:
   @with_each_misreading(position, (edit search) => search.replay_spot(court, spot, budget_after))
   if logged is :starts(_) { return }
 
-  @count(logged, -1)
-  @follow(:extra_play(@entries[position].at), court, position + 1, position + 1, budget_after)
-  @count(logged, 1)
+  at = @entries[position].at
+  if not @stands[at] {
+    @count(logged, -1)
+    @follow(:extra_play(at), court, position + 1, position + 1, budget_after)
+    @count(logged, 1)
+  }
 
   if logged.is_lineup_change() { @set_aside(court, position, budget_after) }
 
@@ -135,6 +150,7 @@ fn Search.try_corrections(edit self, court: Court, position: Size, budget_after:
 
 fn Search.with_each_misreading(edit self, position: Size, attempt: fn(edit Search)) {
   (at, logged) = (@entries[position].at, @entries[position].play)
+  if @stands[at] { return }
   for index in 0..@misreadings[at].size {
     actual = @misreadings[at][index]
     @read_as(position, actual)
@@ -157,7 +173,7 @@ fn Search.set_aside(edit self, court: Court, position: Size, budget_after: Int) 
 
 // Goes on from this spot as it is, and then with early lines added to it.
 fn Search.replay_spot(edit self, court: Court, spot: Spot, budget: Int) {
-  if @balance.fewest_slips() > budget { return }
+  if @fewest_slips() > budget { return }
   @replay_from(court, spot.start, spot.end, budget)
   @try_early_lines(court, spot, budget)
 }
@@ -165,7 +181,7 @@ fn Search.replay_spot(edit self, court: Court, spot: Spot, budget: Int) {
 // Puts one or more late lines at the start of the spot. Each has to belong before the next play
 // there, or before the last one that it passes.
 fn Search.try_late_lines(edit self, court: Court, spot: Spot, budget: Int) {
-  if budget <= @balance.fewest_slips() { return }
+  if budget <= @fewest_slips() { return }
   home = @entries[spot.middle].at
   for position in spot.end..@entries.size {
     line = @entries[position]
@@ -250,19 +266,22 @@ fn Search.follow(edit self, slip: Slip, court: Court, start: Size, first_open: S
 
 // Missed baskets and fouls are tried in the order of `credits`, so that no set is found twice.
 fn Search.finish(edit self, court: Court, first_credit: Size, budget: Int) {
-  @book.settle(edit @balance, edit @chosen, budget, edit @found)
+  if @ruled_gaps.fewest_slips() == 0 {
+    @book.settle(edit @balance, edit @chosen, budget, edit @found)
+  }
+
   if budget == 0 { return }
   for index in first_credit..@credits.size {
     credit = @credits[index]
     if not court.has_played[credit.player] { continue }
-    @balance.add_logged(credit, 1)
-    if @balance.fewest_slips() < budget {
+    @add_logged(credit, 1)
+    if @fewest_slips() < budget {
       @chosen.push(:missed_credit(credit))
       @finish(court, index, budget - 1)
       _ = @chosen.pop()
     }
 
-    @balance.add_logged(credit, -1)
+    @add_logged(credit, -1)
   }
 }
 
@@ -273,5 +292,10 @@ fn Search.read_as(edit self, position: Size, play: Play) {
 }
 
 fn Search.count(edit self, play: Play, times: Int) {
-  if play is :credit(credit) { @balance.add_logged(credit, times) }
+  if play is :credit(credit) { @add_logged(credit, times) }
+}
+
+fn Search.add_logged(edit self, credit: Credit, times: Int) {
+  @balance.add_logged(credit, times)
+  @ruled_gaps.add(credit, times)
 }

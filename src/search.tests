@@ -8,9 +8,14 @@ import ./slips { BookSlip }
 
 // The players are 0 (A #4), 1 (A #5), 2 (A #6, on the bench), 3 (B #4) and 4 (B #6).
 // Plays 0 to 2 are the starters.
-fn explanations(figures: [Str], plays: Str, max_slips: Int = 3) -> List<List<Slip>> {
+fn explanations(
+  figures: [Str],
+  plays: Str,
+  max_slips: Int = 3,
+  ruled: Str = "",
+) -> List<List<Slip>> {
   book = "team A\n4 {figures[0]}\n5 {figures[1]}\n6 {figures[2]}\nteam B\n4 -\n6 -"
-  records = read_records(book, "Q1\nA starts 4 5\nB starts 4\n{plays}")
+  records = read_records(book, "Q1\nA starts 4 5\nB starts 4\n{plays}", "Q1\n{ruled}")
   smallest_explanations(records.roster, records.quarters[0], max_slips)
 }
 
@@ -64,6 +69,31 @@ test "the basket beside a late or early substitution can have a slip of its own"
 test "gives up beyond the limit" {
   expect explanations(["0/3", "-", "-"], "", max_slips: 2) == []
   expect explanations(["0/3", "-", "-"], "", max_slips: 3).map(way => way.size) == [3, 3, 3, 3]
+}
+
+test "a ruled figure chooses between the records" {
+  figure = each("A 4 has N points", "A total N")
+  expect explanations(["2", "-", "-"], "A 4 +3", ruled: figure.replace("N", "2"))
+    == [[:misread(3, credit(0, :two))]]
+  expect explanations(["2", "-", "-"], "A 4 +3", ruled: figure.replace("N", "3")) is [[:book(_)]]
+}
+
+test "a ruling against both records takes a slip in each, within the limit" {
+  foul = Credit { player: 1, stat: :foul }
+  (figures, ruled) = (["-", "-", "-"], "A 5 has 1 foul")
+  expect explanations(figures, "", 2, ruled)
+    == [[:missed_credit(foul), :book(BookSlip { actual: foul, written: none })]]
+  expect explanations(figures, "", 1, ruled) == []
+  expect explanations(figures, "", 0, "A 5 has 0 fouls") == [[]]
+}
+
+test "a line that stands isn't misread or extra, but may be out of order" {
+  expect explanations([each("-", "2"), "-", "-"], "A 4 +3", ruled: "line 4 stands") is [[:book(_)]]
+  expect explanations(["2", "-", "2"], "A 4 +2\nA 6 +2", ruled: "line 2 stands")
+    == explanations(["2", "-", "2"], "A 4 +2\nA 6 +2").filter(way => way is not [:misread(1, _)])
+  late = "A 4 +2\nA 5 +2\nA 6 +2\nA 6 in for 4"
+  expect explanations(["2", "2", "2"], late, ruled: "line 6 stands\nline 7 stands")
+    == [[misplaced(5, 6)]]
 }
 
 // Five players, of whom 0, 1 and 3 start, and up to five plays, which may be impossible.

@@ -1,5 +1,6 @@
 // A version of a quarter is both records with some slips corrected. The search only proposes
-// slips. This module applies them, and refuses any set that leaves the records in disagreement.
+// slips. This module applies them, and refuses any set that leaves the records in disagreement,
+// with each other or with a ruling.
 part proofs/version
 
 import ./game { Credit, Play, Player, Quarter, Roster, Sheet }
@@ -58,7 +59,17 @@ pub fn correct(roster: Roster, quarter: Quarter, explanation: [Slip]) -> Version
   if sheet.rows != replay.tally(plays, roster.members.size) { return none }
   if sheet.totals != replay.add_up(roster, sheet.rows) { return none }
   if not has_miswritten_plays(plays, explanation) { return none }
+  if not fits_rulings(quarter, explanation, sheet) { return none }
   Version { plays, sheet }
+}
+
+fn fits_rulings(quarter: Quarter, explanation: [Slip], sheet: Sheet) -> Bool {
+  quarter.rulings.all(ruling => match ruling {
+    :figure(figure, value) => sheet.figure(figure) == value
+    :stands(line) => not explanation.any(slip => {
+      slip is :misread(at, _) | :extra_play(at) and quarter.line_numbers[at] == line
+    })
+  })
 }
 
 fn has_clashing_slips(logged: [Play], explanation: [Slip]) -> Bool {

@@ -2,8 +2,9 @@ import ./game { Row, Score }
 import ./helpers { credit, misplaced, read_records }
 
 // The players are 0 (A #4), 1 (A #5), 2 (A #6) and 3 (B #4). Plays 0 to 2 are the starters.
-fn corrected(team_a: Str, plays: Str, explanation: [Slip]) -> Version? {
-  records = read_records("team A\n{team_a}\nteam B\n4 -", "Q1\nA starts 4 5\nB starts 4\n{plays}")
+fn corrected(team_a: Str, plays: Str, explanation: [Slip], ruled: Str = "") -> Version? {
+  log = "Q1\nA starts 4 5\nB starts 4\n{plays}"
+  records = read_records("team A\n{team_a}\nteam B\n4 -", log, "Q1\n{ruled}")
   correct(records.roster, records.quarters[0], explanation)
 }
 
@@ -68,4 +69,14 @@ test "a play that changes places can still be misread" {
     misplaced(3, 4),
     :misread(3, credit(2, :two)),
   ]) is some(proposed) and proposed.plays[3..] == [:substitution(2, 0), credit(2, :two)]
+}
+
+test "a correction that goes against a ruling is refused, though the records would agree" {
+  book = "4 2\n5 -\n6 -"
+  moved: Slip = :misread(3, credit(0, :two))
+  against = each("A 5 has 2 points", "A 4 has 1 foul", "A total 3", "line 4 stands")
+  expect corrected(book, "A 5 +2", [moved], against) is none
+  expect corrected(book, "A 5 +2", [moved], "A 4 has 2 points\nline 2 stands") is not none
+  expect corrected(book, "A 4 +2\nA 4 +2", [:extra_play(3)], "line 4 stands") is none
+  expect corrected(book, "A 4 +2\nA 4 +2", [:extra_play(3)], "line 5 stands") is not none
 }
