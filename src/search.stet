@@ -9,7 +9,7 @@
 // down the log, and an early one has been set aside to wait for that play.
 import ./balance { Balance, RuledGaps }
 import ./book_search { BookSearch }
-import ./game { Credit, Play, Quarter, Roster }
+import ./game { Credit, Play, Player, Quarter, Roster }
 import ./replay { Conflict, Court }
 import ./slips { Move, Slip, longest_move }
 
@@ -26,11 +26,15 @@ pub fn smallest_explanations(roster: Roster, quarter: Quarter, max_slips: Int) -
 }
 
 // Different moves can put the lines in the same order, as when two substitutions change places.
+// And two players can come on at the end in either order.
 fn without_repeats(quarter: Quarter, take found: List<List<Slip>>) -> List<List<Slip>> {
   var seen = Set<(List<Size>, List<Text>)>()
   found.retain(explanation => {
+    if not explanation.any(slip => slip is :misplaced(_) or slip.is_at_end_of(quarter)) {
+      return true
+    }
+
     others = explanation.filter(slip => slip is not :misplaced(_))
-    if others.size == explanation.size { return true }
     order = slips.true_order(quarter.plays.size, explanation)
     seen.add((order, others.map(slip => "{slip}").sorted()))
   })
@@ -57,6 +61,7 @@ type Search {
   book: BookSearch,
   entries: List<Entry>,
   balance: Balance,
+  has_rulings: Bool,
   ruled_gaps: RuledGaps,        // for the log as it's now read
   ruled_book_slips: Int,        // the fewest slips that could give the scorebook the ruled figures
   waiting: List<Waiting> = [],  // in the order of the log
@@ -74,6 +79,7 @@ fn Search.new(roster: Roster, quarter: Quarter) -> Search {
     book: BookSearch(roster, balance, quarter.summed_teams),
     entries: List.filled_by(quarter.plays.size, at => Entry { at, play: quarter.plays[at] }),
     balance,
+    has_rulings: not quarter.rulings.is_empty(),
     ruled_gaps: RuledGaps(roster, quarter, replay.tally(quarter.plays, roster.members.size)),
     ruled_book_slips: RuledGaps(roster, quarter, quarter.sheet.rows).fewest_slips(),
   }
@@ -111,7 +117,7 @@ fn Search.replay_from(edit self, lineup: Court, start: Size, first_open: Size, b
     court.apply(play)
   }
 
-  if @waiting.is_empty() { @finish(court, 0, budget) }
+  if @waiting.is_empty() { @finish(court, 0, [], budget) }
 }
 
 fn Search.spot_at(self, position: Size) -> Spot {
@@ -239,9 +245,7 @@ fn Search.try_missed_substitutions(
   budget_after: Int,
 ) {
   for change in remedies(@roster, conflict) {
-    if court.conflict(@roster, change) is not none { continue }
-    var changed = copy court
-    changed.apply(change)
+    changed = after_change(@roster, court, change) else continue
     slip: Slip = :missed_substitution(@entries[position].at, change)
     @follow(slip, changed, position, first_open, budget_after)
   }
@@ -258,30 +262,57 @@ fn remedies(roster: Roster, conflict: Conflict) -> List<Play> {
   }
 }
 
+// Returns none if the change can't have happened.
+fn after_change(roster: Roster, court: Court, change: Play) -> Court? {
+  if court.conflict(roster, change) is not none { return none }
+  var changed = copy court
+  changed.apply(change)
+  changed
+}
+
 fn Search.follow(edit self, slip: Slip, court: Court, start: Size, first_open: Size, budget: Int) {
   @chosen.push(slip)
   @replay_from(court, start, first_open, budget)
   _ = @chosen.pop()
 }
 
-// Missed baskets and fouls are tried in the order of `credits`, so that no set is found twice.
-fn Search.finish(edit self, court: Court, first_credit: Size, budget: Int) {
-  if @ruled_gaps.fewest_slips() == 0 {
-    @book.settle(edit @balance, edit @chosen, budget, edit @found)
-  }
-
+// Missed baskets and fouls are tried in the order of `credits`, so that no set is found twice. The
+// newcomers have one without having played, and a slip has been kept back to bring each of them on.
+fn Search.finish(edit self, court: Court, first_credit: Size, newcomers: [Player], budget: Int) {
+  if @ruled_gaps.fewest_slips() == 0 { @settle(court, newcomers, budget) }
   if budget == 0 { return }
   for index in first_credit..@credits.size {
     credit = @credits[index]
-    if not court.has_played[credit.player] { continue }
+    is_new = not court.has_played[credit.player] and not newcomers.has(credit.player)
+    if is_new and not (@has_rulings and budget >= 2) { continue }
+    budget_after = budget - if is_new { 2 } else { 1 }
     @add_logged(credit, 1)
-    if @fewest_slips() < budget {
+    if @fewest_slips() <= budget_after {
+      var all_newcomers = newcomers.list()
+      if is_new { all_newcomers.push(credit.player) }
       @chosen.push(:missed_credit(credit))
-      @finish(court, index, budget - 1)
+      @finish(court, index, all_newcomers, budget_after)
       _ = @chosen.pop()
     }
 
     @add_logged(credit, -1)
+  }
+}
+
+// Brings the newcomers on after the last play, and then tries the scorebook's slips. They come on
+// in every order, since one may replace another.
+fn Search.settle(edit self, court: Court, newcomers: [Player], budget: Int) {
+  if newcomers.is_empty() {
+    @book.settle(edit @balance, edit @chosen, budget, edit @found)
+  }
+
+  for player in newcomers {
+    for change in remedies(@roster, :on_bench(player)) {
+      changed = after_change(@roster, court, change) else continue
+      @chosen.push(:missed_substitution(@entries.size, change))
+      @settle(changed, newcomers.filter(other => other != player), budget)
+      _ = @chosen.pop()
+    }
   }
 }
 

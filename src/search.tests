@@ -96,6 +96,34 @@ test "a line that stands isn't misread or extra, but may be out of order" {
     == [[misplaced(5, 6)]]
 }
 
+test "a missed basket by someone who never came on takes a substitution or an in at the end" {
+  missed: Slip = :missed_credit(Credit { player: 2, stat: :two })
+  expect explanations(["1", "-", "2"], "A 4 +1", ruled: "A 6 has 2 points\nline 2 stands") == [
+    [missed, :missed_substitution(4, :substitution(2, 0))],
+    [missed, :missed_substitution(4, :substitution(2, 1))],
+    [missed, :missed_substitution(4, :enters(2))],
+  ]
+}
+
+test "one entrance does for all of a player's missed plays, and replaces someone who's still on" {
+  ruled = "A 6 has 2 points\nA 6 has 1 foul\nline 2 stands\nline 4 stands"
+  expect explanations(["-", "-", "2/1"], "A 5 out", ruled: ruled).map(way => way[2..].list())
+    == [[:missed_substitution(4, :substitution(2, 0))], [:missed_substitution(4, :enters(2))]]
+}
+
+test "two who come on at the end may replace each other, and either order is one explanation" {
+  records = read_records(
+    "team A\n1 -\n2 -\n3 -\n4 -\n5 -\n6 1\n7 1\nteam B\n1 -",
+    "Q1\nA starts 1 2 3 4 5\nB starts 1",
+    "Q1\nline 2 stands\nA 6 has 1 point\nA 7 has 1 point",
+  )
+
+  // They replace two of the five starters, or one replaces a starter and the other replaces him.
+  found = smallest_explanations(records.roster, records.quarters[0], 4)
+  expect found.size == 5 * 4 + 2 * 5
+  expect found.all(way => version.correct(records.roster, records.quarters[0], way) is not none)
+}
+
 // Five players, of whom 0, 1 and 3 start, and up to five plays, which may be impossible.
 fn small_quarter(edit rng: random.Rng) -> Records {
   var records =

@@ -69,7 +69,12 @@ spec fn team_points_for(entry: Credit?, roster: Roster, team: Team) -> Int {
 
 // The logged plays in their true order and as they really were, with the missed ones put in.
 pub spec fn corrected_log(logged: [Play], explanation: [Slip]) -> [Play] {
-  with_missed_credits(first_places(logged, explanation, logged.size), explanation)
+  with_missed_credits(all_places(logged, explanation), explanation)
+}
+
+// Every place of the log, and then the substitutions that were missed after its last play.
+pub spec fn all_places(logged: [Play], explanation: [Slip]) -> [Play] {
+  first_places(logged, explanation, logged.size) + missed_substitutions(explanation, logged.size)
 }
 
 // The first `count` places of the log, each with the play that belongs there.

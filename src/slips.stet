@@ -1,5 +1,5 @@
 // The mistakes that a volunteer can make. Each counts as one slip.
-import ./game { Credit, Play, Player, Roster, Stat, Team }
+import ./game { Credit, Play, Player, Quarter, Roster, Stat, Team }
 import ./slip_effects
 
 // A position is an index in the quarter's plays, as they were logged.
@@ -11,6 +11,11 @@ pub type Slip =
   | missed_credit(Credit)
   | book(BookSlip)
   | wrong_total(Team)  // The team's column in the scorebook was added up wrongly.
+
+// A missed substitution that came after the last play is "before" the position just past it.
+pub fn Slip.is_at_end_of(self, quarter: Quarter) -> Bool {
+  self is :missed_substitution(before, _) and before == quarter.plays.size
+}
 
 // The play at `at` really came on the other side of the one at `past`, which is the last play that
 // it passes. If two neighbors change places, it's always the first that's said to move.

@@ -97,7 +97,7 @@ fn has_clashing_slips(logged: [Play], explanation: [Slip]) -> Bool {
 
 // Corrects all of the log's slips but the missed baskets and fouls.
 fn corrected_plays(logged: [Play], explanation: [Slip]) -> List<Play> {
-  claim result == slip_effects.first_places(logged, explanation, logged.size)
+  claim result == slip_effects.all_places(logged, explanation)
 
   var readings = List<Play?>()
   for play in logged { readings.push(play) }
@@ -121,17 +121,22 @@ fn corrected_plays(logged: [Play], explanation: [Slip]) -> List<Play> {
   for place, at in slips.true_order(logged.size, explanation) {
     invariant plays == slip_effects.first_places(logged, explanation, place)
 
-    spec earlier = plays
-    for done, slip in explanation {
-      invariant plays == earlier + slip_effects.missed_substitutions(explanation[..done], at)
-
-      if slip is :missed_substitution(before, change) and before == at { plays.push(change) }
-    }
-
+    add_missed_substitutions(edit plays, explanation, at)
     if readings[at] is some(play) { plays.push(play) }
   }
 
+  add_missed_substitutions(edit plays, explanation, logged.size)
   plays
+}
+
+fn add_missed_substitutions(edit plays: List<Play>, explanation: [Slip], at: Size) {
+  claim plays == old plays + slip_effects.missed_substitutions(explanation, at)
+
+  for done, slip in explanation {
+    invariant plays == old plays + slip_effects.missed_substitutions(explanation[..done], at)
+
+    if slip is :missed_substitution(before, change) and before == at { plays.push(change) }
+  }
 }
 
 // Nothing says when a missed basket or foul happened, so it goes where play resumes after its

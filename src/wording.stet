@@ -42,6 +42,8 @@ pub fn slip(roster: Roster, quarter: Quarter, mistake: Slip) -> Text {
       side = if move.past < move.at { "before" } else { "after" }
       "log line {lines[move.at]}, wrong order: {play} came {side} line {lines[move.past]}"
     }
+    :missed_substitution(_, change) if mistake.is_at_end_of(quarter) =>
+      "log, missed substitution: {log_line(roster, change)} came at the end"
     :missed_substitution(before, change) =>
       "log, missed substitution: {log_line(roster, change)} came before line {lines[before]}"
     :missed_credit(credit) => "log, missed play: {log_line(roster, :credit(credit))}"
