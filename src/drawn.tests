@@ -1,7 +1,7 @@
 // Draws small games at random, in which the records may differ in any way.
 import random
 import ./game {
-  Credit, Member, Play, Player, Quarter, Records, Roster, Row, Score, Sheet, Stat, Team,
+  Credit, Member, Play, Player, Quarter, Records, Roster, Row, Ruling, Score, Sheet, Stat, Team,
 }
 import ./replay
 
@@ -123,26 +123,59 @@ pub fn records(edit rng: random.Rng, player_count: Size, max_mistakes: Size) -> 
   var quarters = List<Quarter>(), line = 0
   for _ in 0..1 + rng.below(6) {
     mistakes = if rng.chance(0.5) { 0 } else { 1 + rng.below(max_mistakes) }
-    var next = quarter(edit rng, squads, 6, mistakes)
-
-    // The heading has a line, and so does each team's list of starters.
-    heading = line + 1
-    line += 3
-    for play in next.plays {
-      if play is :starts(player) {
-        next.line_numbers.push(heading + 1 + Int(squads.members[player].team))
-      } else {
-        line += 1
-        next.line_numbers.push(line)
-      }
-    }
-
+    next = numbered(squads, quarter(edit rng, squads, 6, mistakes), heading: line + 1)
+    line = next.line_numbers[next.plays.size - 1]
     quarters.push(next)
   }
 
   summed_teams = Team.all.filter(team => always_adds_up(squads, quarters, team) and rng.chance(0.5))
   for edit each_quarter in quarters { each_quarter.summed_teams = summed_teams }
   Records { roster: squads, quarters }
+}
+
+// Gives each play its line. The heading has one, and so does each team's list of starters.
+pub fn numbered(squads: Roster, take drawn: Quarter, heading: Int = 1) -> Quarter {
+  var line = heading + 2
+  for play in drawn.plays {
+    if play is :starts(player) {
+      drawn.line_numbers.push(heading + 1 + Int(squads.members[player].team))
+    } else {
+      line += 1
+      drawn.line_numbers.push(line)
+    }
+  }
+
+  drawn
+}
+
+// Rulings that don't clash, for a numbered quarter. A figure may be either record's, or neither's.
+pub fn rulings(edit rng: random.Rng, squads: Roster, drawn: Quarter) -> List<Ruling> {
+  count = squads.members.size
+  var rows = replay.tally(drawn.plays, count), chosen = List<Ruling>()
+  for player in 0..count {
+    if rng.chance(0.6) { rows[player] = drawn.sheet.rows[player] }
+  }
+
+  edit surprise = rows[rng.below(count)]
+  if rng.chance(0.3) { surprise.points = rng.below(5) }
+  if rng.chance(0.15) { surprise.fouls = rng.below(3) }
+  for player, row in rows {
+    if rng.chance(0.4) { chosen.push(:figure(:points(player), row.points)) }
+    if rng.chance(0.4) { chosen.push(:figure(:fouls(player), row.fouls)) }
+  }
+
+  for team in Team.all {
+    total = replay.add_up(squads, rows).of_team(team)
+    if rng.chance(0.3) { chosen.push(:figure(:total(team), total)) }
+  }
+
+  standing = [0.0, 0.3, 0.9][rng.below(3)]
+  for line in Set.of(drawn.line_numbers) {
+    if rng.chance(standing) { chosen.push(:stands(line)) }
+  }
+
+  rng.shuffle(edit chosen)
+  chosen
 }
 
 fn always_adds_up(squads: Roster, quarters: [Quarter], team: Team) -> Bool {

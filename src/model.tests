@@ -1,7 +1,7 @@
 // A slow, plain search to compare the real one with. It tries every set of slips, with misplaced
 // lines in every place and missed substitutions at every moment. It shares only the data types with
 // the program.
-import ./game { Credit, Member, Play, Player, Quarter, Row, Stat, Team }
+import ./game { Credit, Figure, Member, Play, Player, Quarter, Row, Stat, Team }
 import ./helpers { misplaced }
 import ./slips { BookSlip, Slip }
 
@@ -11,7 +11,7 @@ type Reading {
   moved: List<Size> = [],
   plays: List<Play> = [],
   slips: List<Slip> = [],
-  missed_outs: List<Size> = [],  // where they are in `plays`
+  missed: List<Size> = [],  // where the missed changes of lineup are in `plays`
 }
 
 fn Reading.then(self, plays: [Play], slips: [Slip]) -> Reading {
@@ -24,15 +24,22 @@ pub type Model { pub members: List<Member>, pub quarter: Quarter }
 pub fn Model.check(self, found: [List<Slip>], max_slips: Int) {
   expected = @smallest_explanations(max_slips)
   orders = Map.of(expected, reading => (comparable(reading.slips), reading.order))
-  var outcomes = Set<(List<Size>, List<Text>)>(), printed = Set<(List<Size>, List<Text>)>()
+  var outcomes = Set<(Outcome, List<Text>)>(), printed = Set<Outcome>()
   for way in found {
     order = slips.true_order(@quarter.plays.size, way)
     expect orders.get(comparable(way)) == order
-    outcomes.add(outcome(order, way))
+    outcomes.add((outcome(order, way), @at_the_end(way)))
     expect printed.add((order, without_moves(way).map(slip => "{slip}").sorted()))
   }
 
-  expect outcomes == Set.of(expected.map(reading => outcome(reading.order, reading.slips)))
+  expect outcomes == Set.of(expected.map(reading => {
+    (outcome(reading.order, reading.slips), @at_the_end(reading.slips))
+  }))
+}
+
+fn Model.at_the_end(self, way: [Slip]) -> List<Text> {
+  end = @quarter.plays.size
+  comparable(way.filter(slip => slip is :missed_substitution(before, _) and before == end))
 }
 
 fn Model.smallest_explanations(self, max_slips: Int) -> List<Reading> {
@@ -57,7 +64,9 @@ fn comparable(way: [Slip]) -> List<Text> {
 fn without_moves(way: [Slip]) -> List<Slip> { way.filter(slip => slip is not :misplaced(_)) }
 
 // Moves that put the lines in the same order are one explanation.
-pub fn outcome(order: List<Size>, way: [Slip]) -> (List<Size>, List<Text>) {
+pub type Outcome = (List<Size>, List<Text>)
+
+pub fn outcome(order: List<Size>, way: [Slip]) -> Outcome {
   (order, comparable(without_moves(way)))
 }
 
@@ -186,14 +195,15 @@ fn Model.read_log(self, so_far: Reading, place: Size, size: Int, edit readings: 
   if may_slip and not is_starter {
     for play in @every_play() {
       if not @can_be_missed(play, so_far.plays) { continue }
-      var missed = so_far.then([play], [:missed_substitution(0, play)])
-      if play is :leaves(_) { missed.missed_outs.push(so_far.plays.size) }
-      @read_log(missed, place, size, edit readings)
+      var longer = so_far.then([play], [:missed_substitution(place, play)])
+      longer.missed.push(so_far.plays.size)
+      @read_log(longer, place, size, edit readings)
     }
   }
 
   at = next else {
-    if so_far.missed_outs.all(out => @makes_room(so_far.plays[out..]))
+    missed_outs = so_far.missed.filter(index => so_far.plays[index] is :leaves(_))
+    if missed_outs.all(out => @makes_room(so_far.plays[out..]))
         and so_far.moved.all(line => @is_well_placed(so_far, line)) {
       readings.push(so_far)
     }
@@ -203,7 +213,8 @@ fn Model.read_log(self, so_far: Reading, place: Size, size: Int, edit readings: 
 
   play = @quarter.plays[at]
   @read_log(so_far.then([play], []), place + 1, size, edit readings)
-  if not may_slip or so_far.moved.has(at) { return }
+  stands = @quarter.line_numbers.get(at) is some(number) and @quarter.rulings.has(:stands(number))
+  if not may_slip or so_far.moved.has(at) or stands { return }
   for actual in @one_slip_from(play) {
     @read_log(so_far.then([actual], [:misread(at, actual)]), place + 1, size, edit readings)
   }
@@ -242,13 +253,56 @@ fn Model.add_missed_credits(
   size: Int,
   edit found: List<Reading>,
 ) {
-  @add_book_slips(reading, @book_slips(reading.plays), size, edit found)
+  if @has_ruled_figures(reading.plays) {
+    @add_book_slips(reading, @book_slips(reading.plays), size, edit found)
+  }
+
   if reading.slips.size == size { return }
   for index, credit in @credits() {
-    if index >= first and reading.plays.any(play => names(play, credit.player)) {
+    if index >= first and @may_have_missed_play(reading, credit.player) {
       more = reading.then([:credit(credit)], [:missed_credit(credit)])
       @add_missed_credits(more, index, size, edit found)
     }
+  }
+}
+
+// With rulings, someone may come on just for a missed basket or foul, but only after the last play.
+fn Model.may_have_missed_play(self, reading: Reading, player: Player) -> Bool {
+  end = reading.plays.size - reading.slips.count(slip => slip is :missed_credit(_))
+  logged = List.filled_by(end, at => Size(at)).filter(at => not reading.missed.has(at))
+  if logged.any(at => names(reading.plays[at], player)) { return true }
+  reading.plays.any(play => names(play, player)) and reading.missed.all(change => {
+    next = logged.first_where(at => at > change) else {
+      at_the_end: Slip = :missed_substitution(@quarter.plays.size, reading.plays[change])
+      return reading.slips.has(at_the_end) and not @quarter.rulings.is_empty()
+    }
+
+    @is_needed_by_last(reading.plays[..=next], change)
+  })
+}
+
+// Whether a missed change is there for the last of these plays, and not for another missed one.
+fn Model.is_needed_by_last(self, plays: [Play], change: Size) -> Bool {
+  if plays[change] is :leaves(_) { return true }  // It's only ever missed to make room.
+  last = plays.size - 1
+  between = plays[change + 1..last].filter(play => play is not :leaves(_))
+  @players().any(who => names(plays[change], who) and names(plays[last], who))
+    and @is_possible(plays[..change] + between)
+}
+
+fn Model.has_ruled_figures(self, plays: [Play]) -> Bool {
+  @quarter.rulings.all(ruling => {
+    :figure(figure, value) = ruling else return true
+    value == plays.sum(play => if play is :credit(credit) { @gain(credit, figure) } else { 0 })
+  })
+}
+
+fn Model.gain(self, credit: Credit, figure: Figure) -> Int {
+  match figure {
+    :points(who) if who == credit.player => worth(credit.stat)
+    :fouls(who) if who == credit.player and credit.stat is :foul => 1
+    :total(team) => @team_points(credit, team)
+    else => 0
   }
 }
 

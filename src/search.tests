@@ -246,3 +246,28 @@ test "matches the model when several lines are out of order" {
 
   expect move_counts.has(2) and move_counts.has(3)
 }
+
+test "matches the model when there are rulings" {
+  set_time_limit(120s)
+  (player_count, max_slips) = each((3, 3), (4, 3), (5, 3), (6, 3), (7, 3), (3, 4), (4, 4))
+  var rng = random.stream(max_slips, player_count), sizes = Set<Int>(), at_the_end = 0
+  for _ in 0..if max_slips == 3 { 300 } else { 150 } {
+    is_crowded = player_count == 7
+    roster = if is_crowded { drawn.crowded_roster() } else { drawn.roster(edit rng, player_count) }
+    var quarter = drawn.numbered(
+      roster,
+      if is_crowded {
+        drawn.crowded_quarter(edit rng, max_plays: 8, mistakes: rng.below(4))
+      } else {
+        drawn.quarter(edit rng, roster, max_plays: 8, mistakes: rng.below(4))
+      },
+    )
+
+    quarter.rulings = drawn.rulings(edit rng, roster, quarter)
+    sizes.add(compare_with_model(roster, quarter, max_slips))
+    at_the_end += smallest_explanations(roster, quarter, max_slips)
+      .count(way => way.any(slip => slip.is_at_end_of(quarter)))
+  }
+
+  expect sizes.size == max_slips + 2 and at_the_end > 0
+}
