@@ -3,13 +3,13 @@ import ./game { Quarter, Stat }
 import ./helpers { credit, read_records }
 
 // The players are 0 (A #4), 1 (A #5) and 2 (B #4), and two fouls are the limit.
-fn disputes_in(rows: [Str], quarters: [Str], max_slips: Int = 3) -> List<Dispute> {
+fn disputes_in(rows: [Str], quarters: [Str], max_slips: Int = 3, ruled: Str = "") -> List<Dispute> {
   var log = ""
   for index, plays in quarters {
     log.add("{game.quarter_name(index)}\nA starts 4\nB starts 4\n{plays}\n")
   }
 
-  records = read_records("team A\n4 {rows[0]}\n5 {rows[1]}\nteam B\n4 {rows[2]}", log)
+  records = read_records("team A\n4 {rows[0]}\n5 {rows[1]}\nteam B\n4 {rows[2]}", log, ruled)
   find(records, findings.examine_all(records, max_slips), 2)
 }
 
@@ -105,6 +105,21 @@ test "an unexplained quarter is always reported, and counts toward the winner" {
 test "in an unexplained quarter, one team's written total may go with the other's logged points" {
   expect disputes_in(["6\ntotal 3", "-", "2"], ["A 4 +3\nA 4 +3\nB 4 +2\nB 4 +2"], max_slips: 1)
     == [:winner(Range { low: -1, high: 4 }), :unexplained(0)]
+}
+
+test "a ruling for the scorebook ends a dispute, and one against it leaves the dispute" {
+  (rows, plays) = (["3", "-", "2"], ["A 4 +3\nB 4 +3"])
+  expect disputes_in(rows, plays, ruled: "Q1\nB total 2") == []
+  expect disputes_in(rows, plays, ruled: "Q1\nB total 3") == [:winner(Range { low: 0, high: 0 })]
+  expect disputes_in(rows, plays, 0, "Q1\nB total 2") == [:unexplained(0)]
+}
+
+test "playing on goes by the log in an unexplained quarter, and by its ruled fouls after it" {
+  fouled_out = ["A 4 foul\nA 4 foul\nA 4 +2"]
+  expect disputes_in(["2/2", "-", "-"], fouled_out, 0, "Q1\nA 4 has 0 fouls")
+    == [:foul_limit(0, 2, Range { low: 0, high: 0 }), :played_on(0, 0), :unexplained(0)]
+  expect disputes_in(["2 -", "- -", "- -"], ["A 4 +2", ""], 0, "Q1\nA 4 has 2 fouls")
+    == [:foul_limit(0, 0, Range { low: 2, high: 2 }), :played_on(0, 1), :unexplained(0)]
 }
 
 // Two on two, with squads of 12. Anyone may be replaced after a foul, in any order and among the

@@ -166,16 +166,45 @@ pub fn range(quarters: [Finding], figure: Figure) -> Range {
   found
 }
 
-// With no explanation, either record may be right about each player and each total. These are the
+// With no explanation, either record may be right about each figure that isn't ruled. These are the
 // two records, and the mixtures of them that are best for each team.
 fn bounding_sheets(roster: Roster, quarter: Quarter) -> List<Sheet> {
-  logged = replay.tally(quarter.plays, roster.members.size)
+  logged = with_ruled_rows(quarter, replay.tally(quarter.plays, roster.members.size))
+  written = ruled_scorebook(roster, quarter)
   [
-    quarter.sheet,
-    Sheet { rows: logged, totals: replay.add_up(roster, logged) },
-    best_mixture(roster, quarter.sheet, logged, :home),
-    best_mixture(roster, quarter.sheet, logged, :away),
+    with_ruled_totals(quarter, written),
+    with_ruled_totals(quarter, Sheet { rows: logged, totals: replay.add_up(roster, logged) }),
+    with_ruled_totals(quarter, best_mixture(roster, written, logged, :home)),
+    with_ruled_totals(quarter, best_mixture(roster, written, logged, :away)),
   ]
+}
+
+// A total that's just its column's sum follows the ruled rows. Any other may stand as written.
+fn ruled_scorebook(roster: Roster, quarter: Quarter) -> Sheet {
+  (written, rows) = (quarter.sheet.totals, with_ruled_rows(quarter, quarter.sheet.rows))
+  (before, after) = (replay.add_up(roster, quarter.sheet.rows), replay.add_up(roster, rows))
+  totals = Score {
+    home: if written.home == before.home { after.home } else { written.home },
+    away: if written.away == before.away { after.away } else { written.away },
+  }
+
+  Sheet { rows, totals }
+}
+
+fn with_ruled_rows(quarter: Quarter, rows: [Row]) -> List<Row> {
+  List.filled_by(rows.size, player => Row {
+    points: quarter.ruled_value(:points(player)) else rows[player].points,
+    fouls: quarter.ruled_value(:fouls(player)) else rows[player].fouls,
+  })
+}
+
+fn with_ruled_totals(quarter: Quarter, sheet: Sheet) -> Sheet {
+  totals = Score {
+    home: quarter.ruled_value(:total(:home)) else sheet.totals.home,
+    away: quarter.ruled_value(:total(:away)) else sheet.totals.away,
+  }
+
+  Sheet { ..sheet, totals }
 }
 
 fn best_mixture(roster: Roster, written: Sheet, logged: [Row], favored: Team) -> Sheet {
