@@ -149,6 +149,20 @@ pub fn Finding.slip_count(self) -> Size? { (try @proposals.first()).explanations
 
 pub fn Finding.is_unexplained(self) -> Bool { @proposals.is_empty() }
 
+// How many slips would do without the rulings, if they exclude every explanation that would have
+// been shown. That's 0 if the records agree.
+pub fn Finding.overruled_slip_count(self, roster: Roster, max_slips: Int) -> Size? {
+  if @quarter.rulings.is_empty() { return none }
+
+  // Unless it brings someone on at the end, an explanation that fits is found without the rulings
+  // too. Then only a smaller one can have been overruled, which is much quicker to look for.
+  kept = @proposals
+    .flat_map(proposal => proposal.explanations)
+    .filter(explanation => not explanation.any(slip => slip.is_at_end_of(@quarter)))
+  limit = if kept.first() is some(explanation) { explanation.size - 1 } else { max_slips }
+  search.smallest_explanations(roster, Quarter { ..@quarter, rulings: [] }, limit).first()?.size
+}
+
 // One figure's possible values in each quarter.
 pub fn values(quarters: [Finding], figure: Figure) -> List<List<Int>> {
   claim whole_game.are_values_of(result, quarters, figure)

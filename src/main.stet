@@ -5,6 +5,7 @@ import printf
 import system
 import ./play_log
 import ./report
+import ./rulings
 import ./scorebook
 import ./source { InputError }
 
@@ -19,11 +20,14 @@ claim never uses files except [files.read]
 data Options {
   scorebook: cli.File,        // each player's points and fouls by quarter
   log: cli.File,              // the baskets, fouls and substitutions in order
+  rulings: cli.File?,         // what the commissioner has established about each quarter
   max_slips: SlipLimit = 3,   // the most slips to try in each quarter
   foul_limit: FoulLimit = 5,  // the fouls that put a player out of the game
 }
 
-Options is cli.Cli { scorebook as "SCOREBOOK", log as "LOG" }
+Options is cli.Cli {
+  scorebook as "SCOREBOOK", log as "LOG", rulings as "--rulings FILE"
+}
 
 // The ways that a run can fail. Each one holds the message for the user.
 type Failure = bad_input(Text) | write_failed(Text)
@@ -47,7 +51,11 @@ fn print_report(lines: [Text]) {
 
 fn run(options: Options) -> u8 {
   book = read_record(options.scorebook, text => scorebook.parse(text))
-  records = read_record(options.log, text => play_log.parse(text, book))
+  var records = read_record(options.log, text => play_log.parse(text, book))
+  if options.rulings is some(file) {
+    records = read_record(file, text => rulings.parse(text, records))
+  }
+
   written = report.write(records, options.max_slips, options.foul_limit)
   print_report(written.lines)
   if written.needs_ruling { 1 } else { 0 }

@@ -91,6 +91,26 @@ test "the options set the foul limit and the number of slips" with scenarios {
   })
 }
 
+test "with no rulings in the file, the report is as it is without one" with scenarios {
+  with_files(sample_book, sample_log, () => {
+    write_file("rulings", "# Nothing yet\nQ2\n")
+    expect run_command("book log --rulings rulings")
+      == CommandResult { exit_code: 1, stdout: sample_report }
+  })
+}
+
+test "names the rulings file and its first bad line, and prints no report" with scenarios {
+  with_files(sample_book, sample_log, () => {
+    expect run_command("book log --rulings rulings")
+      == CommandResult { exit_code: 2, stderr: "reconcile: rulings: no such file or folder\n" }
+    write_file("rulings", "Q1\nTamaraws total 7\nline 59 stands\nQ9")
+    expect run_command("book log --rulings rulings") == CommandResult {
+      exit_code: 2,
+      stderr: "reconcile: rulings, line 3: in Q1, log line 59 isn't a play or starters\n",
+    }
+  })
+}
+
 test "a name can't control the terminal" with scenarios {
   with_files("team A\u{1b}\n4 J\u{1b}n 2\nteam B\n4 -", "Q1\nA\u{1b} starts 4\nB starts 4", () => {
     printed = run_command("book log").stdout

@@ -62,11 +62,24 @@ fn dispute_line(roster: Roster, issue: Dispute, foul_limit: Int) -> Text {
 
 fn quarter_section(roster: Roster, name: Str, finding: Finding, max_slips: Int) -> List<Text> {
   quarter = finding.quarter
+  ruled = indented(quarter.rulings.map(ruling => "Ruled: {wording.ruling(roster, ruling)}."))
   if finding.slip_count() == 0 {
-    return ["{name}: the records agree on {wording.score(roster, quarter.sheet.totals)}."]
+    score = wording.score(roster, quarter.sheet.totals)
+    return ["{name}: the records agree on {score}."].list() + ruled
   }
 
-  var section = ["{name}: {summary(finding, max_slips)}"].list()
+  overruled = finding.overruled_slip_count(roster, max_slips)
+  problem = if overruled == 0 {
+    "the records differ from the rulings"
+  } else {
+    "the records differ"
+  }
+
+  var section = ["{name}: {summary(problem, finding, max_slips)}"].list() + ruled
+  if overruled is some(count) and count > 0 {
+    section.push("  Without the rulings, {wording.slip_count(count)} would do.")
+  }
+
   section.append(indented(differences(roster, quarter)))
   for index, proposal in finding.proposals {
     section.push("")
@@ -76,13 +89,12 @@ fn quarter_section(roster: Roster, name: Str, finding: Finding, max_slips: Int) 
   section
 }
 
-fn summary(finding: Finding, max_slips: Int) -> Text {
+fn summary(problem: Str, finding: Finding, max_slips: Int) -> Text {
   limit = wording.slip_count(max_slips)
-  count = finding.slip_count()
-    else return "the records differ, and it takes more than {limit} to explain."
+  count = finding.slip_count() else return "{problem}, and it takes more than {limit} to explain."
   ways = finding.proposals.sum(proposal => proposal.explanations.size).with_noun("way", "ways")
   versions = finding.proposals.size.with_noun("version", "versions")
-  "the records differ. {wording.slip_count(count)} can explain it, in {ways}, giving {versions}."
+  "{problem}. {wording.slip_count(count)} can explain it, in {ways}, giving {versions}."
 }
 
 fn proposal_section(

@@ -1,7 +1,7 @@
 // Puts players, scores, slips and disputes into the report's words.
 import ./disputes { Dispute }
 import ./doubt { Range }
-import ./game { Credit, Play, Player, Quarter, Roster, Score }
+import ./game { Credit, Play, Player, Quarter, Roster, Ruling, Score }
 import ./slips { BookSlip, Slip }
 
 pub fn player(roster: Roster, who: Player) -> Text {
@@ -25,6 +25,16 @@ pub fn range(values: Range) -> Text {
 pub fn points(count: Int) -> Text { count.with_noun("point", "points") }
 pub fn slip_count(count: Int) -> Text { count.with_noun("slip", "slips") }
 pub fn fouls(count: Int) -> Text { count.with_noun("foul", "fouls") }
+
+pub fn ruling(roster: Roster, ruled: Ruling) -> Text {
+  match ruled {
+    :figure(:points(who), count) => "{player(roster, who)} has {points(count)}"
+    :figure(:fouls(who), count) => "{player(roster, who)} has {fouls(count)}"
+    :figure(:total(team), count) => "the total for {roster.team_name(team)} is {count}"
+    :figure(:margin, _) => panic("a margin can't be ruled")
+    :stands(line) => "log line {line} stands"
+  }
+}
 
 // Says where the slip is, what kind it is, and what should have been written.
 pub fn slip(roster: Roster, quarter: Quarter, mistake: Slip) -> Text {
