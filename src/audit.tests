@@ -1,14 +1,19 @@
-// Holds a printed report against the two records and the rules in NOTES.md.
-import ./game { Play, Player, Quarter, Records, Score, Sheet, Team }
+// Holds a printed report against the two records, the rulings and the rules in NOTES.md.
+import ./game { Play, Player, Quarter, Records, Row, Score, Sheet, Team }
 import ./model { Model }
 import ./printed { Printed, PrintedQuarter, combinations }
 import ./replay
+import ./search
 import ./version
+import ./wording
 
 pub data Audit { records: Records, max_slips: Int, foul_limit: Int, shown: Printed }
 
 pub fn Audit.check(self) {
-  for index, quarter in @records.quarters { @check_explanations(quarter, @shown.quarters[index]) }
+  for index, quarter in @records.quarters {
+    @check_explanations(quarter, @shown.quarters[index])
+    @check_rulings(quarter, @shown.quarters[index])
+  }
 
   var official = Score {}
   for quarter in @records.quarters {
@@ -41,20 +46,53 @@ fn Audit.check_explanations(self, quarter: Quarter, section: PrintedQuarter) {
   }
 }
 
-// The printed versions. With none, either record may be right about each player and each total.
+// The rulings come first, and it's said if they exclude all that would be shown without them.
+fn Audit.check_rulings(self, quarter: Quarter, section: PrintedQuarter) {
+  roster = @records.roster
+  unruled = search.smallest_explanations(roster, Quarter { ..quarter, rulings: [] }, @max_slips)
+  is_overruled = unruled.all(way => version.correct(roster, quarter, way) is none)
+  var expected = quarter.rulings.map(ruling => "Ruled: {wording.ruling(roster, ruling)}.")
+  if is_overruled and unruled.first()?.size is some(size) and size > 0 {
+    expected.push("Without the rulings, {size.with_noun("slip", "slips")} would do.")
+  }
+
+  expect section.remarks.first_items(expected.size) == expected
+  expect not section.remarks[expected.size..].any(line => line.lower_ascii().contains("rul"))
+  expect section.summary.contains("differ from the rulings") == (is_overruled and unruled == [[]])
+}
+
+// The printed versions. With none, either record may be right about each figure that isn't ruled.
 fn Audit.sheets(self, index: Size) -> List<Sheet> {
   versions = @shown.quarters[index].versions
   if not versions.is_empty() { return versions.map(proposed => proposed.sheet) }
-  written = @records.quarters[index].sheet
-  logged = replay.tally(@records.quarters[index].plays, written.rows.size)
-  mixtures = combinations(List.filled_by(logged.size, at => [written.rows[at], logged[at]].list()))
-  mixtures.flat_map(rows => {
-    totals = [written.totals, replay.add_up(@records.roster, rows)]
-    totals.flat_map(a => totals.map(b => Sheet {
-      rows,
-      totals: Score { home: a.home, away: b.away },
-    }))
+  quarter = @records.quarters[index]
+  logged = replay.tally(quarter.plays, quarter.sheet.rows.size)
+  var choices = List.filled_by(logged.size, at => [quarter.sheet.rows[at], logged[at]].list())
+  for ruling in quarter.rulings {
+    match ruling {
+      :figure(:points(who), value) => for edit row in choices[who] { row.points = value }
+      :figure(:fouls(who), value) => for edit row in choices[who] { row.fouls = value }
+      else => {}
+    }
+  }
+
+  combinations(choices).flat_map(rows => {
+    @totals(quarter, rows, :home).flat_map(home => {
+      @totals(quarter, rows, :away).map(away => Sheet { rows, totals: Score { home, away } })
+    })
   })
+}
+
+// What a team's total may be in an unexplained quarter, if its players have these rows.
+fn Audit.totals(self, quarter: Quarter, rows: [Row], team: Team) -> List<Int> {
+  for ruling in quarter.rulings {
+    if ruling is :figure(:total(ruled), value) and ruled == team { return [value] }
+  }
+
+  (sum, written) =
+    (replay.add_up(@records.roster, rows).of_team(team), quarter.sheet.totals.of_team(team))
+  adds_up = written == replay.add_up(@records.roster, quarter.sheet.rows).of_team(team)
+  if adds_up { [sum] } else { [sum, written] }
 }
 
 // Every way that a figure can go, quarter by quarter, in a version of the game.

@@ -241,3 +241,24 @@ pub fn log(drawn: Records) -> Text {
 
   text
 }
+
+// The last quarter comes first.
+pub fn rulings_file(drawn: Records) -> Text {
+  names =
+    drawn.roster.members.map(member => "{drawn.roster.team_name(member.team)} {member.jersey}")
+  var text = ""
+  for index, each_quarter in reverse drawn.quarters {
+    text.add("{game.quarter_name(index)}\n")
+    for ruling in each_quarter.rulings {
+      text.add(match ruling {
+        :figure(:points(player), value) => "{names[player]} has {value} points\n"
+        :figure(:fouls(player), value) => "{names[player]} has {value} fouls\n"
+        :figure(:total(team), value) => "{drawn.roster.team_name(team)} total {value}\n"
+        :figure(:margin, _) => panic("a margin can't be ruled")
+        :stands(line) => "line {line} stands\n"
+      })
+    }
+  }
+
+  text
+}

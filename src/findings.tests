@@ -97,3 +97,33 @@ test "what really happened is always offered, unless something smaller explains 
 
   expect offered >= 70
 }
+
+test "true rulings keep what really happened, even if both volunteers slipped on one play" {
+  set_time_limit(120s)
+  var rng = random.new(0), offered = 0
+  for _ in 0..100 {
+    truth = real_quarter(edit rng)
+    at = 10 + rng.below(45)
+    (logged, entered) = (with_slip(edit rng, truth, at), with_slip(edit rng, truth, at))
+    var quarter = Quarter { plays: logged, line_numbers: [], sheet: sheet_of(entered) }
+    for player, row in sheet_of(truth).rows {
+      if truth[at].players().has(player) or rng.chance(0.2) {
+        quarter.rulings.push(:figure(:points(player), row.points))
+        quarter.rulings.push(:figure(:fouls(player), row.fouls))
+      }
+    }
+
+    finding = examine(two_squads(), quarter, 3)
+    expect finding.slip_count() is some(count) and count <= 2
+    if finding.slip_count() == 2 {
+      expect finding.possible_sheets.has(sheet_of(truth))
+      offered += 1
+    }
+  }
+
+  expect offered >= 70
+}
+
+fn with_slip(edit rng: random.Rng, plays: [Play], at: Size) -> List<Play> {
+  plays[..at] + slipped(edit rng, plays[at]) + plays[at + 1..]
+}

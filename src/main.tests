@@ -148,16 +148,29 @@ test "a drawn game's report has the model's explanations, and just what follows 
     with scenarios {
   set_time_limit(120s)
   (player_count, max_slips) = each((3, 0), (6, 1), (4, 2), (7, 2), (3, 3), (5, 3), (2, 4), (3, 4))
+  has_rulings = each(false, true)
   var rng = random.stream(max_slips, player_count), sizes = Set<Int>(), kinds = Set<Text>()
   with_files(
     "",
     "",
     () => for _ in 0..40 {
-      records = drawn.records(edit rng, player_count, max_mistakes: max(2 * max_slips, 1))
+      var records = drawn.records(edit rng, player_count, max_mistakes: max(2 * max_slips, 1))
       write_file("book", drawn.scorebook(records))
       write_file("log", drawn.log(records))
       foul_limit = 1 + rng.below(4)
-      outcome = run_command("book log --max-slips {max_slips} --foul-limit {foul_limit}")
+      var command = "book log --max-slips {max_slips} --foul-limit {foul_limit}"
+      if has_rulings {
+        for edit quarter in records.quarters {
+          if rng.chance(0.7) {
+            quarter.rulings = drawn.rulings(edit rng, records.roster, quarter)
+          }
+        }
+
+        write_file("rulings", drawn.rulings_file(records))
+        command.add(" --rulings rulings")
+      }
+
+      outcome = run_command(command)
       expect outcome.stderr == ""
       shown = printed.read_report(records, outcome.stdout)
       Audit { records, max_slips, foul_limit, shown }.check()

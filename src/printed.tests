@@ -5,8 +5,9 @@ import ./slips { BookSlip, Slip }
 
 pub data PrintedVersion { sheet: Sheet, explanations: List<List<Slip>> }
 
-// A quarter on which the records agree has one version, and an unexplained one has none.
-pub data PrintedQuarter { summary: Text, versions: List<PrintedVersion> }
+// A quarter on which the records agree has one version, and an unexplained one has none. The
+// remarks are the lines between its summary and its versions.
+pub data PrintedQuarter { summary: Text, remarks: List<Text>, versions: List<PrintedVersion> }
 
 pub data Printed {
   official: Score,
@@ -17,20 +18,26 @@ pub data Printed {
 
 pub fn read_report(records: Records, stdout: Str) -> Printed {
   report = stdout.replace(" (not in the scorebook)", "")
-  var versions = List<List<Text>>(), summaries = List<Text>(), quarters = List<PrintedQuarter>()
+  var versions = List<List<Text>>(), openings = List<Text>(), quarters = List<PrintedQuarter>()
   for block in after(report, "\nQUARTERS\n\nQ1").split_text("\n\n") {
     if block.starts_with("  Version ") {
       versions[versions.size - 1].push(block)
     } else {
-      summaries.push(after(block.lines()[0], ": "))
+      openings.push(block)
       versions.push([])
     }
   }
 
-  expect summaries.size == records.quarters.size
-  for index, summary in summaries {
+  expect openings.size == records.quarters.size
+  for index, opening in openings {
+    summary = after(opening.lines()[0], ": ")
+    remarks = opening.lines()[1..].map(line => "{line.trim()}")
     reader = Reader { roster: records.roster, quarter: records.quarters[index] }
-    quarters.push(PrintedQuarter { summary, versions: reader.versions(summary, versions[index]) })
+    quarters.push(PrintedQuarter {
+      summary,
+      remarks,
+      versions: reader.versions(summary, versions[index]),
+    })
   }
 
   Printed {
@@ -131,6 +138,7 @@ fn Reader.slip(self, text: Str) -> Slip {
       misplaced(at, past)
     }
     ("log,", ["came", "before", "line", next]) => :missed_substitution(@position(next, none), play)
+    ("log,", ["came", "at", "the", "end"]) => :missed_substitution(@quarter.plays.size, play)
     ("log,", []) if play is :credit(credit) => :missed_credit(credit)
     else => panic("can't read {text}")
   }
