@@ -28,3 +28,32 @@ done > log
 test "$(grep -c '2 slips can explain it' out)" = 3
 grep -qF 'Q4: the records differ. 3 slips can explain it' out
 grep -qF 'wrong order: "A 11 in for 6" came before line 59' out
+
+# So does the same game with a dozen rulings. In Q3 and Q4 they exclude every explanation, so those
+# quarters are searched twice.
+cat > rulings <<END
+Q1
+A 11 has 2 points
+B total 42
+line 2 stands
+Q2
+A total 42
+B 11 has 2 points
+B 12 has 0 fouls
+Q3
+A 11 has 3 points
+B 11 has 2 points
+line 183 stands
+Q4
+A 12 has 1 foul
+line 243 stands
+line 245 stands
+END
+
+code=0
+(ulimit -t 1; "$PROGRAM" book log --rulings rulings > out) || code=$?
+test "$code" = 1
+test "$(grep -c 'Ruled: ' out)" = 12
+test "$(grep -c '2 slips can explain it' out)" = 2
+grep -qF 'Without the rulings, 2 slips would do.' out
+grep -qF 'Without the rulings, 3 slips would do.' out

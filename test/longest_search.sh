@@ -22,7 +22,12 @@ done > book
   for jersey in 11 12 13; do printf 'A %s +2\nB %s +2\n' "$jersey" "$jersey"; done
 } > log
 
-code=0
-"$PROGRAM" book log --max-slips "$max_slips" > out || code=$?
-test "$code" = 1
-grep -qF "Q1: the records differ, and it takes more than $max_slips slips to explain." out
+# Rulings that both records fit cut little short, and the quarter is then searched without them too.
+printf 'Q1\nA 15 has 0 fouls\nline 4 stands\n' > rulings
+
+for option in '' '--rulings rulings'; do
+  code=0
+  "$PROGRAM" book log --max-slips "$max_slips" $option > out || code=$?
+  test "$code" = 1
+  grep -qF "Q1: the records differ, and it takes more than $max_slips slips to explain." out
+done
