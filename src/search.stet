@@ -62,9 +62,10 @@ type Search {
   entries: List<Entry>,
   balance: Balance,
   has_rulings: Bool,
-  ruled_gaps: RuledGaps,        // for the log as it's now read
-  ruled_book_slips: Int,        // the fewest slips that could give the scorebook the ruled figures
-  waiting: List<Waiting> = [],  // in the order of the log
+  ruled_gaps: RuledGaps,         // for the log as it's now read
+  ruled_book_slips: Int,         // the fewest slips that could give the scorebook the ruled figures
+  waiting: List<Waiting> = [],   // in the order of the log
+  newcomers: List<Player> = [],  // those with a missed play who have yet to come on
   chosen: List<Slip> = [],
   found: List<List<Slip>> = [],
 }
@@ -87,6 +88,7 @@ fn Search.new(roster: Roster, quarter: Quarter) -> Search {
 
 // It takes at least this many more. Each record needs its own slips to reach a ruled figure.
 fn Search.fewest_slips(self) -> Int {
+  if not @has_rulings { return @balance.fewest_slips() }
   max(@balance.fewest_slips(), @ruled_gaps.fewest_slips() + @ruled_book_slips)
 }
 
@@ -117,7 +119,7 @@ fn Search.replay_from(edit self, lineup: Court, start: Size, first_open: Size, b
     court.apply(play)
   }
 
-  if @waiting.is_empty() { @finish(court, 0, [], budget) }
+  if @waiting.is_empty() { @finish(court, 0, budget) }
 }
 
 fn Search.spot_at(self, position: Size) -> Spot {
@@ -245,7 +247,9 @@ fn Search.try_missed_substitutions(
   budget_after: Int,
 ) {
   for change in remedies(@roster, conflict) {
-    changed = after_change(@roster, court, change) else continue
+    if court.conflict(@roster, change) is not none { continue }
+    var changed = copy court
+    changed.apply(change)
     slip: Slip = :missed_substitution(@entries[position].at, change)
     @follow(slip, changed, position, first_open, budget_after)
   }
@@ -262,37 +266,29 @@ fn remedies(roster: Roster, conflict: Conflict) -> List<Play> {
   }
 }
 
-// Returns none if the change can't have happened.
-fn after_change(roster: Roster, court: Court, change: Play) -> Court? {
-  if court.conflict(roster, change) is not none { return none }
-  var changed = copy court
-  changed.apply(change)
-  changed
-}
-
 fn Search.follow(edit self, slip: Slip, court: Court, start: Size, first_open: Size, budget: Int) {
   @chosen.push(slip)
   @replay_from(court, start, first_open, budget)
   _ = @chosen.pop()
 }
 
-// Missed baskets and fouls are tried in the order of `credits`, so that no set is found twice. The
-// newcomers have one without having played, and a slip has been kept back to bring each of them on.
-fn Search.finish(edit self, court: Court, first_credit: Size, newcomers: [Player], budget: Int) {
-  if @ruled_gaps.fewest_slips() == 0 { @settle(court, newcomers, budget) }
+// Missed baskets and fouls are tried in the order of `credits`, so that no set is found twice. With
+// rulings, one may belong to a player who hasn't played, and a slip is kept back for the entrance.
+fn Search.finish(edit self, court: Court, first_credit: Size, budget: Int) {
+  if @ruled_gaps.fewest_slips() == 0 { @settle(court, budget) }
   if budget == 0 { return }
   for index in first_credit..@credits.size {
     credit = @credits[index]
-    is_new = not court.has_played[credit.player] and not newcomers.has(credit.player)
+    is_new = not court.has_played[credit.player] and not @newcomers.has(credit.player)
     if is_new and not (@has_rulings and budget >= 2) { continue }
     budget_after = budget - if is_new { 2 } else { 1 }
     @add_logged(credit, 1)
     if @fewest_slips() <= budget_after {
-      var all_newcomers = newcomers.list()
-      if is_new { all_newcomers.push(credit.player) }
+      if is_new { @newcomers.push(credit.player) }
       @chosen.push(:missed_credit(credit))
-      @finish(court, index, all_newcomers, budget_after)
+      @finish(court, index, budget_after)
       _ = @chosen.pop()
+      if is_new { _ = @newcomers.pop() }
     }
 
     @add_logged(credit, -1)
@@ -301,18 +297,23 @@ fn Search.finish(edit self, court: Court, first_credit: Size, newcomers: [Player
 
 // Brings the newcomers on after the last play, and then tries the scorebook's slips. They come on
 // in every order, since one may replace another.
-fn Search.settle(edit self, court: Court, newcomers: [Player], budget: Int) {
-  if newcomers.is_empty() {
+fn Search.settle(edit self, court: Court, budget: Int) {
+  if @newcomers.is_empty() {
     @book.settle(edit @balance, edit @chosen, budget, edit @found)
   }
 
-  for player in newcomers {
+  for index in 0..@newcomers.size {
+    player = @newcomers.remove(index)
     for change in remedies(@roster, :on_bench(player)) {
-      changed = after_change(@roster, court, change) else continue
+      if court.conflict(@roster, change) is not none { continue }
+      var changed = copy court
+      changed.apply(change)
       @chosen.push(:missed_substitution(@entries.size, change))
-      @settle(changed, newcomers.filter(other => other != player), budget)
+      @settle(changed, budget)
       _ = @chosen.pop()
     }
+
+    @newcomers.insert(index, player)
   }
 }
 
@@ -328,5 +329,5 @@ fn Search.count(edit self, play: Play, times: Int) {
 
 fn Search.add_logged(edit self, credit: Credit, times: Int) {
   @balance.add_logged(credit, times)
-  @ruled_gaps.add(credit, times)
+  if @has_rulings { @ruled_gaps.add(credit, times) }
 }
