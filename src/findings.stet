@@ -26,11 +26,42 @@ pub type Finding {
 spec fn leads_to(explanation: [Slip], sheet: Sheet, roster: Roster, quarter: Quarter) -> Bool {
   plays = slip_effects.corrected_log(quarter.plays, explanation)
   slip_effects.is_corrected_sheet(sheet, roster, quarter, explanation)
+    and slip_effects.fits_rulings(quarter, explanation, sheet)
     and replay.never_credits_the_bench(plays)
     and replay.never_has_six_on(roster, plays)
     and sheet.totals.home == replay.sum_of_players(roster, sheet.rows, :home)
     and sheet.totals.away == replay.sum_of_players(roster, sheet.rows, :away)
     and every player, row in sheet.rows { replay.is_tally_of(row, plays, player) }
+}
+
+spec fn spans_both_records(sheets: [Sheet], roster: Roster, quarter: Quarter) -> Bool {
+  (quarter.rulings.size > 0 or sheets.has(quarter.sheet))
+    and (any sheet in sheets { has_unruled_rows(sheet, quarter.sheet.rows, quarter) })
+    and any logged: List<Row> {
+      logged.size == roster.members.size
+        and (every player, row in logged { replay.is_tally_of(row, quarter.plays, player) })
+        and any sheet in sheets { has_unruled_rows(sheet, logged, quarter) }
+    }
+}
+
+// The sheet has these rows' figures wherever there's no ruling.
+spec fn has_unruled_rows(sheet: Sheet, rows: [Row], quarter: Quarter) -> Bool {
+  sheet.rows.size == rows.size and every player, row in sheet.rows {
+    (game.is_ruled(quarter, :points(player)) or row.points == rows[player].points)
+      and (game.is_ruled(quarter, :fouls(player)) or row.fouls == rows[player].fouls)
+  }
+}
+
+spec fn has_ruled_figures(sheet: Sheet, quarter: Quarter) -> Bool {
+  allows(quarter, :total(:home), sheet.totals.home)
+    and allows(quarter, :total(:away), sheet.totals.away)
+    and every player, row in sheet.rows {
+      allows(quarter, :points(player), row.points) and allows(quarter, :fouls(player), row.fouls)
+    }
+}
+
+spec fn allows(quarter: Quarter, figure: Figure, value: Int) -> Bool {
+  not game.is_ruled(quarter, figure) or game.is_ruled_to_be(quarter, figure, value)
 }
 
 spec fn has_best_case(sheets: [Sheet], team: Team, opponent: Team) -> Bool {
@@ -87,14 +118,15 @@ fn gather(roster: Roster, quarter: Quarter, explanations: [List<Slip>]) -> Findi
     }
   }
 
-  // An unexplained quarter allows for both records as they were written.
+  // An unexplained quarter allows for both records as they were written, apart from what's ruled.
   claim if explanations.size == 0 {
     result.possible_logs == [quarter.plays]
-      and result.possible_sheets.has(quarter.sheet)
-      and any sheet in result.possible_sheets {
-        sheet.rows.size == roster.members.size
-          and every player, row in sheet.rows { replay.is_tally_of(row, quarter.plays, player) }
-      }
+      and spans_both_records(result.possible_sheets, roster, quarter)
+  }
+
+  // Nothing that the commissioner has settled is put back in doubt.
+  claim if explanations.size == 0 {
+    every sheet in result.possible_sheets { has_ruled_figures(sheet, quarter) }
   }
 
   // Either team may have its most while the other has its least, so a winner that the box score's

@@ -131,7 +131,23 @@ pub data Quarter {
   rulings: List<Ruling> = [],
 }
 
+pub spec fn is_ruled(quarter: Quarter, figure: Figure) -> Bool {
+  any ruling in quarter.rulings { ruling is :figure(ruled, _) and ruled == figure }
+}
+
+pub spec fn is_ruled_to_be(quarter: Quarter, figure: Figure, value: Int) -> Bool {
+  any ruling in quarter.rulings {
+    ruling is :figure(ruled, count) and ruled == figure and count == value
+  }
+}
+
 pub fn Quarter.ruled_value(self, figure: Figure) -> Int? {
+  claim if result is some(value) {
+    is_ruled_to_be(self, figure, value)
+  } else {
+    not is_ruled(self, figure)
+  }
+
   for ruling in @rulings {
     if ruling is :figure(ruled, value) and ruled == figure { return value }
   }

@@ -3,8 +3,39 @@
 import ./game { Player, Quarter, Records, Roster, Ruling, Team }
 import ./source { Line }
 
+spec fn has_one_value_each(ruled: [Ruling]) -> Bool {
+  every first in ruled {
+    every second in ruled {
+      if first is :figure(figure, value)
+          and second is :figure(other, other_value)
+          and figure == other {
+        value == other_value
+      }
+    }
+  }
+}
+
 // Returns the records with each quarter's rulings, in the file's order and without repeats.
 pub fn parse(text: Str, records: Records) -> Records {
+  // Whatever is ruled, both records stay as they were written, and so does the official result.
+  claim if succeeds {
+    result.roster == records.roster
+      and result.quarters.size == records.quarters.size
+      and every at, quarter in result.quarters {
+        quarter == Quarter { ..records.quarters[at], rulings: quarter.rulings }
+      }
+  }
+
+  claim if succeeds {
+    every team: Team {
+      game.written_total(result, team) == game.written_total(records, team)
+    }
+  }
+
+  claim if succeeds and records.quarters.all(quarter => quarter.rulings.is_empty()) {
+    every quarter in result.quarters { has_one_value_each(quarter.rulings) }
+  }
+
   var quarters = records.quarters, current: Size? = none
   for line in source.lines(text) {
     if line.words.size == 1 {

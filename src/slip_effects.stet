@@ -3,6 +3,7 @@
 import ./game { Credit, Play, Quarter, Roster, Sheet, Team }
 import ./replay
 import ./slips { Slip }
+import ./whole_game
 
 // Each figure is the written one, with what the scorebook's slips add to it or take from it.
 pub spec fn is_corrected_sheet(
@@ -185,5 +186,19 @@ pub spec fn has_no_clash(logged: [Play], explanation: [Slip]) -> Bool {
   not moves_next_to_extra_play(explanation) and every position in 0..logged.size {
     explanation.count(slip => changes_reading(slip, position)) <= 1
       and explanation.count(slip => changes_place(slip, position)) <= 1
+  }
+}
+
+// The sheet has each ruled figure, and each play on a line that stands is read just as it's logged.
+pub spec fn fits_rulings(quarter: Quarter, explanation: [Slip], sheet: Sheet) -> Bool {
+  every ruling in quarter.rulings {
+    match ruling {
+      :figure(figure, value) => whole_game.value_in(sheet, figure) == value
+      :stands(line) => every at, number in quarter.line_numbers {
+        if number == line {
+          every slip in explanation { not changes_reading(slip, at) }
+        }
+      }
+    }
   }
 }

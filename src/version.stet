@@ -25,6 +25,10 @@ pub fn correct(roster: Roster, quarter: Quarter, explanation: [Slip]) -> Version
     }
   }
 
+  claim if result is some(proposed) {
+    slip_effects.fits_rulings(quarter, explanation, proposed.sheet)
+  }
+
   // It differs from the scorebook by the listed slips alone.
   claim if result is some(proposed) {
     slip_effects.is_corrected_sheet(proposed.sheet, roster, quarter, explanation)
@@ -64,6 +68,8 @@ pub fn correct(roster: Roster, quarter: Quarter, explanation: [Slip]) -> Version
 }
 
 fn fits_rulings(quarter: Quarter, explanation: [Slip], sheet: Sheet) -> Bool {
+  claim result == slip_effects.fits_rulings(quarter, explanation, sheet)
+
   quarter.rulings.all(ruling => match ruling {
     :figure(figure, value) => sheet.figure(figure) == value
     :stands(line) => not explanation.any(slip => {
