@@ -161,6 +161,8 @@ fn gather(roster: Roster, quarter: Quarter, explanations: [List<Slip>]) -> Findi
 
     corrected = version.correct(roster, quarter, explanation)
       else panic("the search proposed corrections that don't fit the records or the rulings")
+
+    // Passing that check is what gives a version all of its rules.
     prove leads_to(explanation, corrected.sheet, roster, quarter)
     edit proposal =
       by_figures.get_or_insert(corrected.sheet, Proposal { version: corrected, explanations: [] })

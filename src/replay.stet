@@ -103,6 +103,7 @@ pub fn conflicts(roster: Roster, plays: [Play]) -> List<(Size, Conflict)> {
 
   var court = Court(roster.members.size), found = List<(Size, Conflict)>()
   for at, play in plays {
+    // The court has just those players on whom the plays so far leave there.
     invariant every player in 0..court.is_playing.size {
       court.is_playing[player] == is_on_court(plays[..at], player)
     }

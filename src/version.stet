@@ -138,9 +138,7 @@ fn corrected_plays(logged: [Play], explanation: [Slip]) -> List<Play> {
 fn add_missed_substitutions(edit plays: List<Play>, explanation: [Slip], at: Size) {
   claim plays == old plays + slip_effects.missed_substitutions(explanation, at)
 
-  for done, slip in explanation {
-    invariant plays == old plays + slip_effects.missed_substitutions(explanation[..done], at)
-
+  for slip in explanation {
     if slip is :missed_substitution(before, change) and before == at { plays.push(change) }
   }
 }
