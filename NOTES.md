@@ -4,6 +4,8 @@
 - **Is "someone whom the log never brings on" judged by the log as written, or as corrected?** It's
   taken as corrected, and in that quarter. So a player whose only entrance was a wrong jersey may
   still come on at the end.
+- **May someone come on at the end in a quarter that has no rulings?** No, so that its report is as
+  it was. That's never a smaller explanation, but can tie at four slips if both columns are off.
 - **Should a ruled total narrow its players' ranges in an unexplained quarter?** It doesn't, since
   they "span both records". So the box score can show a total there that its rows can't reach.
 

@@ -19,7 +19,7 @@ That prints [sample/report.txt](sample/report.txt), which begins:
 
 `--max-slips N` sets the most slips to try in each quarter, from 0 to 4. The default is 3. With
 that, an ordinary game takes a fraction of a second, and one with muddled lineups in every quarter
-about a second. With muddled lineups, 4 can take half a minute a quarter.
+about a second. With muddled lineups, 4 can take half a minute a quarter, or twice that with rulings.
 `--foul-limit N` is 5 by default. The exit code is 0 if there's nothing to rule on, 1 for a dispute
 or an unexplained quarter, 2 for a bad option or file, and 3 if the report couldn't be written.
 A pipe that's closed early, as by `| head`, gives the usual 141.
@@ -56,6 +56,26 @@ not as an `out` and an `in`. If those two are logged late, they aren't moved bac
     Purok 3 6 out
     Purok 3 23 in
 
+## Rulings
+`--rulings FILE` reads what you've established since, as from the referee. Comments, case and
+jerseys are as in the log. The headings may come in any order, and each line is about its quarter.
+
+    Q4
+    Purok 3 8 has 2 points
+    Purok 3 9 has 0 fouls
+    Tamaraws total 7
+    line 59 stands
+
+A log line that stands, a play or starters, is never misread or extra, but may be out of order.
+Each quarter gets the smallest explanations that fit all its rulings. That may take more slips than
+before, even where the records agree. If nothing fits within `--max-slips`, the quarter is
+unexplained, and its ruled figures still have just their ruled values. A file whose figures
+contradict each other is refused.
+
+Disputes are judged against the scorebook as written, so one that a ruling confirms stays until you
+amend the scorebook. With [sample/rulings.txt](sample/rulings.txt), the sample's winner is settled
+and its foul limit is still a dispute.
+
 ## The slips that it tries
 - **A basket or a foul, in either record:** the wrong jersey, the same jersey on the wrong team, a
   three as a two or a two as a three, one that was missed, and one that didn't happen.
@@ -65,15 +85,17 @@ not as an `out` and an `in`. If those two are logged late, they aren't moved bac
 - **An `in` or an `out`:** a wrong jersey, the wrong team, extra, or early or late in the same way.
   An `in` may also belong after a teammate's `out`. An `in` can be missed while the team is short,
   as with a forgotten starter, and an `out` just before an `in` that would make six.
+- **An entrance after the last play,** in a quarter with rulings: a missed substitution or `in`, for
+  a missed basket or foul by someone whom the log never brings on. That's two slips in all.
 - **A team's total:** added up wrongly, or right where a player's row is wrong.
 
 A *version* is a set of corrected figures, which several explanations may share. "Agreed" means that
 all the smallest explanations agree. The truth may have taken more slips, and a mistake that both
-volunteers made alike can go unseen.
+volunteers made alike can go unseen, unless a ruling shows it.
 
 ## What's proved, and what's tested
-The proofs start from the two records as they were read, and from the explanations that the search
-offers. They cover the runs that finish.
+The proofs start from the records and the rulings as they were read, and from the explanations that
+the search offers. They cover the runs that finish.
 
 **Checked on every run.** Each explanation passes one check, and the program stops if the search
 offers one that doesn't. That a good one always passes is only tested. It's proved that in the
@@ -81,6 +103,7 @@ version for each explanation:
 - no basket or foul is credited to someone on the bench
 - neither team ever has more than five on the court
 - the players' points add up to each team's total
+- every ruled figure has its ruled value, and no line that stands is misread or extra
 - each player's points and fouls are exactly those in the corrected log
 - the scorebook's figures and the log's plays differ from what was written by that explanation's
   slips alone
@@ -90,6 +113,8 @@ version for each explanation:
 **Proved.** Here a version of the game is any choice of one version from each quarter.
 - The program never writes to a file. The report's first line has the sums of the scorebook's team
   totals, whatever the log says and whatever is corrected.
+- Reading the rulings changes neither record nor the official result, and no file is accepted that
+  leaves a quarter with two values for one figure.
 - Grouping explanations into versions loses none and adds none, and an explained quarter counts
   toward the disputes and the box score with just those versions.
 - The winner is disputed if and only if some version changes it, or makes or breaks a tie. Overtime
@@ -99,8 +124,9 @@ version for each explanation:
 - Playing on past the limit, as NOTES.md defines it, is reported if and only if some explanation's
   log has it, after some version of the earlier quarters. That log puts a missed play at the one
   moment that NOTES.md gives, and other moments aren't tried.
-- An unexplained quarter is always a dispute, and both records as written count as its versions.
-  So does each team's highest total there together with the other's lowest.
+- An unexplained quarter is always a dispute, and a ruled figure there has just its ruled value.
+  For its players' other figures, each record counts as a version. So does each team's highest total
+  there together with the other's lowest, and with no rulings, the whole scorebook as written.
 - Each dispute gets its line in the report, and a ruling is called for just when there is one.
 - A range in a dispute or in a row of the box score runs from the lowest version to the highest. So
   a cell has a single number if and only if every version agrees on it.
@@ -113,9 +139,13 @@ version for each explanation:
   team with four or five on, and 200 are at four slips, with up to five players. It's also tried on
   300 full-size quarters with planted slips. On over 1,400 small ones, the very slips that were
   planted have to be found, unless fewer would do.
-- That a full game takes under a second. One game with nine slips is timed.
-- Reading the files, the mixtures of players' figures that an unexplained quarter allows for, the
-  wording of disputes and slips, the listing of each quarter's versions, laying out the box score's
-  rows, printing and the exit code. For these, 320 drawn games go through the whole command, at zero
-  to four slips. Each report is read back, its explanations are compared with the model's, and its
-  disputes and box score are worked out again from the versions that it prints.
+- The same with rulings, and who may come on at the end. Another 1,800 small quarters with rulings
+  are compared with the model, and in 100 full-size ones both volunteers slip on the same play.
+- That a full game takes under a second. One game with nine slips is timed, with a dozen rulings
+  and without.
+- Reading the files and refusing bad rulings, the mixtures of figures and the totals that an
+  unexplained quarter allows for, what's said to do without the rulings, the wording of disputes and
+  slips, the listing of each quarter's versions, laying out the box score's rows, printing and the
+  exit code. Beside examples, 640 drawn games go through the whole command, at zero to four slips,
+  half of them with rulings. Each report is read back, its explanations are compared with the
+  model's, and its disputes and box score are worked out again from the versions that it prints.

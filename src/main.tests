@@ -74,6 +74,7 @@ test "three slips are tried unless another number is asked for" with scenarios {
 
 const sample_book: Str = embed "../sample/scorebook.txt"
 const sample_log: Str = embed "../sample/log.txt"
+const sample_rulings: Str = embed "../sample/rulings.txt"
 const sample_report: Str = embed "../sample/report.txt"
 
 test "the sample game has disputes, and its files are left alone" with scenarios {
@@ -88,6 +89,17 @@ test "the options set the foul limit and the number of slips" with scenarios {
     expect not run_command("book log --foul-limit 6").stdout.contains("Foul limit")
     expect run_command("book log --max-slips 1").stdout.contains("- Q4 is unexplained")
     expect run_command("book log {each("--max-slips 5", "--foul-limit 0")}").exit_code == 2
+  })
+}
+
+test "the sample's rulings settle the winner, and leave one version and its foul-out"
+    with scenarios {
+  with_files(sample_book, sample_log, () => {
+    write_file("rulings", sample_rulings)
+    outcome = run_command("book log --rulings rulings")
+    dispute = "Purok 3 #6 Dodong Cruz has 4 fouls in the scorebook, and 5 after corrections."
+    expect outcome.stdout.contains("DISPUTES\n- Foul limit of 5: {dispute}\n\n")
+    expect outcome.exit_code == 1 and not outcome.stdout.contains("Version 2")
   })
 }
 
