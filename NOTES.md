@@ -1,13 +1,10 @@
 # Notes
 
 ## Open questions about the spec
-- **Is "someone whom the log never brings on" judged by the log as written, or as corrected?** It's
-  taken as corrected, and in that quarter. So a player whose only entrance was a wrong jersey may
-  still come on at the end.
-- **May someone come on at the end in a quarter that has no rulings?** No, so that its report is as
-  it was. That's never a smaller explanation, but can tie at four slips if both columns are off.
-- **Should a ruled total narrow its players' ranges in an unexplained quarter?** It doesn't, since
-  they "span both records". So the box score can show a total there that its rows can't reach.
+- **Should `go by the log` be followed if that quarter's log credits someone on the bench, or has six
+  on?** It's refused, with the log's line, since rule 1 and the spec forbid such a version. So that
+  log has to be mended before it can decide. Any other impossible line, such as a substitution that
+  was logged twice, doesn't stop the ruling, and is listed as a difference.
 
 ## Rules that must always hold
 1. No corrected log credits anyone on the bench, or has more than five of a team on the court.
@@ -19,6 +16,7 @@
 7. A statistic is called agreed only if every version has the same figure.
 8. An ordinary full game takes under a second with the default options, even with a dozen rulings.
 9. Every version shown fits every ruling.
+10. A quarter that the log decides has a single number for every figure, and is never unexplained.
 
 ## Other rules that a user would notice
 - A slip may be in either record, and every slip counts as one, however likely it is.
@@ -48,9 +46,10 @@
 - A missed basket or foul can belong to anyone who played in that quarter. It's taken to be as early
   as it could be, once other players' substitutions and free throws are over. So a missed last foul
   can also report that the player may have played on.
-- In a quarter with rulings, it can also belong to someone whom the log never brings on. That takes
-  a missed substitution or `in` as well, tried only after the last play. If two come on there, one
-  may replace the other, and the same two changes in either order are one explanation.
+- In a quarter with rulings, it can also belong to someone whom that quarter's log, as corrected,
+  never brings on. That takes a missed substitution or `in` as well, tried only after the last play.
+  If two come on there, one may replace the other, and the same two changes in either order are one
+  explanation. Nobody comes on at the end of a quarter that has no rulings.
 - A slip in the scorebook carries into the team's total. If a column doesn't add up in that quarter,
   a slip may also be in the rows alone. A team with no `total` line has its rows' sum either way.
 - A jersey that's only in the log is a player for the whole game, with no points or fouls in the
@@ -61,7 +60,7 @@
   figures span both records. Nothing is corrected, so they may include a basket from the bench.
 - An unexplained quarter's total, unless it's ruled, runs from the sum of its players' lowest points
   to the sum of their highest. It stretches to the written total only if that column, as written,
-  doesn't add up.
+  doesn't add up. A ruled total doesn't narrow its players' ranges, even if they can't reach it.
 - The official result is the scorebook's team totals, as written. A game that ends level needs no
   ruling if the records agree.
 - A version that could tie the game disputes the winner. So does overtime, if the score before it
@@ -85,3 +84,9 @@
 - A quarter's rulings follow its first line. `Without the rulings, 1 slip would do.` comes next if
   the records differ and the rulings exclude every explanation that would have been shown. If the
   records agree but don't fit, the first line says that they `differ from the rulings`.
+- `go by the log` gives its quarter one version, whatever `--max-slips` is: each player's points and
+  fouls in the log as written, and their sums. Playing on there goes by that log too.
+- If a quarter has both `go by the log` and a ruled figure that isn't the log's, the later of the
+  two lines is refused.
+- A quarter that goes by the log says that `the log decides` if there's any difference to list, even
+  one that changes no figure. It has no slips, and no `Without the rulings` line.
