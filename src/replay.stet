@@ -79,12 +79,18 @@ pub fn Court.conflict(self, roster: Roster, play: Play) -> Conflict? {
 fn Court.is_full(self, roster: Roster, team: Team) -> Bool {
   claim result == (marked_as_playing(roster, @is_playing, team, @is_playing.size) >= 5)
 
+  @headcount(roster, team) >= game.players_on_court
+}
+
+fn Court.headcount(self, roster: Roster, team: Team) -> Int {
+  claim result == marked_as_playing(roster, @is_playing, team, @is_playing.size)
+
   var count = 0
   for player, is_playing in @is_playing {
     if is_playing and roster.team_of(player) == team { count += 1 }
   }
 
-  count >= game.players_on_court
+  count
 }
 
 pub fn Court.apply(edit self, play: Play) {
@@ -123,6 +129,25 @@ pub fn conflicts(roster: Roster, plays: [Play]) -> List<(Size, Conflict)> {
   }
 
   found
+}
+
+// The position of the first play that credits the bench or puts a sixth player on, which no version
+// may have. Other conflicts, such as a substitution that's logged twice, are passed over.
+pub fn first_breach(roster: Roster, plays: [Play]) -> (Size, Conflict)? {
+  var court = Court(roster.members.size)
+  for at, play in plays {
+    if play is :credit(credit) and not court.is_playing[credit.player] {
+      return (at, :on_bench(credit.player))
+    }
+
+    court.apply(play)
+    if play.entering() is some(player)
+        and court.headcount(roster, roster.team_of(player)) > game.players_on_court {
+      return (at, :no_room_for(player))
+    }
+  }
+
+  none
 }
 
 // Returns each player's points and fouls.

@@ -47,3 +47,16 @@ test "no play of any kind can put a sixth player on" {
   sixth: Play = each(:starts(5), :enters(5), :substitution(5, 7))
   expect conflicts(squads(), lineups + [sixth]) == [(6, :no_room_for(5))]
 }
+
+test "only a credit to the bench or a sixth player is a breach, and the first is named" {
+  five = List.filled_by(5, player => Play.starts(player))
+  muddled = five + [:substitution(5, 0), :substitution(5, 0), :leaves(6), :enters(1), :starts(7)]
+  expect conflicts(squads(), muddled).size == 3
+  expect first_breach(squads(), muddled + [credit(5, :two)]) is none
+  expect first_breach(squads(), muddled + [credit(0, each(Stat.all)), :enters(6)])
+    == (10, :on_bench(0))
+
+  // Replacing someone who's on the bench takes nobody off.
+  sixth: Play = each(:enters(6), :substitution(6, 0), :substitution(6, 6))
+  expect first_breach(squads(), muddled + [sixth, :leaves(1)]) == (10, :no_room_for(6))
+}
