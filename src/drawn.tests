@@ -256,6 +256,7 @@ pub fn rulings_file(drawn: Records) -> Text {
         :figure(:total(team), value) => "{drawn.roster.team_name(team)} total {value}\n"
         :figure(:margin, _) => panic("a margin can't be ruled")
         :stands(line) => "line {line} stands\n"
+        :go_by_log => "go by the log\n"
       })
     }
   }

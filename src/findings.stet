@@ -8,7 +8,7 @@ import ./slips { Slip }
 import ./version { Version }
 import ./whole_game { value_in }
 
-// A version, and all the explanations that lead to its figures.
+// A version, and all the explanations that lead to its figures. It has none if the log decides.
 pub data Proposal { version: Version, explanations: List<List<Slip>> }
 
 pub type Finding {
@@ -95,9 +95,10 @@ pub fn examine_all(records: Records, max_slips: Int) -> List<Finding> {
   claim result.size == records.quarters.size
   claim every at, finding in result { finding.quarter == records.quarters[at] }
 
-  // The report gets just the explanations that the search finds.
+  // Unless the log decides, the report gets just the explanations that the search finds.
   claim every finding in result {
-    if search.smallest_explanations(records.roster, finding.quarter, max_slips) returns found {
+    if not finding.quarter.rulings.has(:go_by_log)
+        and search.smallest_explanations(records.roster, finding.quarter, max_slips) returns found {
       are_grouped(found, finding.proposals, records.roster, finding.quarter)
     }
   }
@@ -106,7 +107,19 @@ pub fn examine_all(records: Records, max_slips: Int) -> List<Finding> {
 }
 
 fn examine(roster: Roster, quarter: Quarter, max_slips: Int) -> Finding {
+  if quarter.goes_by_log() { return follow_log(roster, quarter) }
   gather(roster, quarter, search.smallest_explanations(roster, quarter, max_slips))
+}
+
+fn follow_log(roster: Roster, quarter: Quarter) -> Finding {
+  logged = version.from_log(roster, quarter)
+    else panic("a ruling to go by the log is refused if it can't be followed")
+  Finding {
+    quarter,
+    proposals: [Proposal { version: logged, explanations: [] }],
+    possible_sheets: [logged.sheet],
+    possible_logs: [logged.plays],
+  }
 }
 
 fn gather(roster: Roster, quarter: Quarter, explanations: [List<Slip>]) -> Finding {
@@ -178,8 +191,8 @@ fn gather(roster: Roster, quarter: Quarter, explanations: [List<Slip>]) -> Findi
   }
 }
 
-// How many slips the smallest explanations have, or none if the quarter is unexplained.
-pub fn Finding.slip_count(self) -> Size? { (try @proposals.first()).explanations[0].size }
+// How many slips the smallest explanations have, or none if the quarter has no explanations.
+pub fn Finding.slip_count(self) -> Size? { (try @proposals.first()).explanations.first()?.size }
 
 pub fn Finding.is_unexplained(self) -> Bool { @proposals.is_empty() }
 

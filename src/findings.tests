@@ -127,3 +127,15 @@ test "true rulings keep what really happened, even if both volunteers slipped on
 fn with_slip(edit rng: random.Rng, plays: [Play], at: Size) -> List<Play> {
   plays[..at] + slipped(edit rng, plays[at]) + plays[at + 1..]
 }
+
+test "the log decides a quarter whatever the scorebook has, and however few slips may be tried" {
+  max_slips = each(0..=4)
+  var rng = random.new(max_slips)
+  for _ in 0..20 {
+    (plays, entered) = (real_quarter(edit rng), real_quarter(edit rng))
+    quarter = Quarter { plays, line_numbers: [], sheet: sheet_of(entered), rulings: [:go_by_log] }
+    finding = examine(two_squads(), quarter, max_slips)
+    expect finding.possible_sheets == [sheet_of(plays)] and finding.possible_logs == [plays]
+    expect not finding.is_unexplained()
+  }
+}

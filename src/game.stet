@@ -119,6 +119,7 @@ pub fn Play.entering(self) -> Player? {
 pub type Ruling =
   | figure(RuledFigure, value: Int)
   | stands(line: Int)  // That line of the log is neither misread nor extra.
+  | go_by_log          // Every figure is the one that the log gives, as it was written.
 
 pub type RuledFigure = Figure where it is not :margin
 
@@ -154,6 +155,8 @@ pub fn Quarter.ruled_value(self, figure: Figure) -> Int? {
 
   none
 }
+
+pub fn Quarter.goes_by_log(self) -> Bool { @rulings.has(:go_by_log) }
 
 // Whether the play at this position is on a line that's ruled to stand.
 pub fn Quarter.stands(self, at: Size) -> Bool {

@@ -1,7 +1,7 @@
 // Replays a quarter's plays, to find who was on the court and what each player did.
 part proofs/replay
 
-import ./game { Play, Player, Roster, Row, Score, Stat, Team }
+import ./game { Play, Player, Roster, Row, Score, Sheet, Stat, Team }
 
 // The last of these plays that moves the player decides it. Everyone begins on the bench.
 pub spec fn is_on_court(plays: [Play], player: Player) -> Bool {
@@ -164,6 +164,12 @@ pub fn tally(plays: [Play], player_count: Size) -> List<Row> {
   }
 
   rows
+}
+
+// The sheet that a scorebook with just these plays in it would have.
+pub fn tally_sheet(roster: Roster, plays: [Play]) -> Sheet {
+  rows = tally(plays, roster.members.size)
+  Sheet { rows, totals: add_up(roster, rows) }
 }
 
 // Adds up each team's players.

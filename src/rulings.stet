@@ -92,6 +92,7 @@ fn read_number(line: Line, at: Size) -> Int {
 // Why the ruling can't join those that the quarter already has, or none if it can.
 fn objection(roster: Roster, quarter: Quarter, ruling: Ruling) -> Text? {
   match ruling {
+    :go_by_log => none
     :stands(line) if quarter.line_numbers.has(line) => none
     :stands(line) => "log line {line} isn't a play or starters"
     :figure(figure, value) => {

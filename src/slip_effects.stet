@@ -194,6 +194,9 @@ pub spec fn fits_rulings(quarter: Quarter, explanation: [Slip], sheet: Sheet) ->
   every ruling in quarter.rulings {
     match ruling {
       :figure(figure, value) => whole_game.value_in(sheet, figure) == value
+      :go_by_log => every player, row in sheet.rows {
+        replay.is_tally_of(row, quarter.plays, player)
+      }
       :stands(line) => every at, number in quarter.line_numbers {
         if number == line {
           every slip in explanation { not changes_reading(slip, at) }

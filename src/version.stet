@@ -1,6 +1,6 @@
 // A version of a quarter is both records with some slips corrected. The search only proposes
 // slips. This module applies them, and refuses any set that leaves the records in disagreement,
-// with each other or with a ruling.
+// with each other or with a ruling. If the log decides the quarter, its version has no slips.
 part proofs/version
 
 import ./game { Credit, Play, Player, Quarter, Roster, Sheet }
@@ -8,7 +8,7 @@ import ./replay
 import ./slip_effects
 import ./slips { BookSlip, Slip }
 
-// Only `correct` can make one.
+// Only `correct` and `from_log` can make one.
 pub type Version { pub readonly plays: List<Play>, pub readonly sheet: Sheet }
 
 pub fn correct(roster: Roster, quarter: Quarter, explanation: [Slip]) -> Version? {
@@ -67,11 +67,21 @@ pub fn correct(roster: Roster, quarter: Quarter, explanation: [Slip]) -> Version
   Version { plays, sheet }
 }
 
+// The log as it was written, with its own figures. Returns none if it credits the bench, has six on
+// or goes against a ruling.
+pub fn from_log(roster: Roster, quarter: Quarter) -> Version? {
+  sheet = replay.tally_sheet(roster, quarter.plays)
+  if replay.first_breach(roster, quarter.plays) is not none { return none }
+  if not fits_rulings(quarter, [], sheet) { return none }
+  Version { plays: quarter.plays, sheet }
+}
+
 fn fits_rulings(quarter: Quarter, explanation: [Slip], sheet: Sheet) -> Bool {
   claim result == slip_effects.fits_rulings(quarter, explanation, sheet)
 
   quarter.rulings.all(ruling => match ruling {
     :figure(figure, value) => sheet.figure(figure) == value
+    :go_by_log => sheet.rows == replay.tally(quarter.plays, sheet.rows.size)
     :stands(line) => not explanation.any(slip => {
       slip is :misread(at, _) | :extra_play(at) and quarter.line_numbers[at] == line
     })

@@ -80,3 +80,11 @@ test "a correction that goes against a ruling is refused, though the records wou
   expect corrected(book, "A 4 +2\nA 4 +2", [:extra_play(3)], "line 4 stands") is none
   expect corrected(book, "A 4 +2\nA 4 +2", [:extra_play(3)], "line 5 stands") is not none
 }
+
+test "the log is no version if it credits the bench or goes against a ruling" {
+  (scorer, total) = (each(4, 5), each(2, 3))
+  log = "Q1\nA starts 4\nB starts 4\nA {scorer} +3"
+  records = read_records("team A\n4 2\n5 -\nteam B\n4 -", log, "Q1\nA total {total}")
+  expect from_log(records.roster, records.quarters[0])?.sheet.totals
+    == if scorer == 4 and total == 3 { Score { home: 3 } } else { none }
+}

@@ -33,6 +33,7 @@ pub fn ruling(roster: Roster, ruled: Ruling) -> Text {
     :figure(:total(team), count) => "the total for {roster.team_name(team)} is {count}"
     :figure(:margin, _) => panic("a margin can't be ruled")
     :stands(line) => "log line {line} stands"
+    :go_by_log => "go by the log"
   }
 }
 
