@@ -197,9 +197,9 @@ pub fn Finding.slip_count(self) -> Size? { (try @proposals.first()).explanations
 pub fn Finding.is_unexplained(self) -> Bool { @proposals.is_empty() }
 
 // How many slips would do without the rulings, if they exclude every explanation that would have
-// been shown. That's 0 if the records agree.
+// been shown. That's 0 if the records agree, and none if the log decides.
 pub fn Finding.overruled_slip_count(self, roster: Roster, max_slips: Int) -> Size? {
-  if @quarter.rulings.is_empty() { return none }
+  if @quarter.rulings.is_empty() or @quarter.goes_by_log() { return none }
 
   // Unless it brings someone on at the end, an explanation that fits is found without the rulings
   // too. Then only a smaller one can have been overruled, which is much quicker to look for.

@@ -63,7 +63,8 @@ fn dispute_line(roster: Roster, issue: Dispute, foul_limit: Int) -> Text {
 fn quarter_section(roster: Roster, name: Str, finding: Finding, max_slips: Int) -> List<Text> {
   quarter = finding.quarter
   ruled = indented(quarter.rulings.map(ruling => "Ruled: {wording.ruling(roster, ruling)}."))
-  if finding.slip_count() == 0 {
+  discrepancies = differences(roster, quarter)
+  if finding.slip_count() == 0 or (quarter.goes_by_log() and discrepancies.is_empty()) {
     score = wording.score(roster, quarter.sheet.totals)
     return ["{name}: the records agree on {score}."].list() + ruled
   }
@@ -80,7 +81,7 @@ fn quarter_section(roster: Roster, name: Str, finding: Finding, max_slips: Int) 
     section.push("  Without the rulings, {wording.slip_count(count)} would do.")
   }
 
-  section.append(indented(differences(roster, quarter)))
+  section.append(indented(discrepancies))
   for index, proposal in finding.proposals {
     section.push("")
     section.append(indented(proposal_section(roster, quarter, index + 1, proposal)))
@@ -90,6 +91,7 @@ fn quarter_section(roster: Roster, name: Str, finding: Finding, max_slips: Int) 
 }
 
 fn summary(problem: Str, finding: Finding, max_slips: Int) -> Text {
+  if finding.quarter.goes_by_log() { return "{problem}, and the log decides." }
   limit = wording.slip_count(max_slips)
   count = finding.slip_count() else return "{problem}, and it takes more than {limit} to explain."
   ways = finding.proposals.sum(proposal => proposal.explanations.size).with_noun("way", "ways")
