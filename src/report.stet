@@ -174,14 +174,7 @@ fn differences(roster: Roster, quarter: Quarter) -> List<Text> {
   }
 
   for (at, conflict) in replay.conflicts(roster, quarter.plays) {
-    problem = match conflict {
-      :on_bench(player) => "{wording.player(roster, player)} is on the bench"
-      :already_playing(player) => "{wording.player(roster, player)} is already on the court"
-      :no_room_for(player) =>
-        "{roster.team_name(roster.team_of(player))} already has five on the court"
-    }
-
-    found.push("At log line {quarter.line_numbers[at]}, {problem}.")
+    found.push("At log line {quarter.line_numbers[at]}, {wording.conflict(roster, conflict)}.")
   }
 
   found

@@ -66,8 +66,8 @@ test "a team with no total line has its players' sum, even if the other team's t
 }
 
 fn report_by_log(team_a: Str, plays: Str) -> Text {
-  var records = read_records("team A\n{team_a}\nteam B\n4 -", "Q1\nA starts 4\nB starts 4\n{plays}")
-  records.quarters[0].rulings.push(:go_by_log)
+  log = "Q1\nA starts 4\nB starts 4\n{plays}"
+  records = read_records("team A\n{team_a}\nteam B\n4 -", log, "Q1\ngo by the log")
   write(records, each(0, 4), 5).lines.join("\n")
 }
 

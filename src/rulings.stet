@@ -1,7 +1,9 @@
 // Reads what the commissioner has established. A ruling may go against both records, but not
-// against the other rulings.
+// against the other rulings, and it can't make a version that credits the bench or has six on.
 import ./game { Player, Quarter, Records, Roster, Ruling, Team }
+import ./replay
 import ./source { Line }
+import ./wording
 
 spec fn has_one_value_each(ruled: [Ruling]) -> Bool {
   every first in ruled {
@@ -61,13 +63,14 @@ fn read_heading(line: Line, quarter_count: Size) -> Size {
     else fail line.error("expected a ruling, or one of this game's quarters: {names.join(", ")}")
 }
 
-const expected_ruling =
-  `expected "TEAM JERSEY has N points" or "fouls", "TEAM total N" or "line N stands"`
+const expected_ruling = `expected "TEAM JERSEY has N points" or "fouls", "TEAM total N", `
+  + `"line N stands" or "go by the log"`
 
 // Like a play, a ruling is read from its end, because a team's name may have any words in it.
 fn read_ruling(line: Line, roster: Roster) -> Ruling {
   (words, last) = (line.words.map(word => word.lower_ascii()), line.words.size - 1)
   match words {
+    ["go", "by", "the", "log"] => :go_by_log
     ["line", _, "stands"] => :stands(read_number(line, 1))
     [_, .., "total", _] => :figure(:total(line.team(roster, last - 1)), read_number(line, last))
     [_, _, .., "has", _, "point" | "points"] =>
@@ -91,8 +94,9 @@ fn read_number(line: Line, at: Size) -> Int {
 
 // Why the ruling can't join those that the quarter already has, or none if it can.
 fn objection(roster: Roster, quarter: Quarter, ruling: Ruling) -> Text? {
+  ruled = Quarter { ..quarter, rulings: quarter.rulings + [ruling] }
   match ruling {
-    :go_by_log => none
+    :go_by_log => impossible_log(roster, quarter) else figure_against_log(roster, ruled)
     :stands(line) if quarter.line_numbers.has(line) => none
     :stands(line) => "log line {line} isn't a play or starters"
     :figure(figure, value) => {
@@ -100,10 +104,30 @@ fn objection(roster: Roster, quarter: Quarter, ruling: Ruling) -> Text? {
         return "that figure is already ruled to be {earlier}"
       }
 
-      ruled = Quarter { ..quarter, rulings: quarter.rulings + [ruling] }
-      impossible_total(roster, ruled, :home) else impossible_total(roster, ruled, :away)
+      figure_against_log(roster, ruled)
+        else impossible_total(roster, ruled, :home)
+        else impossible_total(roster, ruled, :away)
     }
   }
+}
+
+fn impossible_log(roster: Roster, quarter: Quarter) -> Text? {
+  (at, conflict) = try replay.first_breach(roster, quarter.plays)
+  problem = wording.conflict(roster, conflict)
+  "the log can't decide, since at log line {quarter.line_numbers[at]}, {problem}"
+}
+
+fn figure_against_log(roster: Roster, quarter: Quarter) -> Text? {
+  if not quarter.goes_by_log() { return none }
+  logged = replay.tally_sheet(roster, quarter.plays)
+  for ruling in quarter.rulings {
+    if ruling is :figure(figure, value) and logged.figure(figure) != value {
+      ruled = wording.ruling(roster, ruling)
+      return "it's ruled that {ruled}, but going by the log gives {logged.figure(figure)}"
+    }
+  }
+
+  none
 }
 
 fn impossible_total(roster: Roster, quarter: Quarter, team: Team) -> Text? {

@@ -13,8 +13,10 @@ fn read_rulings(text: Str) -> List<List<Ruling>> {
   parse(text, two_quarters()).quarters.map(quarter => quarter.rulings)
 }
 
-fn problem(text: Str) -> Text {
-  _ = read_rulings(text) catch e { return "{e.line else 0}: {e.message}" }
+fn problem(text: Str) -> Text { problem_with(two_quarters(), text) }
+
+fn problem_with(records: Records, text: Str) -> Text {
+  _ = parse(text, records) catch e { return "{e.line else 0}: {e.message}" }
   "accepted"
 }
 
@@ -95,4 +97,41 @@ test "they can fall short only while a player is left, even one who's only in th
   expect problem("{start}\nAgila 9 has 1 point") == "accepted"
   expect problem("{start}\nAgila 9 has 0 points")
     == "5: in Q1, the points ruled for all of Agila come to 2, which is short of its ruled total of 3"
+}
+
+test "going by the log is read like any other ruling, and only in just those words" {
+  expect read_rulings("q2\nline 9 stands\nGO By the LOG  # away\nAgila total 0\nQ2\ngo by the log")
+    == [[], [:stands(9), :go_by_log, :figure(:total(:away), 0)]]
+  expect problem("go by the log\nQ1") == "1: expected a quarter, such as Q1, first"
+  other = each("go by log", "go by the scorebook", "Agila go by the log", "go by the log now")
+  expect problem("Q1\n{other}") == "2: {expected_ruling}"
+}
+
+test "of going by the log and a figure that isn't the log's, the later line is refused" {
+  (figure, worded, logged) = each(
+    ("Agila 4 has N points", "Agila #4 has 2 points", 3),
+    ("Purok 3 5 has N fouls", "Purok 3 #5 has 2 fouls", 0),
+    ("Purok 3 total N", "the total for Purok 3 is 2", 0),
+  )
+
+  var pair = ["go by the log", figure]
+  pair.swap(0, each(0, 1))
+  file = "Q1\n{pair[0]}\nQ2\nAgila total 9\nQ1\n{pair[1]}\n{pair[0]}"
+  expect problem(file.replace("N", "{logged}")) == "accepted"
+  expect problem(file.replace("N", "2"))
+    == "6: in Q1, it's ruled that {worded}, but going by the log gives {logged}"
+}
+
+test "a log that credits the bench or has six on can't decide its quarter, but can decide another" {
+  (play, reason) = each(
+    ("A 6 +2", "A #6 is on the bench"),
+    ("A 6 foul", "A #6 is on the bench"),
+    ("A 6 in", "A already has five on the court"),
+    ("A 6 in for 7", "A already has five on the court"),
+  )
+
+  starters = "A starts 1 2 3 4 5\nB starts 1"
+  records = read_records("team A\n6 2 -\nteam B\n1 - -", "Q1\n{starters}\n{play}\nQ2\n{starters}")
+  expect problem_with(records, "Q2\ngo by the log\nQ1\ngo by the log\nQ9")
+    == "4: in Q1, the log can't decide, since at log line 4, {reason}"
 }

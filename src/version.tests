@@ -74,7 +74,8 @@ test "a play that changes places can still be misread" {
 test "a correction that goes against a ruling is refused, though the records would agree" {
   book = "4 2\n5 -\n6 -"
   moved: Slip = :misread(3, credit(0, :two))
-  against = each("A 5 has 2 points", "A 4 has 1 foul", "A total 3", "line 4 stands")
+  against =
+    each("A 5 has 2 points", "A 4 has 1 foul", "A total 3", "line 4 stands", "go by the log")
   expect corrected(book, "A 5 +2", [moved], against) is none
   expect corrected(book, "A 5 +2", [moved], "A 4 has 2 points\nline 2 stands") is not none
   expect corrected(book, "A 4 +2\nA 4 +2", [:extra_play(3)], "line 4 stands") is none

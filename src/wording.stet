@@ -2,6 +2,7 @@
 import ./disputes { Dispute }
 import ./doubt { Range }
 import ./game { Credit, Play, Player, Quarter, Roster, Ruling, Score }
+import ./replay { Conflict }
 import ./slips { BookSlip, Slip }
 
 pub fn player(roster: Roster, who: Player) -> Text {
@@ -34,6 +35,14 @@ pub fn ruling(roster: Roster, ruled: Ruling) -> Text {
     :figure(:margin, _) => panic("a margin can't be ruled")
     :stands(line) => "log line {line} stands"
     :go_by_log => "go by the log"
+  }
+}
+
+pub fn conflict(roster: Roster, problem: Conflict) -> Text {
+  match problem {
+    :on_bench(who) => "{player(roster, who)} is on the bench"
+    :already_playing(who) => "{player(roster, who)} is already on the court"
+    :no_room_for(who) => "{roster.team_name(roster.team_of(who))} already has five on the court"
   }
 }
 
