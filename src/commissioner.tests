@@ -1,6 +1,7 @@
 // The commissioner's rulings, from the three files to the report.
 import ./helpers { read_records }
 import ./report
+import ./source { InputError }
 
 // Each team's rows are separated by commas. The plays begin at log line 4.
 fn report_on(
@@ -135,4 +136,138 @@ test "nobody comes on at the end without a ruling, even where that would take no
   expect printed.contains("4 slips can explain it")
   expect printed.contains("came at the end") == (ruled != "")
   expect printed.contains("Without the rulings, 4 slips would do.") == (ruled != "")
+}
+
+// The scorebook has only the first of these plays.
+const lost_quarter = [
+  "Agila 4 +2",
+  "Purok 3 1 +3",
+  "Agila 5 +3",
+  "Agila 9 in for 4",
+  "Purok 3 2 foul",
+  "Agila 9 +1",
+  "Agila 9 +2",
+  "Purok 3 3 +2",
+]
+
+fn lost_track(ruled: [Str]) -> Text { report_on("4 2, 5 -, 9 -", "1 -, 2 -", lost_quarter, ruled) }
+
+test "one line settles a quarter in which the scorebook's keeper lost track" {
+  expect lost_track([]).contains("- Q1 is unexplained")
+  printed = lost_track(["go by the log"])
+  expect printed.contains("or the foul limit.\nThe records support Agila ahead by 3.")
+  expect printed.contains("#9        3       3      0\n")
+    and printed.contains("Total     8       8\n")
+  expect printed.ends_with("""
+    Q1: the records differ, and the log decides.
+      Ruled: go by the log.
+      Agila #5 has 0 points in the scorebook and 3 in the log.
+      Agila #9 has 0 points in the scorebook and 3 in the log.
+      Purok 3 #1 has 0 points in the scorebook and 3 in the log.
+      Purok 3 #2 has 0 fouls in the scorebook and 1 in the log.
+      Purok 3 #3 has 0 points in the scorebook and 2 in the log.
+
+      Version 1: Agila 8, Purok 3 5
+        Agila #5 has 3 points, not 0.
+        Agila #9 has 3 points, not 0.
+        Purok 3 #1 has 3 points, not 0.
+        Purok 3 #2 has 1 foul, not 0.
+        Purok 3 #3 has 2 points, not 0.
+        The total for Agila is 8, not 2.
+        The total for Purok 3 is 5, not 0.
+    """)
+}
+
+test "the scorebook's figure can't be ruled in a quarter that goes by the log" {
+  expect lost_track([
+    "go by the log",
+    "Agila 5 has 3 points",
+    "Purok 3 2 has 0 fouls",
+  ]) fails InputError { line: some(4), .. }
+  expect lost_track(["Agila total 2", "go by the log", "line 4 stands"]) fails InputError {
+    line: some(3),
+    ..,
+  }
+}
+
+fn two_quarters(agila: Str, purok: Str, plays: [Str], ruled: Str, max_slips: Int = 3) -> Text {
+  book = "team Agila, {agila}, 6 - -, 7 - -, 8 - -, team Purok 3, {purok}, 20 - -, 21 - -"
+  log = "Q1\n{starters}\n{plays[0]}\nQ2\n{starters}\n{plays[1]}"
+  report.write(read_records(book.replace(", ", "\n"), log, ruled), max_slips, 5).lines.join("\n")
+}
+
+test "the log's version counts toward the disputes, along with the other quarters' versions" {
+  first = "Agila 4 +3{"\nPurok 3 2 foul".repeat(4)}"
+  second = "Purok 3 1 +3\nPurok 3 1 +2\nPurok 3 2 foul"
+  printed =
+    two_quarters("4 2 -, 5 - -", "1 - 1, 2 0/4 -, 3 - 0/1", [first, second], "Q2\ngo by the log")
+  expect printed.starts_with("Official result, as the scorebook has it: Agila 2, Purok 3 1\n")
+  expect printed.contains("""
+    DISPUTES
+    - Winner: the records support anything from Purok 3 ahead by 2 to Purok 3 ahead by 3.
+    - Foul limit of 5: Purok 3 #2 has 4 fouls in the scorebook, and 5 after corrections.
+
+    STATISTICS
+    """)
+  expect printed.contains("Q1: the records differ. 1 slip can explain it, in 2 ways, giving 2")
+  expect printed.ends_with("""
+    in the log.
+
+      Version 1: Agila 0, Purok 3 5
+        Purok 3 #1 has 5 points, not 1.
+        Purok 3 #2 has 1 foul, not 0.
+        Purok 3 #3 has 0 fouls, not 1.
+        The total for Purok 3 is 5, not 1.
+    """)
+}
+
+test "going by the log needs no slips, and may share its quarter with other rulings" {
+  ruled = """
+    q2
+    Agila total 3
+    GO By the LOG  # the keeper was away
+    line 8 stands
+    Q1
+    go by the log
+    Q2
+    go by the log
+    """
+  plays = ["Agila 4 +2", "Agila 5 +3\nPurok 3 1 +1"]
+  expect two_quarters("4 2 -, 5 - 2", "1 - 1, 2 - -, 3 - -", plays, ruled, 0).ends_with("""
+    Q1: the records agree on Agila 2, Purok 3 0.
+      Ruled: go by the log.
+
+    Q2: the records differ, and the log decides.
+      Ruled: the total for Agila is 3.
+      Ruled: go by the log.
+      Ruled: log line 8 stands.
+      Agila #5 has 2 points in the scorebook and 3 in the log.
+
+      Version 1: Agila 3, Purok 3 1
+        Agila #5 has 3 points, not 2.
+        The total for Agila is 3, not 2.
+    """)
+}
+
+test "the log's totals are its players' sums, with those who aren't in the scorebook" {
+  book = "team Agila\n4 3\n5 2\ntotal 6\nteam Purok 3\n1 -\ntotal 0"
+  plays = "Agila 4 +3\nAgila 5 +2\nPurok 3 33 in for 1\nPurok 3 33 +2\nPurok 3 33 foul"
+  records = read_records(book, "Q1\n{starters}\n{plays}", "Q1\ngo by the log")
+  expect report.write(records, 3, 5).lines.join("\n").ends_with("""
+    The scorebook's total for Agila is 6, but its players add up to 5.
+
+      Version 1: Agila 5, Purok 3 2
+        Purok 3 #33 (not in the scorebook) has 2 points, not 0.
+        Purok 3 #33 (not in the scorebook) has 1 foul, not 0.
+        The total for Agila is 5, not 6.
+        The total for Purok 3 is 2, not 0.
+    """)
+}
+
+test "playing on is still reported in a quarter that goes by the log" {
+  plays = ["Agila 5 foul", "Agila 5 foul", "Purok 3 1 +1", "Agila 5 +2"]
+  expect report_on("4 -, 5 2/1", "1 1, 2 -", plays, ["go by the log"], foul_limit: 2).contains("""
+    - Foul limit of 2: Agila #5 has 1 foul in the scorebook, and 2 after corrections.
+    - Foul limit of 2: Agila #5 may have played in Q1 after reaching it.
+    """)
 }
