@@ -1,7 +1,7 @@
 // Holds a printed report against the two records, the rulings and the rules in NOTES.md.
 import ./game { Play, Player, Quarter, Records, Row, Score, Sheet, Team }
 import ./model { Model }
-import ./printed { Printed, PrintedQuarter, combinations }
+import ./printed { Printed, PrintedQuarter, PrintedVersion, combinations }
 import ./replay
 import ./search
 import ./version
@@ -11,7 +11,12 @@ pub data Audit { records: Records, max_slips: Int, foul_limit: Int, shown: Print
 
 pub fn Audit.check(self) {
   for index, quarter in @records.quarters {
-    @check_explanations(quarter, @shown.quarters[index])
+    if quarter.rulings.has(:go_by_log) {
+      @check_log_decides(quarter, @shown.quarters[index])
+    } else {
+      @check_explanations(quarter, @shown.quarters[index])
+    }
+
     @check_rulings(quarter, @shown.quarters[index])
   }
 
@@ -46,11 +51,23 @@ fn Audit.check_explanations(self, quarter: Quarter, section: PrintedQuarter) {
   }
 }
 
+// There's one version, with the log's figures and no slips.
+fn Audit.check_log_decides(self, quarter: Quarter, section: PrintedQuarter) {
+  sheet = Model { members: @records.roster.members, quarter }.logged_sheet()
+  expect section.versions == [PrintedVersion { sheet, explanations: [[]] }]
+  if version.correct(@records.roster, Quarter { ..quarter, rulings: [] }, []) is none {
+    expect section.summary == "the records differ, and the log decides."
+  } else {
+    expect section.summary.starts_with("the records agree on ")
+  }
+}
+
 // The rulings come first, and it's said if they exclude all that would be shown without them.
 fn Audit.check_rulings(self, quarter: Quarter, section: PrintedQuarter) {
   roster = @records.roster
   unruled = search.smallest_explanations(roster, Quarter { ..quarter, rulings: [] }, @max_slips)
-  is_overruled = unruled.all(way => version.correct(roster, quarter, way) is none)
+  is_overruled = not quarter.rulings.has(:go_by_log)
+    and unruled.all(way => version.correct(roster, quarter, way) is none)
   var expected = quarter.rulings.map(ruling => "Ruled: {wording.ruling(roster, ruling)}.")
   if is_overruled and unruled.first()?.size is some(size) and size > 0 {
     expected.push("Without the rulings, {size.with_noun("slip", "slips")} would do.")
@@ -198,7 +215,7 @@ fn Audit.foul_disputes(self, player: Player) -> List<Text> {
 fn Audit.logs(self, index: Size) -> List<List<Play>> {
   quarter = @records.quarters[index]
   ways = @shown.quarters[index].versions.flat_map(proposed => proposed.explanations)
-  if ways.is_empty() { return [quarter.plays] }
+  if ways.is_empty() or quarter.rulings.has(:go_by_log) { return [quarter.plays] }
   ways.filter_map(way => version.correct(@records.roster, quarter, way)?.plays)
 }
 

@@ -3,6 +3,8 @@ import random
 import server/scenarios { CommandResult, read_file, run_command, write_file }
 import ./audit { Audit }
 import ./drawn
+import ./game { Quarter, Records }
+import ./model { Model }
 import ./printed
 
 fn with_files(book: Str, log: Str, scene: fn()) {
@@ -197,4 +199,83 @@ test "a drawn game's report has the model's explanations, and just what follows 
   // The games have to be varied enough for the comparison to mean something.
   expect sizes.size == max_slips + 1
   expect kinds == Set.of(kinds_of_dispute)
+}
+
+// Some quarters are ruled to go by the log, whether or not that can be followed.
+fn game_by_the_log(edit rng: random.Rng, is_crowded: Bool) -> Records {
+  var records = if is_crowded {
+    roster = drawn.crowded_roster()
+    Records { roster, quarters: [drawn.numbered(roster, drawn.crowded_quarter(edit rng, 6, 3))] }
+  } else {
+    drawn.records(edit rng, 5, max_mistakes: 6)
+  }
+
+  for edit quarter in records.quarters {
+    if rng.chance(0.4) {
+      quarter.rulings = drawn.rulings(edit rng, records.roster, quarter)
+    }
+
+    if is_crowded or rng.chance(0.5) {
+      quarter.rulings.insert(rng.below(quarter.rulings.size + 1), :go_by_log)
+    }
+  }
+
+  records
+}
+
+// The first line of the drawn rulings file after which the model can't go by the log as it's told.
+fn first_bad_line(records: Records) -> Int? {
+  var heading = 1
+  for quarter in reverse records.quarters {
+    for count in 1..=quarter.rulings.size {
+      so_far = Quarter { ..quarter, rulings: quarter.rulings[..count] }
+      can_follow = Model { members: records.roster.members, quarter: so_far }.can_go_by_log()
+      if so_far.rulings.has(:go_by_log) and not can_follow { return heading + count }
+    }
+
+    heading += 1 + quarter.rulings.size
+  }
+
+  none
+}
+
+const outcomes_by_the_log: List<Text> = [
+  "and the log decides",
+  "but going by the log gives",
+  "is on the bench\n",
+  "five on the court\n",
+]
+
+test "a drawn game goes by the log wherever the model can, and is otherwise refused at that line"
+    with scenarios {
+  set_time_limit(120s)
+  max_slips = each(0..=2)
+  var rng = random.new(max_slips), outcomes = Set<Text>()
+  with_files(
+    "",
+    "",
+    () => for round in 0..200 {
+      records = game_by_the_log(edit rng, is_crowded: round % 2 == 0)
+      write_file("book", drawn.scorebook(records))
+      write_file("log", drawn.log(records))
+      write_file("rulings", drawn.rulings_file(records))
+      foul_limit = 1 + rng.below(4)
+      options = "--max-slips {max_slips} --foul-limit {foul_limit}"
+      outcome = run_command("book log --rulings rulings {options}")
+      if first_bad_line(records) is some(line) {
+        expect outcome.exit_code == 2 and outcome.stdout == ""
+        expect outcome.stderr.starts_with("reconcile: rulings, line {line}: ")
+      } else {
+        expect outcome.stderr == ""
+        shown = printed.read_report(records, outcome.stdout)
+        Audit { records, max_slips, foul_limit, shown }.check()
+        expect outcome.exit_code == if shown.disputes[0].starts_with("None") { 0 } else { 1 }
+      }
+
+      said = outcome.stdout + outcome.stderr
+      outcomes.extend(outcomes_by_the_log.filter(words => said.contains(words)))
+    },
+  )
+
+  expect outcomes == Set.of(outcomes_by_the_log)
 }

@@ -1,7 +1,7 @@
 // A slow, plain search to compare the real one with. It tries every set of slips, with misplaced
 // lines in every place and missed substitutions at every moment. It shares only the data types with
 // the program.
-import ./game { Credit, Figure, Member, Play, Player, Quarter, Row, Stat, Team }
+import ./game { Credit, Figure, Member, Play, Player, Quarter, Row, Score, Sheet, Stat, Team }
 import ./helpers { misplaced }
 import ./slips { BookSlip, Slip }
 
@@ -293,8 +293,12 @@ fn Model.is_needed_by_last(self, plays: [Play], change: Size) -> Bool {
 fn Model.has_ruled_figures(self, plays: [Play]) -> Bool {
   @quarter.rulings.all(ruling => {
     :figure(figure, value) = ruling else return true
-    value == plays.sum(play => if play is :credit(credit) { @gain(credit, figure) } else { 0 })
+    value == @count_up(plays, figure)
   })
+}
+
+fn Model.count_up(self, plays: [Play], figure: Figure) -> Int {
+  plays.sum(play => if play is :credit(credit) { @gain(credit, figure) } else { 0 })
 }
 
 fn Model.gain(self, credit: Credit, figure: Figure) -> Int {
@@ -412,4 +416,28 @@ fn Model.is_possible(self, plays: [Play]) -> Bool {
     :substitution(entering, leaving) =>
       playing.has(leaving) and playing.add(entering) and playing.swap_remove(leaving)
   })
+}
+
+// The one version of a quarter that goes by the log.
+pub fn Model.logged_sheet(self) -> Sheet {
+  plays = @quarter.plays
+  Sheet {
+    rows: @players().map(who => {
+      Row { points: @count_up(plays, :points(who)), fouls: @count_up(plays, :fouls(who)) }
+    }),
+    totals: Score { home: @count_up(plays, :total(:home)), away: @count_up(plays, :total(:away)) },
+  }
+}
+
+// The log has to have the ruled figures, credit nobody on the bench and never have six on.
+pub fn Model.can_go_by_log(self) -> Bool {
+  var playing = Set<Player>()
+  for play in @quarter.plays {
+    if play is :credit(credit) and not playing.has(credit.player) { return false }
+    if play is :leaves(who) | :substitution(_, who) { playing.swap_remove(who) }
+    if play is :starts(who) | :enters(who) | :substitution(who, _) { playing.add(who) }
+    if Team.all.any(team => playing.count(who => @members[who].team == team) > 5) { return false }
+  }
+
+  @has_ruled_figures(@quarter.plays)
 }
