@@ -98,6 +98,27 @@ pub proof fn no_foul_out_changes_unmentioned(
   }
 }
 
+// Rule 10 in its own words: going by the log leaves no figure of that quarter in question, and the
+// quarter isn't called unexplained.
+pub proof fn the_log_settles_its_quarter(
+  records: Records,
+  max_slips: Int,
+  limit: Int,
+  at: Size,
+  figure: Figure,
+) {
+  require at < records.quarters.size, records.quarters[at].rulings.has(:go_by_log)
+  claim if findings.examine_all(records, max_slips) returns quarters
+      and findings.range(quarters[at..at + 1], figure) returns range {
+    range.low == range.high
+  }
+
+  claim if findings.examine_all(records, max_slips) returns quarters
+      and find(records, quarters, limit) returns found {
+    not found.has(:unexplained(at))
+  }
+}
+
 // Returns none if every version has the winner that the expected margin gives.
 fn doubtful_margins(quarters: [Finding], expected: Int) -> Range? {
   claim (result is not none) == rules.may_change_winner(quarters, expected)

@@ -34,6 +34,18 @@ spec fn leads_to(explanation: [Slip], sheet: Sheet, roster: Roster, quarter: Qua
     and every player, row in sheet.rows { replay.is_tally_of(row, plays, player) }
 }
 
+// There's one version. It has the log as it was written and that log's figures, and breaks no rule.
+spec fn is_decided_by_log(finding: Finding, roster: Roster) -> Bool {
+  plays = finding.quarter.plays
+  finding.proposals is [proposal]
+    and proposal.explanations.size == 0
+    and finding.possible_logs == [plays]
+    and replay.is_sheet_of(proposal.version.sheet, roster, plays)
+    and slip_effects.fits_rulings(finding.quarter, [], proposal.version.sheet)
+    and replay.never_credits_the_bench(plays)
+    and replay.never_has_six_on(roster, plays)
+}
+
 spec fn spans_both_records(sheets: [Sheet], roster: Roster, quarter: Quarter) -> Bool {
   (quarter.rulings.size > 0 or sheets.has(quarter.sheet))
     and (any sheet in sheets { has_unruled_rows(sheet, quarter.sheet.rows, quarter) })
@@ -101,6 +113,10 @@ pub fn examine_all(records: Records, max_slips: Int) -> List<Finding> {
         and search.smallest_explanations(records.roster, finding.quarter, max_slips) returns found {
       are_grouped(found, finding.proposals, records.roster, finding.quarter)
     }
+  }
+
+  claim every finding in result {
+    if finding.quarter.rulings.has(:go_by_log) { is_decided_by_log(finding, records.roster) }
   }
 
   records.quarters.map(quarter => examine(records.roster, quarter, max_slips))

@@ -53,6 +53,14 @@ pub spec fn sum_of_players(roster: Roster, rows: [Row], team: Team) -> Int {
   })
 }
 
+// Each player has the points and fouls that these plays give, and each total is their sum.
+pub spec fn is_sheet_of(sheet: Sheet, roster: Roster, plays: [Play]) -> Bool {
+  sheet.rows.size == roster.members.size
+    and sheet.totals.home == sum_of_players(roster, sheet.rows, :home)
+    and sheet.totals.away == sum_of_players(roster, sheet.rows, :away)
+    and every player, row in sheet.rows { is_tally_of(row, plays, player) }
+}
+
 // A play that can't have happened with the players who were on the court.
 pub type Conflict = on_bench(Player) | already_playing(Player) | no_room_for(Player)
 
@@ -134,16 +142,30 @@ pub fn conflicts(roster: Roster, plays: [Play]) -> List<(Size, Conflict)> {
 // The position of the first play that credits the bench or puts a sixth player on, which no version
 // may have. Other conflicts, such as a substitution that's logged twice, are passed over.
 pub fn first_breach(roster: Roster, plays: [Play]) -> (Size, Conflict)? {
+  claim (result is none) == (never_credits_the_bench(plays) and never_has_six_on(roster, plays))
+
   var court = Court(roster.members.size)
   for at, play in plays {
+    invariant every player in 0..court.is_playing.size {
+      court.is_playing[player] == is_on_court(plays[..at], player)
+    }
+
+    invariant never_has_six_on(roster, plays[..at])
+
     if play is :credit(credit) and not court.is_playing[credit.player] {
       return (at, :on_bench(credit.player))
     }
 
     court.apply(play)
+    proof count_on_court(roster, plays[..at + 1], court.is_playing)
     if play.entering() is some(player)
         and court.headcount(roster, roster.team_of(player)) > game.players_on_court {
       return (at, :no_room_for(player))
+    }
+
+    // No other team's count can have gone up.
+    prove every team: Team { players_on(roster, plays[..at + 1], team) <= 5 } by {
+      one_more_play(roster, plays, at, team)
     }
   }
 
@@ -168,6 +190,8 @@ pub fn tally(plays: [Play], player_count: Size) -> List<Row> {
 
 // The sheet that a scorebook with just these plays in it would have.
 pub fn tally_sheet(roster: Roster, plays: [Play]) -> Sheet {
+  claim is_sheet_of(result, roster, plays)
+
   rows = tally(plays, roster.members.size)
   Sheet { rows, totals: add_up(roster, rows) }
 }

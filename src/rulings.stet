@@ -38,6 +38,16 @@ pub fn parse(text: Str, records: Records) -> Records {
     every quarter in result.quarters { has_one_value_each(quarter.rulings) }
   }
 
+  // No file is accepted that lets a log decide with someone credited on the bench, or with six on.
+  claim if succeeds and records.quarters.all(quarter => quarter.rulings.is_empty()) {
+    every quarter in result.quarters {
+      if quarter.rulings.has(:go_by_log) {
+        replay.never_credits_the_bench(quarter.plays)
+          and replay.never_has_six_on(records.roster, quarter.plays)
+      }
+    }
+  }
+
   var quarters = records.quarters, current: Size? = none
   for line in source.lines(text) {
     if line.words.size == 1 {

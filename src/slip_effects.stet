@@ -190,6 +190,7 @@ pub spec fn has_no_clash(logged: [Play], explanation: [Slip]) -> Bool {
 }
 
 // The sheet has each ruled figure, and each play on a line that stands is read just as it's logged.
+// Going by the log rules every player's figures.
 pub spec fn fits_rulings(quarter: Quarter, explanation: [Slip], sheet: Sheet) -> Bool {
   every ruling in quarter.rulings {
     match ruling {

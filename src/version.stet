@@ -70,6 +70,14 @@ pub fn correct(roster: Roster, quarter: Quarter, explanation: [Slip]) -> Version
 // The log as it was written, with its own figures. Returns none if it credits the bench, has six on
 // or goes against a ruling.
 pub fn from_log(roster: Roster, quarter: Quarter) -> Version? {
+  claim if result is some(logged) {
+    logged.plays == quarter.plays
+      and replay.is_sheet_of(logged.sheet, roster, quarter.plays)
+      and replay.never_credits_the_bench(logged.plays)
+      and replay.never_has_six_on(roster, logged.plays)
+      and slip_effects.fits_rulings(quarter, [], logged.sheet)
+  }
+
   sheet = replay.tally_sheet(roster, quarter.plays)
   if replay.first_breach(roster, quarter.plays) is not none { return none }
   if not fits_rulings(quarter, [], sheet) { return none }
