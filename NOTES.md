@@ -1,10 +1,10 @@
 # Notes
 
 ## Open questions about the spec
-- **Should `go by the log` be followed if that quarter's log credits someone on the bench, or has six
-  on?** It's refused, with the log's line, since rule 1 and the spec forbid such a version. So that
-  log has to be mended before it can decide. Any other impossible line, such as a substitution that
-  was logged twice, doesn't stop the ruling, and is listed as a difference.
+- **Should `go by the log` be followed if that quarter's log credits someone on the bench, or has
+  six on?** It's refused, with the log's line, since rule 1 forbids such a version. So that log has
+  to be mended before it can decide. Any other impossible line, such as a substitution that was
+  logged twice, doesn't stop the ruling, and is listed as a difference.
 
 ## Rules that must always hold
 1. No corrected log credits anyone on the bench, or has more than five of a team on the court.

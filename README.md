@@ -72,6 +72,16 @@ before, even where the records agree. If nothing fits within `--max-slips`, the 
 unexplained, and its ruled figures still have just their ruled values. A file whose figures
 contradict each other is refused.
 
+If the scorebook's keeper lost track of a quarter, you can settle it with one line:
+
+    Q2
+    go by the log
+
+That quarter then has one version and no slips, whatever `--max-slips` is. Each player has the
+points and fouls that the log gives, and each total is their sum. Any figure that you also rule
+there has to be the log's. **The line is refused if that quarter's log credits someone on the bench,
+or has six of a team on.** The message names the log's line, so that you can mend it first.
+
 Disputes are judged against the scorebook as written, so one that a ruling confirms stays until you
 amend the scorebook. With [sample/rulings.txt](sample/rulings.txt), the sample's winner is settled
 and its foul limit is still a dispute.
@@ -110,11 +120,16 @@ version for each explanation:
 - no logged play is read in two ways or has two moves listed, and moving lines loses none and
   repeats none.
 
+The version of a quarter that goes by the log is also checked against its rulings on every run.
+
 **Proved.** Here a version of the game is any choice of one version from each quarter.
 - The program never writes to a file. The report's first line has the sums of the scorebook's team
   totals, whatever the log says and whatever is corrected.
 - Reading the rulings changes neither record nor the official result, and no file is accepted that
   leaves a quarter with two values for one figure.
+- A quarter that goes by the log has one version, with just the log's points and fouls, and their
+  sums as its totals. So each figure there is a single number, and no dispute calls it unexplained.
+  That ruling is never accepted for a log that credits the bench or has six on.
 - Grouping explanations into versions loses none and adds none, and an explained quarter counts
   toward the disputes and the box score with just those versions.
 - The winner is disputed if and only if some version changes it, or makes or breaks a tie. Overtime
@@ -149,3 +164,6 @@ version for each explanation:
   exit code. Beside examples, 640 drawn games go through the whole command, at zero to four slips,
   half of them with rulings. Each report is read back, its explanations are compared with the
   model's, and its disputes and box score are worked out again from the versions that it prints.
+- That `go by the log` is refused only where it can't be followed, and at the right line. Of 600 more
+  drawn games, most with that ruling, just those that the model refuses are refused. The rest are
+  read back as above.
