@@ -110,8 +110,8 @@ the search offers. They cover the runs that finish.
 **Checked on every run.** Each explanation passes one check, and the program stops if the search
 offers one that doesn't. That a good one always passes is only tested. It's proved that in the
 version for each explanation:
-- no basket or foul is credited to someone on the bench
-- neither team ever has more than five on the court
+- the corrected log credits no basket or foul to someone on the bench
+- it never has more than five of a team on the court
 - the players' points add up to each team's total
 - every ruled figure has its ruled value, and no line that stands is misread or extra
 - each player's points and fouls are exactly those in the corrected log
@@ -121,6 +121,8 @@ version for each explanation:
   repeats none.
 
 The version of a quarter that goes by the log is also checked against its rulings on every run.
+An unexplained quarter has no such check, since nothing in it is corrected. Its figures may include
+a basket from the bench, and its players' points may not add up to its totals.
 
 **Proved.** Here a version of the game is any choice of one version from each quarter.
 - The program never writes to a file. The report's first line has the sums of the scorebook's team
@@ -136,13 +138,15 @@ The version of a quarter that goes by the log is also checked against its ruling
   is disputed if and only if some version isn't level before it.
 - A player's foul limit is disputed if and only if some version changes that player's fouls, and it
   or the scorebook has the player at the limit.
-- Playing on past the limit, as NOTES.md defines it, is reported if and only if some explanation's
-  log has it, after some version of the earlier quarters. That log puts a missed play at the one
-  moment that NOTES.md gives, and other moments aren't tried.
+- Playing on past the limit, as NOTES.md defines it, is reported if and only if some corrected log
+  shows it, given the most fouls that the player may have had before that quarter. A missed play is
+  tried only at the moment that NOTES.md gives. In a quarter that's unexplained or goes by the log,
+  only the log as written is looked at.
 - An unexplained quarter is always a dispute, and a ruled figure there has just its ruled value.
-  For its players' other figures, each record counts as a version. So does each team's highest total
-  there together with the other's lowest, and with no rulings, the whole scorebook as written.
-- Each dispute gets its line in the report, and a ruling is called for just when there is one.
+  Its players' other figures span both records, and the disputes allow for each team having its
+  highest total there while the other has its lowest. These cases count as that quarter's versions,
+  though the report doesn't list them.
+- Each dispute gets its line in the report. The game needs a ruling if and only if it has a dispute.
 - A range in a dispute or in a row of the box score runs from the lowest version to the highest. So
   a cell has a single number if and only if every version agrees on it.
 
@@ -158,12 +162,13 @@ The version of a quarter that goes by the log is also checked against its ruling
   are compared with the model, and in 100 full-size ones both volunteers slip on the same play.
 - That a full game takes under a second. One game with nine slips is timed, with a dozen rulings
   and without.
-- Reading the files and refusing bad rulings, the mixtures of figures and the totals that an
-  unexplained quarter allows for, what's said to do without the rulings, the wording of disputes and
-  slips, the listing of each quarter's versions, laying out the box score's rows, printing and the
-  exit code. Beside examples, 640 drawn games go through the whole command, at zero to four slips,
+- Reading the three files, and refusing bad rulings.
+- How wide an unexplained quarter's ranges are, and so its highest and lowest totals.
+- What the report prints: the wording of disputes and slips, each quarter's list of differences and
+  versions, the `Without the rulings` line and the layout of the box score. The exit code is only
+  tested too. Beside examples, 640 random games go through the whole command, at zero to four slips,
   half of them with rulings. Each report is read back, its explanations are compared with the
   model's, and its disputes and box score are worked out again from the versions that it prints.
 - That `go by the log` is refused only where it can't be followed, and at the right line. Of 600 more
-  drawn games, most with that ruling, just those that the model refuses are refused. The rest are
+  random games, most with that ruling, just those that the model refuses are refused. The rest are
   read back as above.
