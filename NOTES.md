@@ -1,10 +1,7 @@
 # Notes
 
 ## Open questions about the spec
-- **Should `go by the log` be followed if that quarter's log credits someone on the bench, or has
-  six on?** It's refused, with the log's line, since rule 1 forbids such a version. So that log has
-  to be mended before it can decide. Any other impossible line, such as a substitution that was
-  logged twice, doesn't stop the ruling, and is listed as a difference.
+None.
 
 ## Rules that must always hold
 1. No corrected log credits anyone on the bench, or has more than five of a team on the court.
@@ -86,6 +83,10 @@
   records agree but don't fit, the first line says that they `differ from the rulings`.
 - `go by the log` gives its quarter one version, whatever `--max-slips` is: each player's points and
   fouls in the log as written, and their sums. Playing on there goes by that log too.
+- `go by the log` is refused, with the log's line, if that quarter's log credits someone on the
+  bench or has six on, even for one late substitution. Any other impossible line, such as a
+  substitution that was logged twice, is only listed as a difference. A quarter with no plays is
+  accepted.
 - If a quarter has both `go by the log` and a ruled figure that isn't the log's, the later of the
   two lines is refused.
 - A quarter that goes by the log says that `the log decides` if there's any difference to list, even
