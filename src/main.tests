@@ -125,6 +125,23 @@ test "names the rulings file and its first bad line, and prints no report" with 
   })
 }
 
+test "an option that's given twice is refused, even with the same value" with scenarios {
+  (option, first, second) = each(
+    ("--rulings", "a", "b"),
+    ("--rulings", "a", "a"),
+    ("--max-slips", "1", "2"),
+    ("--foul-limit", "5", "5"),
+  )
+
+  with_files(sample_book, sample_log, () => {
+    write_file("a", sample_rulings)
+    write_file("b", "Q1\nTamaraws total 10\n")
+    outcome = run_command("{option} {first} book log {option}{each(" ", "=")}{second}")
+    expect outcome.exit_code == 2 and outcome.stdout == ""
+    expect outcome.stderr.contains("{option} was given twice")
+  })
+}
+
 test "a name can't control the terminal" with scenarios {
   with_files("team A\u{1b}\n4 J\u{1b}n 2\nteam B\n4 -", "Q1\nA\u{1b} starts 4\nB starts 4", () => {
     printed = run_command("book log").stdout
