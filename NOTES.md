@@ -14,6 +14,7 @@ None.
 8. An ordinary full game takes under a second with the default options, even with a dozen rulings.
 9. Every version shown fits every ruling.
 10. A quarter that the log decides has a single number for every figure, and is never unexplained.
+11. No ruling that I give goes unread.
 
 ## Other rules that a user would notice
 - A slip may be in either record, and every slip counts as one, however likely it is.

@@ -22,7 +22,8 @@ that, an ordinary game takes a fraction of a second, and one with muddled lineup
 about a second. With muddled lineups, 4 can take half a minute a quarter, or twice that with rulings.
 `--foul-limit N` is 5 by default. The exit code is 0 if there's nothing to rule on, 1 for a dispute
 or an unexplained quarter, 2 for a bad option or file, and 3 if the report couldn't be written.
-A pipe that's closed early, as by `| head`, gives the usual 141.
+A pipe that's closed early, as by `| head`, gives the usual 141. An option that's given twice is
+refused, so keep all your rulings in one file.
 
 ## The two files
 Both are UTF-8 text. A word that starts with `#` begins a comment, unless a digit comes next, as in
