@@ -142,6 +142,24 @@ test "an option that's given twice is refused, even with the same value" with sc
   })
 }
 
+test "rulings that begin with a comment are read, though their lines end in a lone CR"
+    with scenarios {
+  with_files("team A\n4 2\nteam B\n1 3", "Q1\nA starts 4\nB starts 1\nA 4 +3\nB 1 +3", () => {
+    write_file("rulings", "# From the referee\rQ1\rA 4 has 2 points\r")
+    outcome = run_command("book log --rulings rulings")
+    expect outcome.exit_code == 0 and outcome.stdout.contains("Ruled: A #4 has 2 points.")
+
+    write_file(
+      "rulings",
+      "# From the referee\rQ1\r\n\rA 4 has 2 points  # a two\rA 4 has 3 points\r",
+    )
+    expect run_command("book log --rulings rulings") == CommandResult {
+      exit_code: 2,
+      stderr: "reconcile: rulings, line 5: in Q1, that figure is already ruled to be 2\n",
+    }
+  })
+}
+
 test "a name can't control the terminal" with scenarios {
   with_files("team A\u{1b}\n4 J\u{1b}n 2\nteam B\n4 -", "Q1\nA\u{1b} starts 4\nB starts 4", () => {
     printed = run_command("book log").stdout
