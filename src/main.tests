@@ -160,6 +160,34 @@ test "rulings that begin with a comment are read, though their lines end in a lo
   })
 }
 
+// Ends each line in any of the three ways. A blank line's LF can't follow a CR, or it would join
+// it.
+fn with_any_line_ends(edit rng: random.Rng, text: Str) -> Text {
+  var mixed = ""
+  for line in text.lines() {
+    mixed.add(line)
+    mixed.add(["\r", "\r\n", "\n"][rng.below(if mixed.ends_with("\r") { 2 } else { 3 })])
+  }
+
+  mixed
+}
+
+test "however the three files end their lines, the report or the refusal is the same"
+    with scenarios {
+  last_ruling = each("", "\n\n# and later\nQ9\n")
+  files = [("book", sample_book), ("log", sample_log), ("rulings", sample_rulings + last_ruling)]
+  var rng = random.new(1)
+  with_files("", "", () => {
+    for (name, text) in files { write_file(name, text) }
+    expected = run_command("book log --rulings rulings")
+    expect expected.exit_code == if last_ruling == "" { 1 } else { 2 }
+    for _ in 0..20 {
+      for (name, text) in files { write_file(name, with_any_line_ends(edit rng, text)) }
+      expect run_command("book log --rulings rulings") == expected
+    }
+  })
+}
+
 test "a name can't control the terminal" with scenarios {
   with_files("team A\u{1b}\n4 J\u{1b}n 2\nteam B\n4 -", "Q1\nA\u{1b} starts 4\nB starts 4", () => {
     printed = run_command("book log").stdout
