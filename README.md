@@ -26,8 +26,9 @@ A pipe that's closed early, as by `| head`, gives the usual 141. An option that'
 refused, so keep all your rulings in one file.
 
 ## The two files
-Both are UTF-8 text. A word that starts with `#` begins a comment, unless a digit comes next, as in
-the jersey `#4`.
+Both are UTF-8 text. A line ends with a line feed, a carriage return, or a carriage return and then
+a line feed. A word that starts with `#` begins a comment, unless a digit comes next, as in the
+jersey `#4`.
 
 The **scorebook** has a line for each player: the jersey, a name if you like, and a figure for each
 quarter. `3/1` is three points and one foul, `3` has no fouls, and `-` is nothing. Figures after the
@@ -58,8 +59,9 @@ not as an `out` and an `in`. If those two are logged late, they aren't moved bac
     Purok 3 23 in
 
 ## Rulings
-`--rulings FILE` reads what you've established since, as from the referee. Comments, case and
-jerseys are as in the log. The headings may come in any order, and each line is about its quarter.
+`--rulings FILE` reads what you've established since, as from the referee. Line ends, comments,
+case and jerseys are as in the log. The headings may come in any order, and each line is about its
+quarter.
 
     Q4
     Purok 3 8 has 2 points

@@ -25,10 +25,10 @@ pub fn Line.jersey(self, at: Int) -> Text {
   parse_jersey(@words[at]) else fail @error("expected a jersey number, but found \"{@words[at]}\"")
 }
 
-// Returns the lines that aren't blank, without their comments.
+// Returns the lines that aren't blank, without their comments. A line ends with LF, CR LF or CR.
 pub fn lines(text: Str) -> List<Line> {
   var found = List<Line>()
-  for index, line in text.lines() {
+  for index, line in text.replace("\r\n", "\n").replace("\r", "\n").lines() {
     var words = List<Text>()
     for word in unicode.words(line) {
       if starts_comment(word) { break }
