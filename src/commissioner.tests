@@ -62,7 +62,7 @@ test "rulings against the scorebook leave the official result, and so the disput
       Ruled: Agila #8 Jun Reyes has 0 fouls.
 
     Q2: the records differ. 2 slips can explain it, in 1 way, giving 1 version.
-      Ruled: log line 13 stands.
+      Ruled: log line 13 stands: "Purok 3 2 foul".
       Ruled: the total for Purok 3 is 3.
       Purok 3 #1 has 2 points
     """)
@@ -97,7 +97,7 @@ test "a ruled basket can belong to someone whom the log never brings on" {
   expect report_on("4 -, 5 -, 9 2", "1 1, 2 -", ["Purok 3 1 +1"], ruled).ends_with("""
     Q1: the records differ. 2 slips can explain it, in 5 ways, giving 1 version.
       Ruled: Agila #9 has 2 points.
-      Ruled: log line 2 stands.
+      Ruled: log line 2 stands: "Agila starts 4 5 6 7 8".
       Without the rulings, 1 slip would do.
       Agila #9 has 2 points in the scorebook and 0 in the log.
 
@@ -116,8 +116,36 @@ test "lines that stand may still be out of order" {
   plays = ["Purok 3 1 +1", "Agila 9 +2", "Agila 9 in for 4"]
   printed = report_on("4 2, 5 -, 9 -", "1 1, 2 -", plays, ["line 5 stands", "line 6 stands"])
   expect printed.contains("2 slips can explain it, in 1 way, giving 1 version.")
-  expect printed.contains("  Ruled: log line 6 stands.\n  Without the rulings, 1 slip would do.\n")
+  expect printed.contains("""
+    Ruled: log line 6 stands: "Agila 9 in for 4".
+      Without the rulings, 1 slip would do.
+    """)
   expect printed.contains(`Slip 1: log line 5, wrong order: "Agila 9 +2" came after line 6`)
+}
+
+test "a line that stands is quoted as a slip would quote it, and starters whole and as logged" {
+  book = "team Agila\n4 -\n5 -\n6 -\n7 -\n8 -\n9 3\nteam Purok 3\n1 -\n2 0/1\n3 -\n20 -\n21 -"
+  log = """
+    Q1
+    agila STARTS 8 #4 05 6 7
+    Purok 3 starts 1 2 3 20 21
+    # after the timeout
+    AGILA #9 In For 04
+    Agila 9 +3  # from the corner
+    purok 3 2 FOUL
+    Purok 3 21 out
+    Purok 3 21 in
+    """
+  ruled = [7, 2, 5, 6, 8, 9, 7].map(line => "line {line} stands").join("\n")
+  expect report.write(read_records(book, log, "Q1\n{ruled}"), 3, 5).lines.join("\n").ends_with("""
+    Q1: the records agree on Agila 3, Purok 3 0.
+      Ruled: log line 7 stands: "Purok 3 2 foul".
+      Ruled: log line 2 stands: "Agila starts 8 4 5 6 7".
+      Ruled: log line 5 stands: "Agila 9 in for 4".
+      Ruled: log line 6 stands: "Agila 9 +3".
+      Ruled: log line 8 stands: "Purok 3 21 out".
+      Ruled: log line 9 stands: "Purok 3 21 in".
+    """)
 }
 
 test "an unexplained quarter is put down to the rulings only if it would have been explained" {
@@ -240,7 +268,7 @@ test "going by the log needs no slips, and may share its quarter with other ruli
     Q2: the records differ, and the log decides.
       Ruled: the total for Agila is 3.
       Ruled: go by the log.
-      Ruled: log line 8 stands.
+      Ruled: log line 8 stands: "Agila 5 +3".
       Agila #5 has 2 points in the scorebook and 3 in the log.
 
       Version 1: Agila 3, Purok 3 1
