@@ -1,11 +1,11 @@
 // Holds a printed report against the two records, the rulings and the rules in NOTES.md.
-import ./game { Play, Player, Quarter, Records, Row, Score, Sheet, Team }
+import ./drawn
+import ./game { Play, Player, Quarter, Records, Row, Ruling, Score, Sheet, Team }
 import ./model { Model }
 import ./printed { Printed, PrintedQuarter, PrintedVersion, combinations }
 import ./replay
 import ./search
 import ./version
-import ./wording
 
 pub data Audit { records: Records, max_slips: Int, foul_limit: Int, shown: Printed }
 
@@ -68,7 +68,7 @@ fn Audit.check_rulings(self, quarter: Quarter, section: PrintedQuarter) {
   unruled = search.smallest_explanations(roster, Quarter { ..quarter, rulings: [] }, @max_slips)
   is_overruled = not quarter.rulings.has(:go_by_log)
     and unruled.all(way => version.correct(roster, quarter, way) is none)
-  var expected = quarter.rulings.map(ruling => "Ruled: {wording.ruling(roster, ruling)}.")
+  var expected = quarter.rulings.map(ruling => "Ruled: {@ruling(ruling)}.")
   if is_overruled and unruled.first()?.size is some(size) and size > 0 {
     expected.push("Without the rulings, {size.with_noun("slip", "slips")} would do.")
   }
@@ -76,6 +76,20 @@ fn Audit.check_rulings(self, quarter: Quarter, section: PrintedQuarter) {
   expect section.remarks.first_items(expected.size) == expected
   expect not section.remarks[expected.size..].any(line => line.lower_ascii().contains("rul"))
   expect section.summary.contains("differ from the rulings") == (is_overruled and unruled == [[]])
+}
+
+// A line that stands is quoted just as the drawn log has it.
+fn Audit.ruling(self, ruling: Ruling) -> Text {
+  roster = @records.roster
+  names = roster.members.map(member => "{roster.team_name(member.team)} #{member.jersey}")
+  match ruling {
+    :figure(:points(who), count) => "{names[who]} has {count.with_noun("point", "points")}"
+    :figure(:fouls(who), count) => "{names[who]} has {count.with_noun("foul", "fouls")}"
+    :figure(:total(team), count) => "the total for {roster.team_name(team)} is {count}"
+    :figure(:margin, _) => panic("a margin can't be ruled")
+    :stands(line) => "log line {line} stands: \"{drawn.log(@records).lines()[line - 1]}\""
+    :go_by_log => "go by the log"
+  }
 }
 
 // The printed versions. With none, either record may be right about each figure that isn't ruled.
