@@ -74,6 +74,8 @@ None.
   the records agree. Disputes are still judged against the scorebook as written.
 - A log line that stands is never misread or extra, but may be out of order. If it's a list of
   starters, each of them stands, and a forgotten one may still be a missed `in`.
+- The report quotes a line that stands, spelled as a slip would quote it. A list of starters is
+  quoted whole, in the order logged.
 - The rulings' headings may come in any order, and more than once. A repeated ruling is shown once,
   where it first came. A ruled number is plain digits, and no larger than the scorebook's may be.
 - The rulings are refused at the first line that can't be read, names what neither record has, or

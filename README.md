@@ -70,6 +70,11 @@ quarter.
     line 59 stands
 
 A log line that stands, a play or starters, is never misread or extra, but may be out of order.
+**Mending the log can change its line numbers,** and `line 59 stands` then means another play. The
+report quotes the line, so check that it's the one you meant:
+
+    Ruled: log line 59 stands: "Purok 3 6 foul".
+
 Each quarter gets the smallest explanations that fit all its rulings. That may take more slips than
 before, even where the records agree. If nothing fits within `--max-slips`, the quarter is
 unexplained, and its ruled figures still have just their ruled values. A file whose figures

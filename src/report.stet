@@ -62,7 +62,8 @@ fn dispute_line(roster: Roster, issue: Dispute, foul_limit: Int) -> Text {
 
 fn quarter_section(roster: Roster, name: Str, finding: Finding, max_slips: Int) -> List<Text> {
   quarter = finding.quarter
-  ruled = indented(quarter.rulings.map(ruling => "Ruled: {wording.ruling(roster, ruling)}."))
+  ruled =
+    indented(quarter.rulings.map(ruling => "Ruled: {wording.ruling(roster, quarter, ruling)}."))
   discrepancies = differences(roster, quarter)
   if finding.slip_count() == 0 or (quarter.goes_by_log() and discrepancies.is_empty()) {
     score = wording.score(roster, quarter.sheet.totals)

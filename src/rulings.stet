@@ -132,7 +132,7 @@ fn figure_against_log(roster: Roster, quarter: Quarter) -> Text? {
   logged = replay.tally_sheet(roster, quarter.plays)
   for ruling in quarter.rulings {
     if ruling is :figure(figure, value) and logged.figure(figure) != value {
-      ruled = wording.ruling(roster, ruling)
+      ruled = wording.ruling(roster, quarter, ruling)
       return "it's ruled that {ruled}, but going by the log gives {logged.figure(figure)}"
     }
   }

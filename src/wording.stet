@@ -27,13 +27,13 @@ pub fn points(count: Int) -> Text { count.with_noun("point", "points") }
 pub fn slip_count(count: Int) -> Text { count.with_noun("slip", "slips") }
 pub fn fouls(count: Int) -> Text { count.with_noun("foul", "fouls") }
 
-pub fn ruling(roster: Roster, ruled: Ruling) -> Text {
+pub fn ruling(roster: Roster, quarter: Quarter, ruled: Ruling) -> Text {
   match ruled {
     :figure(:points(who), count) => "{player(roster, who)} has {points(count)}"
     :figure(:fouls(who), count) => "{player(roster, who)} has {fouls(count)}"
     :figure(:total(team), count) => "the total for {roster.team_name(team)} is {count}"
     :figure(:margin, _) => panic("a margin can't be ruled")
-    :stands(line) => "log line {line} stands"
+    :stands(line) => "log line {line} stands: {whole_line(roster, quarter, line)}"
     :go_by_log => "go by the log"
   }
 }
@@ -111,7 +111,21 @@ fn kind_of_mix_up(roster: Roster, written: Play, actual: Play) -> Text {
 }
 
 // A play as it's written in the log, in quotes.
-fn log_line(roster: Roster, play: Play) -> Text {
+fn log_line(roster: Roster, play: Play) -> Text { "\"{spelling(roster, play)}\"" }
+
+// A line of the log, in quotes. Only a list of starters has more than one play.
+fn whole_line(roster: Roster, quarter: Quarter, line: Int) -> Text {
+  first = quarter.line_numbers.find(line) else panic("a ruled line is in its quarter")
+  var text = spelling(roster, quarter.plays[first])
+  for at in first + 1..quarter.plays.size {
+    if quarter.line_numbers[at] != line { break }
+    text.add(" {roster.members[quarter.plays[at].players()[0]].jersey}")
+  }
+
+  "\"{text}\""
+}
+
+fn spelling(roster: Roster, play: Play) -> Text {
   member = roster.members[play.players()[0]]
   rest = match play {
     :starts(_) => "starts {member.jersey}"
@@ -122,7 +136,7 @@ fn log_line(roster: Roster, play: Play) -> Text {
     :enters(_) => "{member.jersey} in"
   }
 
-  "\"{roster.team_name(member.team)} {rest}\""
+  "{roster.team_name(member.team)} {rest}"
 }
 
 pub fn dispute(roster: Roster, issue: Dispute, foul_limit: Int) -> Text {
