@@ -299,3 +299,19 @@ test "playing on is still reported in a quarter that goes by the log" {
     - Foul limit of 2: Agila #5 may have played in Q1 after reaching it.
     """)
 }
+
+test "a dispute over a foul that's moved to another quarter names both quarters" {
+  agila = "4 0/3 0/1 0/1, 5 2 - -, 6 - - -, 7 - - -, 8 - - -"
+  purok = "1 - 3 -, 2 - - -, 3 - - -, 20 - - -, 21 - - -"
+  book = "team Agila, {agila}, team Purok 3, {purok}".replace(", ", "\n")
+  log = [
+    "Q1\n{starters}\nAgila 5 +2\nAgila 4 foul\nAgila 4 foul",
+    "Q2\n{starters}\nPurok 3 1 +3\nAgila 4 foul",
+    "Q3\n{starters}\nAgila 4 foul\nAgila 4 foul\nAgila 4 out",
+  ]
+
+  records = read_records(book, log.join("\n"), "Q3\nAgila 4 has 2 fouls\nQ1\nAgila 4 has 2 fouls")
+  counts = "Agila #4 has 5 fouls in the scorebook, and 5 after corrections"
+  expect report.write(records, 3, 5).lines[3..6]
+    == ["DISPUTES", "- Foul limit of 5: {counts}, but not in the same quarters: see Q1, Q3.", ""]
+}
