@@ -209,9 +209,8 @@ fn Audit.foul_disputes(self, player: Player) -> List<Text> {
   var lines = List<Text>()
   if histories.any(fouls => fouls != written and max(fouls.sum(), written.sum()) >= @foul_limit) {
     count = written.sum().with_noun("foul", "fouls")
-    lines.push(
-      "{start} has {count} in the scorebook, and {span(sums(histories))} after corrections."
-    )
+    counts = "{count} in the scorebook, and {span(sums(histories))} after corrections"
+    lines.push("{start} has {counts}{moved_fouls(written, histories)}.")
   }
 
   for at in 0..written.size {
@@ -223,6 +222,17 @@ fn Audit.foul_disputes(self, player: Player) -> List<Text> {
   }
 
   lines
+}
+
+// If the counts don't show what's disputed, the quarters have to.
+fn moved_fouls(written: [Int], histories: [List<Int>]) -> Text {
+  if histories.any(fouls => fouls.sum() != written.sum()) { return "" }
+  var names = List<Text>()
+  for at, count in written {
+    if histories.any(fouls => fouls[at] != count) { names.push(game.quarter_name(at)) }
+  }
+
+  ", but not in the same quarters: see {names.join(", ")}"
 }
 
 // The log as each printed explanation has it, or as it was written if there are none.

@@ -342,3 +342,41 @@ test "a drawn game goes by the log wherever the model can, and is otherwise refu
 
   expect outcomes == Set.of(outcomes_by_the_log)
 }
+
+// Both records have the same fouls, but the scorebook may have any of them in any quarter.
+fn game_with_moved_fouls(edit rng: random.Rng) -> Records {
+  roster = drawn.roster(edit rng, 2)
+  var quarters = List<Quarter>(), line = 0
+  for _ in 0..2 + rng.below(5) {
+    quarter = drawn.numbered(roster, drawn.quarter(edit rng, roster, 12, 0), heading: line + 1)
+    line = quarter.line_numbers[quarter.plays.size - 1]
+    quarters.push(Quarter { ..quarter, rulings: if rng.chance(0.8) { [:go_by_log] } else { [] } })
+  }
+
+  for player in 0..2 {
+    var fouls = quarters.map(quarter => quarter.sheet.rows[player].fouls)
+    rng.shuffle(edit fouls)
+    for at, count in fouls { quarters[at].sheet.rows[player].fouls = count }
+  }
+
+  Records { roster, quarters }
+}
+
+test "a drawn game's foul disputes name the quarters wherever the counts agree" with scenarios {
+  var rng = random.new(1), disputes = List<Text>()
+  with_files("", "", () => {
+    for _ in 0..100 {
+      records = game_with_moved_fouls(edit rng)
+      write_file("book", drawn.scorebook(records))
+      write_file("log", drawn.log(records))
+      write_file("rulings", drawn.rulings_file(records))
+      outcome = run_command("book log --rulings rulings --max-slips 1 --foul-limit 2")
+      shown = printed.read_report(records, outcome.stdout)
+      Audit { records, max_slips: 1, foul_limit: 2, shown }.check()
+      disputes.append(shown.disputes)
+    }
+  })
+
+  expect disputes.any(line => line.ends_with("after corrections."))
+  expect disputes.any(line => line.contains("the same quarters") and line.contains(", OT1"))
+}
