@@ -63,7 +63,9 @@ None.
   ruling if the records agree.
 - A version that could tie the game disputes the winner. So does overtime, if the score before it
   may not have been level.
-- A doubtful foul is a dispute if the scorebook or any version has that player at the limit.
+- A doubtful foul is a dispute if the scorebook or any version has that player at the limit. If
+  the count after corrections is a single number, and is the scorebook's, the dispute names each
+  quarter where that player's fouls differ from the scorebook's, in the game's order.
 - Playing on past the limit is reported even if the records agree, and isn't treated as a slip. It
   means starting, coming in (by a substitution or an `in`), scoring or fouling, or being on the
   court for anyone's basket or foul, apart from the other team's free throws. Only the first such

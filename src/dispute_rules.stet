@@ -13,9 +13,12 @@ pub spec fn is_due(dispute: Dispute, records: Records, quarters: [Finding], limi
     :overtime(quarter, margins) => 4 <= quarter < quarters.size
       and may_change_winner(quarters[..quarter], 0)
       and is_range_of(margins, quarters[..quarter], :margin)
-    :foul_limit(player, written, fouls) => may_change_foul_out(records, quarters, player, limit)
+    :foul_limit(player, written, fouls, changed) => may_change_foul_out(
+      records, quarters, player, limit,
+    )
       and written == total(scorebook(records), :fouls(player))
       and is_range_of(fouls, quarters, :fouls(player))
+      and are_changed_quarters(changed, records, quarters, player)
     :played_on(player, quarter) => quarter < quarters.size
       and may_have_played_on(records.roster, quarters, quarter, player, limit)
     :unexplained(quarter) => quarter < quarters.size and quarters[quarter].proposals.size == 0
@@ -61,6 +64,22 @@ pub spec fn changes_foul_out(
     and any at in 0..min(chosen.size, written.size) {
       whole_game.value_in(chosen[at], :fouls(player))
         != whole_game.value_in(written[at], :fouls(player))
+    }
+}
+
+// These are just the quarters in which some version changes the player's fouls.
+pub spec fn are_changed_quarters(
+  listed: [Size],
+  records: Records,
+  quarters: [Finding],
+  player: Player,
+) -> Bool {
+  (every at in listed { at < quarters.size })
+    and every at in 0..min(quarters.size, records.quarters.size) {
+      listed.has(at) == any sheet in quarters[at].possible_sheets {
+        whole_game.value_in(sheet, :fouls(player))
+          != whole_game.value_in(records.quarters[at].sheet, :fouls(player))
+      }
     }
 }
 

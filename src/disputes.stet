@@ -12,7 +12,7 @@ import ./whole_game
 pub type Dispute =
   | winner(margin: Range)
   | overtime(quarter: Size, margin_before: Range)  // It was played, but may not have been due.
-  | foul_limit(player: Player, written: Int, fouls: Range)
+  | foul_limit(player: Player, written: Int, fouls: Range, changed_quarters: List<Size>)
   | played_on(player: Player, quarter: Size)  // after reaching the foul limit
   | unexplained(quarter: Size)
 
@@ -33,7 +33,7 @@ pub fn find(records: Records, quarters: [Finding], foul_limit: Int) -> List<Disp
 
   claim every player in 0..records.roster.members.size {
     if rules.may_change_foul_out(records, quarters, player, foul_limit) {
-      result.any(dispute => dispute is :foul_limit(named, _, _) and named == player)
+      result.any(dispute => dispute is :foul_limit(named, _, _, _) and named == player)
     }
   }
 
@@ -94,7 +94,7 @@ pub proof fn no_foul_out_changes_unmentioned(
   spec is_out_in_scorebook = whole_game.total(rules.scorebook(records), :fouls(player)) >= limit
   claim if is_out_in_version != is_out_in_scorebook
       and find(records, quarters, limit) returns found {
-    found.any(dispute => dispute is :foul_limit(named, _, _) and named == player)
+    found.any(dispute => dispute is :foul_limit(named, _, _, _) and named == player)
   }
 }
 
@@ -141,7 +141,7 @@ fn foul_limit_dispute(
   require quarters.size == records.quarters.size
   claim (result is not none) == rules.may_change_foul_out(records, quarters, player, limit)
   claim if result is some(dispute) {
-    dispute is :foul_limit(named, _, _)
+    dispute is :foul_limit(named, _, _, _)
       and named == player
       and rules.is_due(dispute, records, quarters, limit)
   }
@@ -152,7 +152,7 @@ fn foul_limit_dispute(
   prove written.sum() == whole_game.total(rules.scorebook(records), :fouls(player))
   if not doubt.is_foul_limit_in_doubt(written, fouls, limit) { return none }
   proof an_extreme_changes_foul_out(records, quarters, player, limit, fouls, possible)
-  :foul_limit(player, written.sum(), possible)
+  :foul_limit(player, written.sum(), possible, doubt.changed_quarters(written, fouls))
 }
 
 fn first_played_on(roster: Roster, quarters: [Finding], player: Player, limit: Int) -> Size? {

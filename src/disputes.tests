@@ -38,12 +38,12 @@ test "overtime is disputed if the score before it may not have been level" {
 test "a doubtful foul is a dispute only if it could put the player at the limit" {
   expect disputes_in(["- -", "- -", "- -"], ["", "B 4 foul"]) == []
   expect disputes_in(["- -", "- -", "0/1 -"], ["B 4 foul", "B 4 foul"])
-    == [:foul_limit(2, 1, Range { low: 1, high: 2 })]
+    == [:foul_limit(2, 1, Range { low: 1, high: 2 }, [1])]
 }
 
 test "it's a dispute if the scorebook fouled a player out by mistake" {
   expect disputes_in(["0/1", "0/2", "-"], ["A 4 foul"])
-    == [:foul_limit(1, 2, Range { low: 0, high: 0 })]
+    == [:foul_limit(1, 2, Range { low: 0, high: 0 }, [0])]
 }
 
 test "playing on past the limit is reported, even if the records agree" {
@@ -85,7 +85,7 @@ test "the free throws for the last foul may be logged before the substitution" {
 
 test "a missed last foul is taken to be early, so the player may have played on" {
   expect disputes_in(["0/2", "-", "2"], ["A 4 foul\nB 4 +2"])
-    == [:foul_limit(0, 2, Range { low: 1, high: 2 }), :played_on(0, 0)]
+    == [:foul_limit(0, 2, Range { low: 1, high: 2 }, [0]), :played_on(0, 0)]
 }
 
 test "a missed basket by a substitute isn't held against a player who fouled out in that stoppage" {
@@ -117,9 +117,9 @@ test "a ruling for the scorebook ends a dispute, and one against it leaves the d
 test "playing on goes by the log in an unexplained quarter, and by its ruled fouls after it" {
   fouled_out = ["A 4 foul\nA 4 foul\nA 4 +2"]
   expect disputes_in(["2/2", "-", "-"], fouled_out, 0, "Q1\nA 4 has 0 fouls")
-    == [:foul_limit(0, 2, Range { low: 0, high: 0 }), :played_on(0, 0), :unexplained(0)]
+    == [:foul_limit(0, 2, Range { low: 0, high: 0 }, [0]), :played_on(0, 0), :unexplained(0)]
   expect disputes_in(["2 -", "- -", "- -"], ["A 4 +2", ""], 0, "Q1\nA 4 has 2 fouls")
-    == [:foul_limit(0, 0, Range { low: 2, high: 2 }), :played_on(0, 1), :unexplained(0)]
+    == [:foul_limit(0, 0, Range { low: 2, high: 2 }, [0]), :played_on(0, 1), :unexplained(0)]
 }
 
 // Two on two, with squads of 12. Anyone may be replaced after a foul, in any order and among the

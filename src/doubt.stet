@@ -32,12 +32,28 @@ pub fn is_winner_in_doubt(official_margin: Int, margins: [List<Int>]) -> Bool {
 // `written` has the player's fouls for each quarter in the scorebook. Even if the player reaches
 // the limit either way, a doubtful foul changes when that happened.
 pub fn is_foul_limit_in_doubt(written: [Int], fouls: [List<Int>], limit: Int) -> Bool {
-  if max(written.sum(), range_of_sum(fouls).high) < limit { return false }
-  for quarter, values in fouls {
-    if values.any(value => value != written[quarter]) { return true }
+  max(written.sum(), range_of_sum(fouls).high) >= limit
+    and not changed_quarters(written, fouls).is_empty()
+}
+
+// The quarters in which some version hasn't the written value, in the game's order.
+pub fn changed_quarters(written: [Int], by_quarter: [List<Int>]) -> List<Size> {
+  require written.size == by_quarter.size
+  claim result.is_sorted()
+  claim every quarter in result {
+    quarter < by_quarter.size and by_quarter[quarter].any(value => value != written[quarter])
   }
 
-  false
+  claim every quarter in 0..by_quarter.size {
+    if by_quarter[quarter].any(value => value != written[quarter]) { result.has(quarter) }
+  }
+
+  var changed = List<Size>()
+  for quarter, values in by_quarter {
+    if values.any(value => value != written[quarter]) { changed.push(quarter) }
+  }
+
+  changed
 }
 
 proof fn choice_is_between_extremes(by_quarter: [List<Int>], chosen: [Int]) {

@@ -146,8 +146,13 @@ pub fn dispute(roster: Roster, issue: Dispute, foul_limit: Int) -> Text {
       support = "the records support {outcomes(roster, margins)}"
       "Winner: {game.quarter_name(quarter)} was played, but before it {support}."
     }
-    :foul_limit(who, written, possible) => {
-      counts = "{fouls(written)} in the scorebook, and {range(possible)} after corrections"
+    :foul_limit(who, written, possible, changed_quarters) => {
+      var counts = "{fouls(written)} in the scorebook, and {range(possible)} after corrections"
+      if possible.is_agreed() and possible.low == written {
+        names = changed_quarters.map(quarter => game.quarter_name(quarter))
+        counts.add(", but not in the same quarters: see {names.join(", ")}")
+      }
+
       "Foul limit of {foul_limit}: {player(roster, who)} has {counts}."
     }
     :played_on(who, quarter) => {

@@ -46,7 +46,7 @@ test "a dispute says who it's about and what's in question" {
     == "Winner: the records support a tie."
   expect dispute(roster, :overtime(4, Range { low: 1, high: 1 }), 5)
     == "Winner: OT1 was played, but before it the records support A ahead by 1."
-  expect dispute(roster, :foul_limit(0, 4, Range { low: 4, high: 5 }), 5)
+  expect dispute(roster, :foul_limit(0, 4, Range { low: 4, high: 5 }, [1]), 5)
     == "Foul limit of 5: A #4 Jun has 4 fouls in the scorebook, and 4 to 5 after corrections."
   expect dispute(roster, :played_on(1, 3), 6)
     == "Foul limit of 6: B #4 may have played in Q4 after reaching it."
