@@ -179,3 +179,16 @@ test "two substitutions that change places are shown once" {
   plays = ["Agila 10 in for 9", "Agila 9 in for 4"]
   expect report_on("4 -, 9 -, 10 -", "1 -, 2 -", "4", plays).count("wrong order") == 1
 }
+
+test "two that change places around a foul are shown twice only where that foul happened" {
+  book = "team Agila\n4 -\n5 -\n6 -\n7 -\n8 -\n9 -\n10 -\nteam Purok 3\n20 2"
+  plays = "Agila 10 in for 9\nPurok 3 20 foul\nAgila 9 in for 4\nPurok 3 20 +2"
+  log = "Q1\nAgila starts 4 5 6 7 8\nPurok 3 starts 20\n{plays}"
+  printed = report.write(read_records(book, log), 3, 5).lines.join("\n")
+  early = `log line 4, wrong order: "Agila 10 in for 9" came after line 6`
+  late = `log line 6, wrong order: "Agila 9 in for 4" came before line 4`
+  (without_foul, some(with_foul)) = printed.cut_text("Version 2") else panic("it has two versions")
+  expect without_foul.contains("2 slips can explain it, in 29 ways, giving 2 versions.")
+  expect without_foul.contains(early) and not without_foul.contains(late)
+  expect with_foul.contains(early) and with_foul.contains(late)
+}
