@@ -20,7 +20,8 @@ fn Reading.then(self, plays: [Play], slips: [Slip]) -> Reading {
 
 pub type Model { pub members: List<Member>, pub quarter: Quarter }
 
-// These have to be the smallest explanations, all of them, and each just once.
+// These have to be the smallest explanations, all of them, and each just once. If either of two
+// lines could be said to have moved past the other, it has to be the first.
 pub fn Model.check(self, found: [List<Slip>], max_slips: Int) {
   expected = @smallest_explanations(max_slips)
   orders = Map.of(expected, reading => (comparable(reading.slips), reading.order))
@@ -29,7 +30,12 @@ pub fn Model.check(self, found: [List<Slip>], max_slips: Int) {
     order = slips.true_order(@quarter.plays.size, way)
     expect orders.get(comparable(way)) == order
     outcomes.add((outcome(order, way), @at_the_end(way)))
-    expect printed.add((order, without_moves(way).map(slip => "{slip}").sorted()))
+    others = without_moves(way).map(slip => "{slip}").sorted()
+    expect printed.add((as_it_happened(order, way), others))
+    for other in with_a_swap_reworded(way) {
+      expect not (orders.get(comparable(other)) is some(reworded)
+        and outcome(reworded, other) == outcome(order, way))
+    }
   }
 
   expect outcomes == Set.of(expected.map(reading => {
@@ -67,7 +73,20 @@ fn without_moves(way: [Slip]) -> List<Slip> { way.filter(slip => slip is not :mi
 pub type Outcome = (List<Size>, List<Text>)
 
 pub fn outcome(order: List<Size>, way: [Slip]) -> Outcome {
-  (order, comparable(without_moves(way)))
+  (as_it_happened(order, way), comparable(without_moves(way)))
+}
+
+fn as_it_happened(order: [Size], way: [Slip]) -> List<Size> {
+  order.filter(at => not way.has(:extra_play(at)))
+}
+
+// Each way to word one late line's move as a move of the line that it passes.
+fn with_a_swap_reworded(way: [Slip]) -> List<List<Slip>> {
+  way.filter_map(slip => {
+    :misplaced(move) = slip else return none
+    if move.at < move.past { return none }
+    way.filter(other => other != slip) + [misplaced(move.past, move.at)]
+  })
 }
 
 // Every way to take up to `size` changes of lineup out of the log, and put them back elsewhere.
