@@ -35,7 +35,8 @@ None.
 - A late `in` doesn't move back to a teammate's `out`, nor a late `out` to a teammate's `in`.
 - Each misplaced line is a slip of its own, and a play that it passes may have its own slip too.
   Several may move to one spot, where one may be the play that another moves next to. Moves that put
-  the lines in the same order are one explanation.
+  the lines in the same order are one explanation, and plays that didn't happen don't count in that.
+  If either of two lines could have moved past the other, the first is said to come after.
 - A move of one play is worded as the first of the two lines coming after the second. A longer one
   names the misplaced line, and the last play that it passes.
 - A missed substitution or `in` is shown before the first play that needs it. It may have been

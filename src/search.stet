@@ -26,7 +26,7 @@ pub fn smallest_explanations(roster: Roster, quarter: Quarter, max_slips: Int) -
 }
 
 // Different moves can put the lines in the same order, as when two substitutions change places.
-// And two players can come on at the end in either order.
+// And two players can come on at the end in either order. The wording that was found first is kept.
 fn without_repeats(quarter: Quarter, take found: List<List<Slip>>) -> List<List<Slip>> {
   var seen = Set<(List<Size>, List<Text>)>()
   found.retain(explanation => {
@@ -36,6 +36,7 @@ fn without_repeats(quarter: Quarter, take found: List<List<Slip>>) -> List<List<
 
     others = explanation.filter(slip => slip is not :misplaced(_))
     order = slips.true_order(quarter.plays.size, explanation)
+      .filter(at => not explanation.has(:extra_play(at)))
     seen.add((order, others.map(slip => "{slip}").sorted()))
   })
 
@@ -144,6 +145,7 @@ fn Search.try_corrections(edit self, court: Court, position: Size, budget_after:
     @count(logged, 1)
   }
 
+  // This comes before the late lines, so that if two change places, the first is said to move.
   if logged.is_lineup_change() { @set_aside(court, position, budget_after) }
 
   // The wrong order is the late line's slip, so this play may still have one of its own.
