@@ -192,3 +192,52 @@ test "two that change places around a foul are shown twice only where that foul 
   expect without_foul.contains(early) and not without_foul.contains(late)
   expect with_foul.contains(early) and with_foul.contains(late)
 }
+
+// #9 came in for #8, who then came straight back in for #6. Those two lines were logged the other
+// way round, with these plays between them.
+fn crossed(between: [Str], last: Str, max_slips: Int = 3) -> Text {
+  later = "Agila 4 +2\nAgila 8 +2\nAgila 6 in for 4\n{last}"
+  plays = ["Agila 8 in for 6", between.join("\n"), "Agila 9 in for 8", later]
+  report_on("4 2, 5 -, 6 2, 7 -, 8 2, 9 2", "1 5, 2 2", "4 5 6 7 8", plays, max_slips)
+}
+
+fn expect_crossing(printed: Str, last_passed: Int, late_line: Int) {
+  expect printed.contains("None over the winner or the foul limit.")
+  expect printed.contains("2 slips can explain it, in 1 way, giving 1 version.")
+  expect printed.ends_with("""
+    The scorebook's figures stand.
+        Slip 1: log line 4, wrong order: "Agila 8 in for 6" came after line {last_passed}
+        Slip 2: log line {late_line}, wrong order: "Agila 9 in for 8" came before line 4
+    """)
+}
+
+test "an early and a late substitution that cross take two slips" {
+  printed = crossed(["Agila 6 +2", "Agila 9 +2"], "Bayan 1 +2\nBayan 2 +2\nBayan 1 +3")
+  expect_crossing(printed, last_passed: 5, late_line: 7)
+}
+
+test "the early line is said to come after the last play that it passes, apart from the late one" {
+  printed = crossed(["Bayan 1 +2", "Agila 6 +2", "Agila 9 +2", "Bayan 2 +2"], "Bayan 1 +3", 2)
+  expect_crossing(printed, last_passed: 6, late_line: 9)
+}
+
+test "each of two lines that cross may be five plays from its place, and not six" {
+  (early, late) = (each(5, 6), each(5, 6))
+  (shots, fouls) = ("Bayan 1 +1\n".repeat(early - 1), "Bayan 2 foul\n".repeat(late - 1))
+  printed = report_on(
+    "4 -, 5 -, 6 2, 7 -, 8 -, 9 2",
+    "1 {early - 1}, 2 0/{late - 1}",
+    "4 5 6 7 8",
+    ["Agila 8 in for 6", shots, "Agila 6 +2", "Agila 9 +2", fouls, "Agila 9 in for 8"],
+  )
+
+  expect printed.contains(`"Agila 9 in for 8" came before line 4`) == (early == 5 and late == 5)
+}
+
+test "lines that cross are offered beside other explanations that are just as small" {
+  plays = ["Agila 4 in for 5", "Agila 5 +2", "Agila 9 +2", "Agila 9 in for 4", "Bayan 1 +3"]
+  printed = report_on("4 -, 5 2, 6 -, 7 -, 8 -, 9 2", "1 3, 2 -", "4 5 6 7 8", plays)
+  expect printed.contains("2 slips can explain it, in 9 ways")
+  expect printed.contains(`log line 4, wrong order: "Agila 4 in for 5" came after line 5`)
+  expect printed.contains(`log line 7, wrong order: "Agila 9 in for 4" came before line 4`)
+}
