@@ -3,7 +3,9 @@ import random
 import ./game {
   Credit, Member, Play, Player, Quarter, Records, Roster, Row, Ruling, Score, Sheet, Stat, Team,
 }
+import ./helpers { misplaced }
 import ./replay
+import ./slips { Slip }
 
 // The teams may be of different sizes, and may share all of their jerseys, some or none.
 pub fn roster(edit rng: random.Rng, player_count: Size) -> Roster {
@@ -37,6 +39,25 @@ pub fn crowded_roster() -> Roster {
 pub fn crowded_quarter(edit rng: random.Rng, max_plays: Size, mistakes: Size) -> Quarter {
   opening = List.filled_by(4 + rng.below(2), player => Play.starts(player)) + [Play.starts(6)]
   continue_quarter(edit rng, crowded_roster(), opening, max_plays, mistakes, coming_or_going)
+}
+
+// Takes two changes of lineup that came in a row and share a player. It logs the second early and
+// the first late, each by up to five plays, and returns those slips. There may be no such pair.
+pub fn cross_two_lines(edit rng: random.Rng, edit plays: List<Play>) -> List<Slip>? {
+  first_play = plays.count(play => play is :starts(_))
+  pairs = List.filled_by(plays.size, at => Size(at)).filter(at => {
+    first_play < at < plays.size - 2
+      and plays[at].is_lineup_change()
+      and plays[at + 1].is_lineup_change()
+      and plays[at].players().any(player => plays[at + 1].players().has(player))
+  })
+
+  at = try rng.choice(pairs)
+  early = at - 1 - rng.below(min(at - first_play, 5))
+  late = at + 2 + rng.below(min(plays.size - at - 2, 5))
+  plays.insert(late, plays.remove(at))
+  plays.insert(early, plays.remove(at))
+  [misplaced(early, at), misplaced(late, early)]
 }
 
 fn coming_or_going(edit rng: random.Rng, squads: Roster) -> Play {

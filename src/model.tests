@@ -116,23 +116,24 @@ fn Model.arrangements(self, size: Int) -> List<Reading> {
 fn Model.with_moves(self, take reading: Reading) -> Reading? {
   for at in copy reading.moved {
     path = try reading.path(at)
-    (past, home) = (last_passed(at, path), path[path.size - 1])
-    if (at - home).abs() > 5 or @quarter.plays[home] is :starts(_) { return none }
-    reading.slips.push(if at == home + 1 { misplaced(home, at) } else { misplaced(at, past) })
+    home = path[path.size - 1]
+    if @quarter.plays[home] is :starts(_) { return none }
+
+    // How far a line that crosses goes isn't known until the extra plays are.
+    if (at - home).abs() > 5 and not crosses_early_line(at, path) { return none }
+    reading.slips.push(move_as_worded(at, path))
   }
 
   reading
 }
 
 // The lines from beside a moved one as far as the play that stayed in its place. Returns none if
-// they haven't all passed that play from the same side.
+// it has passed no such play.
 fn Reading.path(self, at: Size) -> List<Size>? {
   place = @order.find(at) else panic("every line is in the order")
   for (lines, sign) in [(@order[place + 1..].list(), 1), (@order[..place].reversed(), -1)] {
     end = lines.find_where(line => not @moved.has(line)) else continue
-    if (lines[..end] + [at]).all(line => (line - lines[end]).sign() == sign) {
-      return lines[..=end]
-    }
+    if (at - lines[end]).sign() == sign { return lines[..=end] }
   }
 
   none
@@ -144,10 +145,36 @@ fn last_passed(at: Size, path: [Size]) -> Size {
   path.first_where(line => (at > line) == is_late(at, path)) else panic("it passes the last")
 }
 
+fn crosses_early_line(at: Size, path: [Size]) -> Bool {
+  is_late(at, path) and path.any(line => line < path[path.size - 1])
+}
+
+// An early line is never said to come after a late one.
+fn move_as_worded(at: Size, path: [Size]) -> Slip {
+  home = path[path.size - 1]
+  if at < home {
+    return misplaced(at, last_passed(at, path.filter(line => line <= home)))
+  }
+
+  if at == home + 1 and not crosses_early_line(at, path) { return misplaced(home, at) }
+  misplaced(at, last_passed(at, path))
+}
+
+// Whether the moved line goes just past a play that happened, and at most five plays away.
+fn Reading.is_within_reach(self, at: Size, path: [Size]) -> Bool {
+  home = path[path.size - 1]
+  if not crosses_early_line(at, path) { return not @slips.has(:extra_play(home)) }
+  @order
+        .filter(line => line >= home and not @moved.has(line) and not @slips.has(:extra_play(line)))
+        .first()
+      is some(next)
+    and 1 <= at - next <= 5
+}
+
 // Whether the moved line is next to a play that it belongs with, as that play really was.
 fn Model.is_well_placed(self, reading: Reading, at: Size) -> Bool {
   path = reading.path(at) else return false
-  if path.any(line => reading.slips.has(:extra_play(line))) { return false }
+  if not reading.is_within_reach(at, path) { return false }
   line = @quarter.plays[at]
   [path[0], last_passed(at, path)].any(other => {
     var play = @quarter.plays[other]

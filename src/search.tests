@@ -247,6 +247,42 @@ test "matches the model when several lines are out of order" {
   expect move_counts.has(2) and move_counts.has(3)
 }
 
+// Two lines cross, and a third may be out of order, extra or misread. Returns none if the log isn't
+// long enough for that, or is too long for the model.
+fn crossed_quarter(edit rng: random.Rng, roster: Roster) -> Quarter? {
+  var quarter = drawn.quarter(edit rng, roster, max_plays: 30, mistakes: 0)
+  starters = quarter.plays.count(play => play is :starts(_))
+  if quarter.plays.size - starters > 9 { return none }
+  _ = try drawn.cross_two_lines(edit rng, edit quarter.plays)
+  (from, to) =
+    (rng.between(starters, quarter.plays.size - 1), rng.between(starters, quarter.plays.size - 1))
+  play = copy quarter.plays[from]
+  match rng.below(6) {
+    0 => quarter.plays.insert(to, play)
+    1 => quarter.plays[from] = try rng.choice(slips.misreadings(roster, play))
+    2..=4 => quarter.plays.insert(to, quarter.plays.remove(from))
+    else => {}
+  }
+
+  quarter
+}
+
+test "matches the model when an early and a late line cross" {
+  set_time_limit(120s)
+  var rng = random.new(each(0..4)), sizes = List<Int>()
+  while sizes.size < 100 {
+    roster = drawn.roster(edit rng, 5)
+    quarter = crossed_quarter(edit rng, roster) else continue
+
+    // The model is slow, so it only gets quarters that need more than one.
+    if smallest_explanations(roster, quarter, 1).is_empty() {
+      sizes.push(compare_with_model(roster, quarter, 3))
+    }
+  }
+
+  expect sizes.has(2) and sizes.has(3)
+}
+
 test "matches the model when there are rulings" {
   set_time_limit(120s)
   (player_count, max_slips) = each((3, 3), (4, 3), (5, 3), (6, 3), (7, 3), (3, 4), (4, 4))

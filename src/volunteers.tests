@@ -204,3 +204,24 @@ test "the slips that were really made are shown, unless fewer would do" {
   expect Set.of(distances.map(distance => distance.abs())) == Set.of([1, 2, 3, 4, 5])
   expect distances.any(distance => distance < 0)
 }
+
+test "two lines that really crossed are shown, unless fewer slips would do" {
+  var rng = random.new(1), distances = Set<(Int, Int)>()
+  for _ in 0..3000 {
+    roster = drawn.roster(edit rng, 8)
+    var quarter = drawn.quarter(edit rng, roster, max_plays: 60, mistakes: 0)
+    made = drawn.cross_two_lines(edit rng, edit quarter.plays) else continue
+    found = search.smallest_explanations(roster, quarter, 2)
+    expect not found.is_empty()
+    if found[0].size < 2 { continue }
+    count = quarter.plays.size
+    expect found
+      .map(way => outcome(slips.true_order(count, way), way))
+      .has(outcome(slips.true_order(count, made), made))
+    if made is [:misplaced(early), :misplaced(late)] {
+      distances.add((early.past - early.at, late.at - early.past - 1))
+    }
+  }
+
+  expect distances.size == 5 * 5
+}
