@@ -1,7 +1,11 @@
 # Notes
 
 ## Open questions about the spec
-None.
+- **How far apart may two lines that cross have been logged?** Each may be up to five plays from
+  where they meet, counted as logged, so they may be up to eleven apart. If the five were counted
+  all the way to the other line, fewer crossings would be offered.
+- **Should any other character end a line?** Only a line feed or a carriage return does. A form feed
+  or Unicode's line separator is a space, so a comment runs on past it.
 
 ## Rules that must always hold
 1. No corrected log credits anyone on the bench, or has more than five of a team on the court.
@@ -39,6 +43,10 @@ None.
   If either of two lines could have moved past the other, the first is said to come after.
 - A move of one play is worded as the first of the two lines coming after the second. A longer one
   names the misplaced line, and the last play that it passes.
+- An early and a late line may cross and end up side by side, if they name the same player. Each has
+  to pass a play that happened and stays in its place. The early line is worded as coming after the
+  last play that it passes, apart from the late line, and its slip is listed first. The late line is
+  worded as coming before the early one.
 - A missed substitution or `in` is shown before the first play that needs it. It may have been
   earlier. A missed `in` needs a team with fewer than five on, and covers a forgotten starter.
 - A missed `out` is only tried just before a teammate's `in` that would make six.

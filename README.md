@@ -98,8 +98,8 @@ and its foul limit is still a dispute.
 - **A basket or a foul, in either record:** the wrong jersey, the same jersey on the wrong team, a
   three as a two or a two as a three, one that was missed, and one that didn't happen.
 - **A substitution:** a wrong jersey, the wrong team, the wrong way round, missed, extra, or logged
-  up to five plays early or late, past a play by one of its own players. A starter's jersey can be
-  wrong too.
+  up to five plays early or late, past a play by one of its own players. An early and a late one may
+  cross, and end up side by side. A starter's jersey can be wrong too.
 - **An `in` or an `out`:** a wrong jersey, the wrong team, extra, or early or late in the same way.
   An `in` may also belong after a teammate's `out`. An `in` can be missed while the team is short,
   as with a forgotten starter, and an `out` just before an `in` that would make six.

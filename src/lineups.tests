@@ -231,7 +231,8 @@ test "each of two lines that cross may be five plays from its place, and not six
     ["Agila 8 in for 6", shots, "Agila 6 +2", "Agila 9 +2", fouls, "Agila 9 in for 8"],
   )
 
-  expect printed.contains(`"Agila 9 in for 8" came before line 4`) == (early == 5 and late == 5)
+  is_offered = printed.contains(`wrong order: "Agila 9 in for 8" came before line 4`)
+  expect is_offered == (early == 5 and late == 5)
 }
 
 test "lines that cross are offered beside other explanations that are just as small" {
@@ -240,4 +241,37 @@ test "lines that cross are offered beside other explanations that are just as sm
   expect printed.contains("2 slips can explain it, in 9 ways")
   expect printed.contains(`log line 4, wrong order: "Agila 4 in for 5" came after line 5`)
   expect printed.contains(`log line 7, wrong order: "Agila 9 in for 4" came before line 4`)
+}
+
+test "a play that didn't happen isn't counted toward how late a line that crosses is" {
+  fouls = "Bayan 2 foul\n".repeat(4)
+  plays = [
+    "Agila 8 in for 6",
+    "Agila 6 +2",
+    "Bayan 1 foul",
+    "Agila 9 +2",
+    fouls,
+    "Agila 9 in for 8",
+  ]
+  printed = report_on("4 -, 5 -, 6 2, 7 -, 8 -, 9 2", "1 -, 2 0/4", "4 5 6 7 8", plays)
+  expect printed.contains("""
+    Slip 1: log line 4, wrong order: "Agila 8 in for 6" came after line 5
+        Slip 2: log line 13, wrong order: "Agila 9 in for 8" came before line 4
+        Slip 3: log line 6, extra play: "Bayan 1 foul" didn't happen
+    """)
+}
+
+test "lines that cross are worded so, though two early lines would give the same order" {
+  plays = ["Agila 8 in for 6", "Agila 6 +2", "Agila 6 in for 8", "Agila 9 in for 8", "Agila 9 +2"]
+  printed = report_on("4 -, 5 -, 6 2, 7 -, 8 -, 9 2", "1 -, 2 -", "4 5 6 7 8", plays)
+  expect printed.contains(`log line 7, wrong order: "Agila 9 in for 8" came before line 4`)
+  expect not printed.contains(`"Agila 6 in for 8" came after line 7`)
+}
+
+test "a line that's passed by two late ones and an extra play is said to come after the first" {
+  plays = ["Agila 8 in for 9", "Bayan 1 foul", "Agila 9 in for 6", "Agila 1 +2", "Agila 1 in for 8"]
+  printed = report_on("1 2, 4 -, 5 -, 6 -, 7 -, 8 -, 9 -", "1 -, 2 -", "4 5 6 7 8", plays)
+  (without_foul, _) = printed.cut_text("Version 2")
+  expect without_foul.contains(`log line 4, wrong order: "Agila 8 in for 9" came after line 6`)
+  expect not without_foul.contains(`wrong order: "Agila 9 in for 6" came before line 4`)
 }

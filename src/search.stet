@@ -6,7 +6,8 @@
 // Once the log has the ruled figures, it tries the scorebook's slips.
 //
 // A misplaced line is tried from the play that it moves next to. A late one is fetched from further
-// down the log, and an early one has been set aside to wait for that play.
+// down the log, and an early one has been set aside to wait for that play. Where the two cross, the
+// late one is fetched once the early one is in its place.
 import ./balance { Balance, RuledGaps }
 import ./book_search { BookSearch }
 import ./game { Credit, Play, Player, Quarter, Roster }
@@ -44,13 +45,14 @@ fn without_repeats(quarter: Quarter, take found: List<List<Slip>>) -> List<List<
 }
 
 // A play as the search now reads it, and its position in the log as written.
-type Entry { at: Size, play: Play }
+type Entry { at: Size, play: Play, has_moved: Bool = false }
 
 // An early line that's been set aside, and the place that's kept for its slip in `chosen`.
 type Waiting { line: Entry, slip_index: Size }
 
 // The entries `start..end`: a play that stays where it was logged, at `middle`, with the late lines
-// that have been put before it and the early ones after it. Their slips begin at `first_slip`.
+// that have been put before it and the early ones after it. Any late lines that cross those early
+// ones are among them. The late lines' slips begin at `first_slip`.
 type Spot { start: Size, middle: Size, end: Size, first_slip: Size }
 
 // Each method that tries a slip undoes it afterward, so only `found` ever changes for good.
@@ -66,6 +68,7 @@ type Search {
   ruled_gaps: RuledGaps,         // for the log as it's now read
   ruled_book_slips: Int,         // the fewest slips that could give the scorebook the ruled figures
   waiting: List<Waiting> = [],   // in the order of the log
+  crossing: List<Size> = [],     // the late lines that have been put before an early one
   newcomers: List<Player> = [],  // those with a missed play who have yet to come on
   chosen: List<Slip> = [],
   found: List<List<Slip>> = [],
@@ -120,7 +123,17 @@ fn Search.replay_from(edit self, lineup: Court, start: Size, first_open: Size, b
     court.apply(play)
   }
 
-  if @waiting.is_empty() { @finish(court, 0, budget) }
+  if @waiting.is_empty() and @crossing.all(at => @is_within_reach(at)) { @finish(court, 0, budget) }
+}
+
+// A line that crosses is as late as any other that goes before the next play to stay in its place.
+// Which play that is isn't known yet when the line is fetched.
+fn Search.is_within_reach(self, at: Size) -> Bool {
+  place = @entries.find_where(entry => entry.at == at) else panic("a late line is never set aside")
+  next = @entries[place..].first_where(
+    entry => not entry.has_moved and not @chosen.has(:extra_play(entry.at))
+  ) else return false
+  0 < at - next.at <= longest_move
 }
 
 fn Search.spot_at(self, position: Size) -> Spot {
@@ -188,53 +201,78 @@ fn Search.replay_spot(edit self, court: Court, spot: Spot, budget: Int) {
   @try_early_lines(court, spot, budget)
 }
 
-// Puts one or more late lines at the start of the spot. Each has to belong before the next play
-// there, or before the last one that it passes.
+// Puts one or more late lines at the start of the spot.
 fn Search.try_late_lines(edit self, court: Court, spot: Spot, budget: Int) {
   if budget <= @fewest_slips() { return }
   home = @entries[spot.middle].at
   for position in spot.end..@entries.size {
     line = @entries[position]
     if line.at - home > longest_move { break }
-    if not line.play.is_lineup_change() { continue }
-    passed = @entries[spot.start..].first_where(other => other.at < line.at)
-      else panic("it passes the play in the middle")
-    neighbors = [@entries[spot.start].play, passed.play]
-    if not neighbors.any(play => slips.may_move_before(line.play, play)) { continue }
-
-    move = if line.at == home + 1 {
-      Move { at: home, past: line.at }
-    } else {
-      Move { at: line.at, past: passed.at }
-    }
-
+    late = @late_move(line, spot.start) else continue
+    move = if line.at == home + 1 { Move { at: home, past: line.at } } else { late }
     @chosen.insert(spot.first_slip, :misplaced(move))
-    @entries.insert(spot.start, @entries.remove(position))
+    @entries.insert(spot.start, Entry { ..@entries.remove(position), has_moved: true })
     wider = Spot { ..spot, middle: spot.middle + 1, end: spot.end + 1 }
     @replay_spot(court, wider, budget - 1)
     @try_late_lines(court, wider, budget - 1)
-    @entries.insert(position, @entries.remove(spot.start))
+    @entries.insert(position, Entry { ..@entries.remove(spot.start), has_moved: false })
     _ = @chosen.remove(spot.first_slip)
   }
 }
 
+// A late line has to belong before the play that's at this place, or the last one that it passes.
+fn Search.late_move(self, line: Entry, place: Size) -> Move? {
+  if not line.play.is_lineup_change() { return none }
+  passed = @entries[place..].first_where(other => other.at < line.at)
+    else panic("it passes a play in the spot")
+  neighbors = [@entries[place].play, passed.play]
+  if not neighbors.any(play => slips.may_move_before(line.play, play)) { return none }
+  Move { at: line.at, past: passed.at }
+}
+
 // Puts one or more of the waiting lines at the end of the spot. Each has to belong after the
-// previous play there, or after the last one that it passes.
+// previous play there, after the last one that it passes, or after a late line that crosses it.
 fn Search.try_early_lines(edit self, court: Court, spot: Spot, budget: Int) {
+  (home, wider) = (@entries[spot.middle].at, Spot { ..spot, end: spot.end + 1 })
   for index in 0..@waiting.size {
     early = @waiting[index]
     line = early.line
     passed = @entries[..spot.end].last_where(other => other.at > line.at)
       else panic("it passes the play in the middle")
     neighbors = [@entries[spot.end - 1].play, passed.play]
-    if not neighbors.any(play => slips.may_move_after(@roster, line.play, play)) { continue }
+    belongs = neighbors.any(play => slips.may_move_after(@roster, line.play, play))
+    if not belongs and budget == 0 { continue }
 
-    @chosen[early.slip_index] = :misplaced(Move { at: line.at, past: passed.at })
+    // Its slip never names a late line, since that wouldn't say where either of them goes.
+    named = @entries[..spot.end].last_where(other => line.at < other.at <= home)
+      else panic("it passes the play in the middle")
+    @chosen[early.slip_index] = :misplaced(Move { at: line.at, past: named.at })
     _ = @waiting.remove(index)
-    @entries.insert(spot.end, line)
-    @replay_spot(court, Spot { ..spot, end: spot.end + 1 }, budget)
+    @entries.insert(spot.end, Entry { ..line, has_moved: true })
+    if belongs { @replay_spot(court, wider, budget) }
+    @try_crossing_lines(court, wider, spot.end, budget)
     _ = @entries.remove(spot.end)
     @waiting.insert(index, early)
+  }
+}
+
+// Puts one or more late lines at `place`, ahead of the early line that ends the spot. The first has
+// to name one of that line's players, so the early line belongs after it as well.
+fn Search.try_crossing_lines(edit self, court: Court, spot: Spot, place: Size, budget: Int) {
+  if budget <= @fewest_slips() { return }
+
+  // Each further slip may take away a play after the spot, and bring one more line within reach.
+  for position in spot.end + 1..min(spot.end + longest_move + budget, @entries.size) {
+    move = @late_move(@entries[position], place) else continue
+    @chosen.insert(spot.first_slip, :misplaced(move))
+    @crossing.push(move.at)
+    @entries.insert(place, Entry { ..@entries.remove(position), has_moved: true })
+    wider = Spot { ..spot, end: spot.end + 1 }
+    @replay_spot(court, wider, budget - 1)
+    @try_crossing_lines(court, wider, place, budget - 1)
+    @entries.insert(position, Entry { ..@entries.remove(place), has_moved: false })
+    _ = @crossing.pop()
+    _ = @chosen.remove(spot.first_slip)
   }
 }
 
