@@ -145,7 +145,8 @@ a basket from the bench, and its players' points may not add up to its totals.
 - The winner is disputed if and only if some version changes it, or makes or breaks a tie. Overtime
   is disputed if and only if some version isn't level before it.
 - A player's foul limit is disputed if and only if some version changes that player's fouls, and it
-  or the scorebook has the player at the limit.
+  or the scorebook has the player at the limit. The quarters found for that dispute are just those
+  in which some version changes the player's fouls. When they're printed is only tested.
 - Playing on past the limit, as NOTES.md defines it, is reported if and only if some corrected log
   shows it, given the most fouls that the player may have had before that quarter. A missed play is
   tried only at the moment that NOTES.md gives. In a quarter that's unexplained or goes by the log,
@@ -166,17 +167,20 @@ a basket from the bench, and its players' points may not add up to its totals.
   team with four or five on, and 200 are at four slips, with up to five players. It's also tried on
   300 full-size quarters with planted slips. On over 1,400 small ones, the very slips that were
   planted have to be found, unless fewer would do.
+- The same where an early and a late line cross. Another 400 such quarters are compared with the
+  model, and a planted crossing has to be found at every pair of distances from one play to five.
 - The same with rulings, and who may come on at the end. Another 1,800 small quarters with rulings
   are compared with the model, and in 100 full-size ones both volunteers slip on the same play.
 - That a full game takes under a second. One game with nine slips is timed, with a dozen rulings
   and without.
-- Reading the three files, and refusing bad rulings.
+- Reading the three files with any line ends, and refusing bad rulings and repeated options.
 - How wide an unexplained quarter's ranges are, and so its highest and lowest totals.
-- What the report prints: the wording of disputes and slips, each quarter's list of differences and
-  versions, the `Without the rulings` line and the layout of the box score. The exit code is only
-  tested too. Beside examples, 640 random games go through the whole command, at zero to four slips,
-  half of them with rulings. Each report is read back, its explanations are compared with the
-  model's, and its disputes and box score are worked out again from the versions that it prints.
+- What the report prints: the wording of disputes, rulings and slips, each quarter's list of
+  differences and versions, the `Without the rulings` line and the layout of the box score. The exit
+  code is only tested too. Beside examples, 640 random games go through the whole command, at zero
+  to four slips, half of them with rulings. So do 100 with fouls in the wrong quarters. Each report
+  is read back, its explanations are compared with the model's, its quoted rulings with the log, and
+  its disputes and box score are worked out again from the versions that it prints.
 - That `go by the log` is refused only where it can't be followed, and at the right line. Of 600 more
   random games, most with that ruling, just those that the model refuses are refused. The rest are
   read back as above.
