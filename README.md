@@ -179,8 +179,8 @@ a basket from the bench, and its players' points may not add up to its totals.
   differences and versions, the `Without the rulings` line and the layout of the box score. The exit
   code is only tested too. Beside examples, 640 random games go through the whole command, at zero
   to four slips, half of them with rulings. So do 100 with fouls in the wrong quarters. Each report
-  is read back, its explanations are compared with the model's, its quoted rulings with the log, and
-  its disputes and box score are worked out again from the versions that it prints.
+  is read back. Its explanations are compared with the model's, and its quoted lines with the log.
+  Its disputes and box score are worked out again from the versions that it prints.
 - That `go by the log` is refused only where it can't be followed, and at the right line. Of 600 more
   random games, most with that ruling, just those that the model refuses are refused. The rest are
   read back as above.
