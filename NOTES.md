@@ -1,12 +1,5 @@
 # Notes
 
-## Open questions about the spec
-- **How far apart may two lines that cross have been logged?** Each may be up to five plays from
-  where they meet, counted as logged, so they may be up to eleven apart. If the five were counted
-  all the way to the other line, fewer crossings would be offered.
-- **Should any other character end a line?** Only a line feed or a carriage return does. A form feed
-  or Unicode's line separator is a space, so a comment runs on past it.
-
 ## Rules that must always hold
 1. No corrected log credits anyone on the bench, or has more than five of a team on the court.
 2. In each proposed version, the players' points add up to their team's total.
@@ -46,7 +39,7 @@
 - An early and a late line may cross and end up side by side, if they name the same player. Each has
   to pass a play that happened and stays in its place. The early line is worded as coming after the
   last play that it passes, apart from the late line, and its slip is listed first. The late line is
-  worded as coming before the early one.
+  worded as coming before the early one. Each may be five plays from where they meet.
 - A missed substitution or `in` is shown before the first play that needs it. It may have been
   earlier. A missed `in` needs a team with fewer than five on, and covers a forgotten starter.
 - A missed `out` is only tried just before a teammate's `in` that would make six.
@@ -61,6 +54,8 @@
   a slip may also be in the rows alone. A team with no `total` line has its rows' sum either way.
 - A jersey that's only in the log is a player for the whole game, with no points or fouls in the
   scorebook, and is marked "(not in the scorebook)".
+- Only a line feed or a carriage return ends a line. A form feed or Unicode's line separator is a
+  space, so a comment runs on past it.
 - 7, #7 and 07 are one jersey, and 0 and 00 are two. Team names and keywords can be in any case.
 - A quarter that needs too many slips is unexplained, and is always a dispute. A ruled figure
   there has just its ruled value, though playing on in that quarter goes by the log. Other players'
