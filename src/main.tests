@@ -7,7 +7,7 @@ import ./game { Quarter, Records }
 import ./model { Model }
 import ./printed
 
-fn with_files(book: Str, log: Str, scene: fn()) {
+pub fn with_files(book: Str, log: Str, scene: fn()) {
   scenarios.run(main, autostart: false, files: [("book", book), ("log", log)], scene)
 }
 

@@ -63,3 +63,6 @@ expect ["", "#", "-7", "7a"].all(word => parse_jersey(word) is none)
 
 expect lines("# title\n\n#4 Reyes  6 # late\r\n")
   == [Line { number: 3, words: ["#4", "Reyes", "6"] }]
+
+// No other character ends a line, so a comment runs on past it.
+expect lines("Q1\u{c}Q2 # late\u{2028}Q3\u{c}Q4") == [Line { number: 1, words: ["Q1", "Q2"] }]
