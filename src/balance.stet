@@ -3,6 +3,38 @@
 import ./game { Credit, Figure, Player, Quarter, Roster, Row, Score, Sheet, Stat, Team }
 import ./replay
 
+// All that the slips still have to make up for, with the log as the search now reads it.
+pub type Shortfall {
+  pub balance: Balance,
+  has_rulings: Bool,
+  ruled_gaps: RuledGaps,  // for the log
+  ruled_book_slips: Int,  // the fewest slips that could give the scorebook the ruled figures
+}
+
+pub fn Shortfall.new(roster: Roster, quarter: Quarter) -> Shortfall {
+  Shortfall {
+    balance: Balance(roster, quarter),
+    has_rulings: not quarter.rulings.is_empty(),
+    ruled_gaps: RuledGaps(roster, quarter, replay.tally(quarter.plays, roster.members.size)),
+    ruled_book_slips: RuledGaps(roster, quarter, quarter.sheet.rows).fewest_slips(),
+  }
+}
+
+// A negative count takes away.
+pub fn Shortfall.add_logged(edit self, credit: Credit, count: Int) {
+  @balance.add_logged(credit, count)
+  if @has_rulings { @ruled_gaps.add(credit, count) }
+}
+
+// It takes at least this many more. Each record needs its own slips to reach a ruled figure.
+pub fn Shortfall.fewest_slips(self) -> Int {
+  if not @has_rulings { return @balance.fewest_slips() }
+  max(@balance.fewest_slips(), @ruled_gaps.fewest_slips() + @ruled_book_slips)
+}
+
+pub fn Shortfall.log_has_ruled_figures(self) -> Bool { @ruled_gaps.fewest_slips() == 0 }
+
+// How far the two records are from each other.
 pub type Balance {
   points: Gaps,  // each player's figure in the log less the one in the scorebook
   fouls: Gaps,
@@ -64,12 +96,12 @@ pub fn Balance.first_wrong_figure(self) -> Figure? {
 fn slot(credit: Credit) -> Int { credit.player * Stat.all.size + Int(credit.stat) }
 
 // One record's figures less the ruled ones. A figure that isn't ruled never has a gap.
-pub type RuledGaps { rows: List<RuledRow>, points: Gaps, fouls: Gaps, totals: Gaps }
+type RuledGaps { rows: List<RuledRow>, points: Gaps, fouls: Gaps, totals: Gaps }
 
 // Which of the figures that a player adds to are ruled.
 type RuledRow { has_points: Bool, has_fouls: Bool, total: Team? }
 
-pub fn RuledGaps.new(roster: Roster, quarter: Quarter, rows: [Row]) -> RuledGaps {
+fn RuledGaps.new(roster: Roster, quarter: Quarter, rows: [Row]) -> RuledGaps {
   sheet = Sheet { rows, totals: replay.add_up(roster, rows) }
   points = List.filled_by(rows.size, player => ruled_gap(quarter, sheet, :points(player)))
   fouls = List.filled_by(rows.size, player => ruled_gap(quarter, sheet, :fouls(player)))
@@ -94,7 +126,7 @@ fn ruled_gap(quarter: Quarter, sheet: Sheet, figure: Figure) -> Int {
   if quarter.ruled_value(figure) is some(value) { sheet.figure(figure) - value } else { 0 }
 }
 
-pub fn RuledGaps.add(edit self, credit: Credit, count: Int) {
+fn RuledGaps.add(edit self, credit: Credit, count: Int) {
   row = @rows[credit.player]
   if row.has_points { @points.shift(credit.player, count * credit.stat.points) }
   if row.has_fouls { @fouls.shift(credit.player, count * credit.stat.fouls) }
@@ -103,7 +135,7 @@ pub fn RuledGaps.add(edit self, credit: Credit, count: Int) {
 
 // This is 0 just when the record has every ruled figure. One slip can mend both a player's points
 // and a total.
-pub fn RuledGaps.fewest_slips(self) -> Int {
+fn RuledGaps.fewest_slips(self) -> Int {
   max(@points.fewest_slips(), @totals.fewest_slips()) + @fouls.fewest_slips()
 }
 

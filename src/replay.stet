@@ -109,6 +109,12 @@ pub fn Court.apply(edit self, play: Play) {
   }
 }
 
+pub fn Court.after(self, play: Play) -> Court {
+  var court = copy self
+  court.apply(play)
+  court
+}
+
 // Returns each impossible play's position, and what's wrong with it.
 pub fn conflicts(roster: Roster, plays: [Play]) -> List<(Size, Conflict)> {
   claim if result.is_empty() {

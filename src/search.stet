@@ -2,15 +2,14 @@
 //
 // It replays the log from the top, and at each play it branches on the slips that could be in it.
 // A branch ends at a play that can't have happened, or when the records are too far from each other
-// or from the rulings for the slips that are left. At the end of the log, it tries missed plays.
-// Once the log has the ruled figures, it tries the scorebook's slips.
+// or from the rulings for the slips that are left. At the end of the log, end_search takes over.
 //
 // A misplaced line is tried from the play that it moves next to. A late one is fetched from further
 // down the log, and an early one has been set aside to wait for that play. Where the two cross, the
 // late one is fetched once the early one is in its place.
-import ./balance { Balance, RuledGaps }
-import ./book_search { BookSearch }
-import ./game { Credit, Play, Player, Quarter, Roster }
+import ./balance { Shortfall }
+import ./end_search { EndSearch }
+import ./game { Play, Quarter, Roster }
 import ./replay { Conflict, Court }
 import ./slips { Move, Slip, longest_move }
 
@@ -58,47 +57,32 @@ type Spot { start: Size, middle: Size, end: Size, first_slip: Size }
 // Each method that tries a slip undoes it afterward, so only `found` ever changes for good.
 type Search {
   roster: Roster,
-  credits: List<Credit>,
   misreadings: List<List<Play>>,  // for each logged play
   stands: List<Bool>,             // for each logged play
-  book: BookSearch,
   entries: List<Entry>,
-  balance: Balance,
-  has_rulings: Bool,
-  ruled_gaps: RuledGaps,         // for the log as it's now read
-  ruled_book_slips: Int,         // the fewest slips that could give the scorebook the ruled figures
-  waiting: List<Waiting> = [],   // in the order of the log
-  crossing: List<Size> = [],     // the late lines that have been put before an early one
-  newcomers: List<Player> = [],  // those with a missed play who have yet to come on
+  shortfall: Shortfall,
+  end_search: EndSearch,
+  waiting: List<Waiting> = [],  // in the order of the log
+  crossing: List<Size> = [],    // the late lines that have been put before an early one
   chosen: List<Slip> = [],
   found: List<List<Slip>> = [],
 }
 
 fn Search.new(roster: Roster, quarter: Quarter) -> Search {
-  balance = Balance(roster, quarter)
+  shortfall = Shortfall(roster, quarter)
   Search {
     roster,
-    credits: slips.every_credit(roster),
     misreadings: quarter.plays.map(play => slips.misreadings(roster, play)),
     stands: List.filled_by(quarter.plays.size, at => quarter.stands(at)),
-    book: BookSearch(roster, balance, quarter.summed_teams),
     entries: List.filled_by(quarter.plays.size, at => Entry { at, play: quarter.plays[at] }),
-    balance,
-    has_rulings: not quarter.rulings.is_empty(),
-    ruled_gaps: RuledGaps(roster, quarter, replay.tally(quarter.plays, roster.members.size)),
-    ruled_book_slips: RuledGaps(roster, quarter, quarter.sheet.rows).fewest_slips(),
+    end_search: EndSearch(roster, quarter, shortfall.balance),
+    shortfall,
   }
-}
-
-// It takes at least this many more. Each record needs its own slips to reach a ruled figure.
-fn Search.fewest_slips(self) -> Int {
-  if not @has_rulings { return @balance.fewest_slips() }
-  max(@balance.fewest_slips(), @ruled_gaps.fewest_slips() + @ruled_book_slips)
 }
 
 // A play has at most one slip in it, so those before `first_open` aren't corrected any further.
 fn Search.replay_from(edit self, lineup: Court, start: Size, first_open: Size, budget: Int) {
-  if @fewest_slips() > budget { return }
+  if @shortfall.fewest_slips() > budget { return }
   var court = copy lineup
   for position in start..@entries.size {
     if position >= first_open {
@@ -123,7 +107,7 @@ fn Search.replay_from(edit self, lineup: Court, start: Size, first_open: Size, b
     court.apply(play)
   }
 
-  if @waiting.is_empty() and @crossing.all(at => @is_within_reach(at)) { @finish(court, 0, budget) }
+  if @waiting.is_empty() and @crossing.all(at => @is_within_reach(at)) { @finish(court, budget) }
 }
 
 // A line that crosses is as late as any other that goes before the next play to stay in its place.
@@ -144,7 +128,7 @@ fn Search.try_corrections(edit self, court: Court, position: Size, budget_after:
   (logged, spot) = (@entries[position].play, @spot_at(position))
 
   // The last slip can't change a figure on which the records agree.
-  if budget_after == 0 and logged is :credit(credit) and @balance.agrees_on(credit) {
+  if budget_after == 0 and logged is :credit(credit) and @shortfall.balance.agrees_on(credit) {
     return @try_late_lines(court, spot, 1)
   }
 
@@ -196,14 +180,14 @@ fn Search.set_aside(edit self, court: Court, position: Size, budget_after: Int) 
 
 // Goes on from this spot as it is, and then with early lines added to it.
 fn Search.replay_spot(edit self, court: Court, spot: Spot, budget: Int) {
-  if @fewest_slips() > budget { return }
+  if @shortfall.fewest_slips() > budget { return }
   @replay_from(court, spot.start, spot.end, budget)
   @try_early_lines(court, spot, budget)
 }
 
 // Puts one or more late lines at the start of the spot.
 fn Search.try_late_lines(edit self, court: Court, spot: Spot, budget: Int) {
-  if budget <= @fewest_slips() { return }
+  if budget <= @shortfall.fewest_slips() { return }
   home = @entries[spot.middle].at
   for position in spot.end..@entries.size {
     line = @entries[position]
@@ -259,7 +243,7 @@ fn Search.try_early_lines(edit self, court: Court, spot: Spot, budget: Int) {
 // Puts one or more late lines at `place`, ahead of the early line that ends the spot. The first has
 // to name one of that line's players, so the early line belongs after it as well.
 fn Search.try_crossing_lines(edit self, court: Court, spot: Spot, place: Size, budget: Int) {
-  if budget <= @fewest_slips() { return }
+  if budget <= @shortfall.fewest_slips() { return }
 
   // Each further slip may take away a play after the spot, and bring one more line within reach.
   for position in spot.end + 1..min(spot.end + longest_move + budget, @entries.size) {
@@ -286,23 +270,9 @@ fn Search.try_missed_substitutions(
   first_open: Size,
   budget_after: Int,
 ) {
-  for change in remedies(@roster, conflict) {
-    if court.conflict(@roster, change) is not none { continue }
-    var changed = copy court
-    changed.apply(change)
+  for change in slips.remedies(@roster, court, conflict) {
     slip: Slip = :missed_substitution(@entries[position].at, change)
-    @follow(slip, changed, position, first_open, budget_after)
-  }
-}
-
-// The changes of lineup that would get rid of the conflict, if they could have happened.
-fn remedies(roster: Roster, conflict: Conflict) -> List<Play> {
-  match conflict {
-    :on_bench(player) => roster.teammates(player).map(other => Play.substitution(player, other))
-      + [Play.enters(player)]
-    :already_playing(player) =>
-      roster.teammates(player).map(other => Play.substitution(other, player))
-    :no_room_for(player) => roster.teammates(player).map(other => Play.leaves(other))
+    @follow(slip, court.after(change), position, first_open, budget_after)
   }
 }
 
@@ -312,48 +282,9 @@ fn Search.follow(edit self, slip: Slip, court: Court, start: Size, first_open: S
   _ = @chosen.pop()
 }
 
-// Missed baskets and fouls are tried in the order of `credits`, so that no set is found twice. With
-// rulings, one may belong to a player who hasn't played, and a slip is kept back for the entrance.
-fn Search.finish(edit self, court: Court, first_credit: Size, budget: Int) {
-  if @ruled_gaps.fewest_slips() == 0 { @settle(court, budget) }
-  if budget == 0 { return }
-  for index in first_credit..@credits.size {
-    credit = @credits[index]
-    is_new = not court.has_played[credit.player] and not @newcomers.has(credit.player)
-    if is_new and not (@has_rulings and budget >= 2) { continue }
-    budget_after = budget - if is_new { 2 } else { 1 }
-    @add_logged(credit, 1)
-    if @fewest_slips() <= budget_after {
-      if is_new { @newcomers.push(credit.player) }
-      @chosen.push(:missed_credit(credit))
-      @finish(court, index, budget_after)
-      _ = @chosen.pop()
-      if is_new { _ = @newcomers.pop() }
-    }
-
-    @add_logged(credit, -1)
-  }
-}
-
-// Brings the newcomers on after the last play, and then tries the scorebook's slips. They come on
-// in every order, since one may replace another.
-fn Search.settle(edit self, court: Court, budget: Int) {
-  if @newcomers.is_empty() {
-    @book.settle(edit @balance, edit @chosen, budget, edit @found)
-  }
-
-  for index in 0..@newcomers.size {
-    player = @newcomers.remove(index)
-    for change in remedies(@roster, :on_bench(player)) {
-      if court.conflict(@roster, change) is not none { continue }
-      var changed = copy court
-      changed.apply(change)
-      @chosen.push(:missed_substitution(@entries.size, change))
-      @settle(changed, budget)
-      _ = @chosen.pop()
-    }
-
-    @newcomers.insert(index, player)
+fn Search.finish(edit self, court: Court, budget: Int) {
+  for ending in @end_search.endings(edit @shortfall, court, budget) {
+    @found.push(@chosen + ending)
   }
 }
 
@@ -364,10 +295,5 @@ fn Search.read_as(edit self, position: Size, play: Play) {
 }
 
 fn Search.count(edit self, play: Play, times: Int) {
-  if play is :credit(credit) { @add_logged(credit, times) }
-}
-
-fn Search.add_logged(edit self, credit: Credit, times: Int) {
-  @balance.add_logged(credit, times)
-  if @has_rulings { @ruled_gaps.add(credit, times) }
+  if play is :credit(credit) { @shortfall.add_logged(credit, times) }
 }

@@ -1,6 +1,6 @@
 import random
 import ./drawn
-import ./game { Records, Stat, Team }
+import ./game { Credit, Records, Stat, Team }
 import ./model { Model }
 import ./version
 import ./helpers { credit, misplaced, read_records }

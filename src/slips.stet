@@ -1,5 +1,6 @@
 // The mistakes that a volunteer can make. Each counts as one slip.
 import ./game { Credit, Play, Player, Quarter, Roster, Stat, Team }
+import ./replay { Conflict, Court }
 import ./slip_effects
 
 // A position is an index in the quarter's plays, as they were logged.
@@ -76,6 +77,20 @@ pub fn misreadings(roster: Roster, play: Play) -> List<Play> {
       others
     }
   }
+}
+
+// The changes of lineup that the log may have missed, and that would get rid of the conflict.
+pub fn remedies(roster: Roster, court: Court, conflict: Conflict) -> List<Play> {
+  var changes = match conflict {
+    :on_bench(player) => roster.teammates(player).map(other => Play.substitution(player, other))
+      + [Play.enters(player)]
+    :already_playing(player) =>
+      roster.teammates(player).map(other => Play.substitution(other, player))
+    :no_room_for(player) => roster.teammates(player).map(other => Play.leaves(other))
+  }
+
+  changes.retain(change => court.conflict(roster, change) is none)
+  changes
 }
 
 // How many plays early or late a substitution can be, and still be one slip.
