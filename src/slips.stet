@@ -20,7 +20,7 @@ pub fn Slip.is_at_end_of(self, quarter: Quarter) -> Bool {
 
 // The play at `at` really came on the other side of the one at `past`, which is the last play that
 // it passes. If two neighbors change places, it's always the first that's said to move.
-pub data Move { at: Size, past: Size }
+pub data Move { at: Size, past: Size } where at != past
 
 // The scorebook has `written` where it should have `actual`. If it missed a play, `written` is
 // none, and if it has one too many, `actual` is none.
@@ -92,9 +92,6 @@ pub fn remedies(roster: Roster, court: Court, conflict: Conflict) -> List<Play> 
   changes.retain(change => court.conflict(roster, change) is none)
   changes
 }
-
-// How many plays early or late a substitution can be, and still be one slip.
-pub const longest_move = 5
 
 // Whether a line that was logged late can move to just before this play.
 pub fn may_move_before(line: Play, play: Play) -> Bool {
