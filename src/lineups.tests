@@ -268,6 +268,14 @@ test "lines that cross are worded so, though two early lines would give the same
   expect not printed.contains(`"Agila 6 in for 8" came after line 7`)
 }
 
+test "but they're worded as two early lines if the play before them is misread" {
+  plays = ["Agila 8 in for 6", "Agila 6 +3", "Agila 6 in for 8", "Agila 9 in for 8", "Agila 9 +2"]
+  printed = report_on("4 -, 5 -, 6 2, 7 -, 8 -, 9 2", "1 -, 2 -", "4 5 6 7 8", plays)
+  (misread, _) = printed.cut_text("Version 2")
+  expect misread.contains(`log line 6, wrong order: "Agila 6 in for 8" came after line 7`)
+  expect not misread.contains(`"Agila 8 in for 6" came after line 5`)
+}
+
 test "a line that's passed by two late ones and an extra play is said to come after the first" {
   plays = ["Agila 8 in for 9", "Bayan 1 foul", "Agila 9 in for 6", "Agila 1 +2", "Agila 1 in for 8"]
   printed = report_on("1 2, 4 -, 5 -, 6 -, 7 -, 8 -, 9 -", "1 -, 2 -", "4 5 6 7 8", plays)

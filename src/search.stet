@@ -22,19 +22,25 @@ pub fn smallest_explanations(roster: Roster, quarter: Quarter, max_slips: Int) -
   without_repeats(quarter, search.found)
 }
 
-// Different moves can put the lines in the same order, as when two substitutions change places.
-// And two players can come on at the end in either order. The wording that was found first is kept.
+// Two explanations are one if the plays that happened end up in the same order, and their other
+// slips are the same. That's so when either of two lines could have moved past the other, or two
+// players could have come on at the end in either order. The first is kept, so `found` has to be in
+// the order of preference that `try_slips_at` describes.
 fn without_repeats(quarter: Quarter, take found: List<List<Slip>>) -> List<List<Slip>> {
-  var seen = Set<(List<Size>, List<Text>)>()
+  var seen = Set<(List<Size>, List<Size>)>(), numbers = Map<Slip, Size>()
   found.retain(explanation => {
     if not explanation.any(slip => slip is :misplaced(_) or slip.is_at_end_of(quarter)) {
       return true
     }
 
-    others = explanation.filter(slip => slip is not :misplaced(_))
     order = slips.true_order(quarter.plays.size, explanation)
       .filter(at => not explanation.has(:extra_play(at)))
-    seen.add((order, others.map(slip => "{slip}").sorted()))
+
+    // The slips may be listed in any order, and can't be sorted until they're given numbers.
+    others = explanation
+      .filter(slip => slip is not :misplaced(_))
+      .map(slip => Size(numbers.get_or_insert(slip, numbers.size)))
+    seen.add((order, others.sorted()))
   })
 
   found
@@ -68,10 +74,9 @@ fn Search.replay_from(edit self, lineup: Court, start: Size, first_open: Size, b
   if @shortfall.fewest_slips() > budget { return }
   var court = copy lineup
   for position in start..@draft.entries.size {
-    if position >= first_open {
+    if position >= first_open and (budget > 0 or not @draft.waiting.is_empty()) {
       if not @draft.can_wait_until(position) { return }
-      if not @draft.waiting.is_empty() { @try_early_lines(court, @draft.spot_at(position), budget) }
-      if budget > 0 { @try_corrections(court, position, budget - 1) }
+      @try_slips_at(court, position, budget)
     }
 
     play = @draft.entries[position].play
@@ -93,39 +98,52 @@ fn Search.replay_from(edit self, lineup: Court, start: Size, first_open: Size, b
   }
 }
 
-fn Search.try_corrections(edit self, court: Court, position: Size, budget_after: Int) {
+// Tries all that may be wrong at this play, in order of preference. The report lists versions and
+// slips in that order, and where two wordings give one explanation, it has the earlier:
+// - A line that's waiting goes here rather than later, even if a late line then has to cross it.
+//   But if this play has a slip, or other lines have moved here, `replay_spot` lets it wait first.
+// - This line is early rather than a later one late, so the first of two is said to move.
+fn Search.try_slips_at(edit self, court: Court, position: Size, budget: Int) {
   (logged, spot) = (@draft.entries[position].play, @draft.spot_at(position))
+  if not @draft.waiting.is_empty() { @try_early_lines(court, spot, budget) }
+  if budget == 0 { return }
 
   // The last slip can't change a figure on which the records agree.
-  if budget_after == 0 and logged is :credit(credit) and @shortfall.balance.agrees_on(credit) {
-    return @try_late_lines(court, spot, position, 1)
+  if budget == 1 and logged is :credit(credit) and @shortfall.balance.agrees_on(credit) {
+    return @try_late_lines(court, spot, position, budget)
   }
 
-  @with_each_misreading(position, (edit search) => search.replay_spot(court, spot, budget_after))
+  @with_each_misreading(position, (edit search) => search.replay_spot(court, spot, budget - 1))
   if logged is :starts(_) { return }
 
   at = @draft.entries[position].at
   if not @stands[at] {
     @count(logged, -1)
-    @follow(:extra_play(at), court, position + 1, position + 1, budget_after)
+    @follow(:extra_play(at), court, position + 1, position + 1, budget - 1)
     @count(logged, 1)
   }
 
-  // This comes before the late lines, so that if two change places, the first is said to move.
   if logged.is_lineup_change() {
     @draft.set_aside(position)
-    @replay_from(court, position, position, budget_after)
+    @replay_from(court, position, position, budget - 1)
     @draft.undo_set_aside(position)
   }
 
   // The wrong order is the late line's slip, so this play may still have one of its own.
-  @try_late_lines(court, spot, position, budget_after + 1)
-  if budget_after > 0 {
+  @try_late_lines(court, spot, position, budget)
+  if budget > 1 {
     @with_each_misreading(
       position,
-      (edit search) => search.try_late_lines(court, spot, position, budget_after),
+      (edit search) => search.try_late_lines(court, spot, position, budget - 1),
     )
   }
+}
+
+// Goes on from this spot as it is, and then with early lines added to it.
+fn Search.replay_spot(edit self, court: Court, spot: Spot, budget: Int) {
+  if @shortfall.fewest_slips() > budget { return }
+  @replay_from(court, spot.start, spot.end, budget)
+  @try_early_lines(court, spot, budget)
 }
 
 fn Search.with_each_misreading(edit self, position: Size, attempt: fn(edit Search)) {
@@ -140,13 +158,6 @@ fn Search.with_each_misreading(edit self, position: Size, attempt: fn(edit Searc
   }
 
   @read_as(position, logged)
-}
-
-// Goes on from this spot as it is, and then with early lines added to it.
-fn Search.replay_spot(edit self, court: Court, spot: Spot, budget: Int) {
-  if @shortfall.fewest_slips() > budget { return }
-  @replay_from(court, spot.start, spot.end, budget)
-  @try_early_lines(court, spot, budget)
 }
 
 // Puts one or more late lines at this place: the start of the spot, or ahead of the early line that

@@ -121,6 +121,9 @@ test "two who come on at the end may replace each other, and either order is one
   // They replace two of the five starters, or one replaces a starter and the other replaces him.
   found = smallest_explanations(records.roster, records.quarters[0], 4)
   expect found.size == 5 * 4 + 2 * 5
+
+  // Where either order would do, #6 comes on first.
+  expect found.count(way => way[2] is :missed_substitution(_, :substitution(5, _))) == 5 * 4 + 5
   expect found.all(way => version.correct(records.roster, records.quarters[0], way) is not none)
 }
 

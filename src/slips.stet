@@ -81,15 +81,23 @@ pub fn misreadings(roster: Roster, play: Play) -> List<Play> {
 
 // The changes of lineup that the log may have missed, and that would get rid of the conflict.
 pub fn remedies(roster: Roster, court: Court, conflict: Conflict) -> List<Play> {
-  var changes = match conflict {
-    :on_bench(player) => roster.teammates(player).map(other => Play.substitution(player, other))
-      + [Play.enters(player)]
-    :already_playing(player) =>
-      roster.teammates(player).map(other => Play.substitution(other, player))
-    :no_room_for(player) => roster.teammates(player).map(other => Play.leaves(other))
+  :on_bench(player) | :already_playing(player) | :no_room_for(player) = conflict
+  var changes = List<Play>()
+  for other, member in roster.members {
+    if other == player or member.team != roster.team_of(player) { continue }
+    change: Play = match conflict {
+      :on_bench(_) => :substitution(player, other)
+      :already_playing(_) => :substitution(other, player)
+      :no_room_for(_) => :leaves(other)
+    }
+
+    if court.conflict(roster, change) is none { changes.push(change) }
   }
 
-  changes.retain(change => court.conflict(roster, change) is none)
+  if conflict is :on_bench(_) and court.conflict(roster, :enters(player)) is none {
+    changes.push(:enters(player))
+  }
+
   changes
 }
 
