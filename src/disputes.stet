@@ -5,6 +5,7 @@ import ./dispute_rules as rules
 import ./doubt { Range }
 import ./findings { Finding }
 import ./game { Figure, Play, Player, Records, Roster, Sheet }
+import ./ranges
 import ./replay
 import ./whole_game
 
@@ -109,7 +110,7 @@ pub proof fn the_log_settles_its_quarter(
 ) {
   require at < records.quarters.size, records.quarters[at].rulings.has(:go_by_log)
   claim if findings.examine_all(records, max_slips) returns quarters
-      and findings.range(quarters[at..at + 1], figure) returns range {
+      and ranges.range(quarters[at..at + 1], figure) returns range {
     range.low == range.high
   }
 
@@ -124,12 +125,8 @@ fn doubtful_margins(quarters: [Finding], expected: Int) -> Range? {
   claim (result is not none) == rules.may_change_winner(quarters, expected)
   claim if result is some(margins) { whole_game.is_range_of(margins, quarters, :margin) }
 
-  margins = findings.range(quarters, :margin)
-  if doubt.is_winner_in_doubt(expected, findings.values(quarters, :margin)) {
-    margins
-  } else {
-    none
-  }
+  margins = ranges.range(quarters, :margin)
+  if doubt.is_winner_in_doubt(expected, ranges.values(quarters, :margin)) { margins } else { none }
 }
 
 fn foul_limit_dispute(
@@ -147,8 +144,8 @@ fn foul_limit_dispute(
   }
 
   written = records.quarters.map(quarter => quarter.sheet.rows[player].fouls)
-  fouls = findings.values(quarters, :fouls(player))
-  possible = findings.range(quarters, :fouls(player))
+  fouls = ranges.values(quarters, :fouls(player))
+  possible = ranges.range(quarters, :fouls(player))
   prove written.sum() == whole_game.total(rules.scorebook(records), :fouls(player))
   if not doubt.is_foul_limit_in_doubt(written, fouls, limit) { return none }
   proof an_extreme_changes_foul_out(records, quarters, player, limit, fouls, possible)
@@ -165,7 +162,7 @@ fn first_played_on(roster: Roster, quarters: [Finding], player: Player, limit: I
   }
 
   for quarter, finding in quarters {
-    fouls_left = limit - findings.range(quarters[..quarter], :fouls(player)).high
+    fouls_left = limit - ranges.range(quarters[..quarter], :fouls(player)).high
     if finding.possible_logs.any(plays => plays_on(roster, plays, player, fouls_left)) {
       return quarter
     }

@@ -1,12 +1,11 @@
 // Turns a quarter's explanations into the versions that are put to the commissioner.
-import ./doubt { Range }
-import ./game { Figure, Play, Quarter, Records, Roster, Row, Score, Sheet, Team }
+import ./game { Play, Quarter, Records, Roster, Sheet }
 import ./replay
 import ./search
 import ./slip_effects
 import ./slips { Slip }
+import ./unexplained
 import ./version { Version }
-import ./whole_game { value_in }
 
 // A version, and all the explanations that lead to its figures. It has none if the log decides.
 pub data Proposal { version: Version, explanations: List<List<Slip>> }
@@ -44,45 +43,6 @@ spec fn is_decided_by_log(finding: Finding, roster: Roster) -> Bool {
     and slip_effects.fits_rulings(finding.quarter, [], proposal.version.sheet)
     and replay.never_credits_the_bench(plays)
     and replay.never_has_six_on(roster, plays)
-}
-
-spec fn spans_both_records(sheets: [Sheet], roster: Roster, quarter: Quarter) -> Bool {
-  (quarter.rulings.size > 0 or sheets.has(quarter.sheet))
-    and (any sheet in sheets { has_unruled_rows(sheet, quarter.sheet.rows, quarter) })
-    and any logged: List<Row> {
-      logged.size == roster.members.size
-        and (every player, row in logged { replay.is_tally_of(row, quarter.plays, player) })
-        and any sheet in sheets { has_unruled_rows(sheet, logged, quarter) }
-    }
-}
-
-// The sheet has these rows' figures wherever there's no ruling.
-spec fn has_unruled_rows(sheet: Sheet, rows: [Row], quarter: Quarter) -> Bool {
-  sheet.rows.size == rows.size and every player, row in sheet.rows {
-    (game.is_ruled(quarter, :points(player)) or row.points == rows[player].points)
-      and (game.is_ruled(quarter, :fouls(player)) or row.fouls == rows[player].fouls)
-  }
-}
-
-spec fn has_ruled_figures(sheet: Sheet, quarter: Quarter) -> Bool {
-  allows(quarter, :total(:home), sheet.totals.home)
-    and allows(quarter, :total(:away), sheet.totals.away)
-    and every player, row in sheet.rows {
-      allows(quarter, :points(player), row.points) and allows(quarter, :fouls(player), row.fouls)
-    }
-}
-
-spec fn allows(quarter: Quarter, figure: Figure, value: Int) -> Bool {
-  not game.is_ruled(quarter, figure) or game.is_ruled_to_be(quarter, figure, value)
-}
-
-spec fn has_best_case(sheets: [Sheet], team: Team, opponent: Team) -> Bool {
-  any best in sheets {
-    every sheet in sheets {
-      value_in(sheet, :total(team)) <= value_in(best, :total(team))
-        and value_in(sheet, :total(opponent)) >= value_in(best, :total(opponent))
-    }
-  }
 }
 
 // No explanation is lost or made up, and each is listed under the figures that it leads to.
@@ -147,26 +107,14 @@ fn gather(roster: Roster, quarter: Quarter, explanations: [List<Slip>]) -> Findi
     }
   }
 
-  // An unexplained quarter allows for both records as they were written, apart from what's ruled.
+  // An unexplained quarter has the log as it was written, and just the sheets that bound it.
   claim if explanations.size == 0 {
     result.possible_logs == [quarter.plays]
-      and spans_both_records(result.possible_sheets, roster, quarter)
-  }
-
-  // Nothing that the commissioner has settled is put back in doubt.
-  claim if explanations.size == 0 {
-    every sheet in result.possible_sheets { has_ruled_figures(sheet, quarter) }
-  }
-
-  // Either team may have its most while the other has its least, so a winner that the box score's
-  // totals allow is never ruled out.
-  claim if explanations.size == 0 {
-    has_best_case(result.possible_sheets, :home, :away)
-      and has_best_case(result.possible_sheets, :away, :home)
+      and result.possible_sheets == unexplained.bounding_sheets(roster, quarter)
   }
 
   if explanations.is_empty() {
-    possible_sheets = bounding_sheets(roster, quarter)
+    possible_sheets = unexplained.bounding_sheets(roster, quarter)
     return Finding { quarter, proposals: [], possible_sheets, possible_logs: [quarter.plays] }
   }
 
@@ -224,93 +172,4 @@ pub fn Finding.overruled_slip_count(self, roster: Roster, max_slips: Int) -> Siz
     .filter(explanation => not explanation.any(slip => slip.is_at_end_of(@quarter)))
   limit = if kept.first() is some(explanation) { explanation.size - 1 } else { max_slips }
   search.smallest_explanations(roster, Quarter { ..@quarter, rulings: [] }, limit).first()?.size
-}
-
-// One figure's possible values in each quarter.
-pub fn values(quarters: [Finding], figure: Figure) -> List<List<Int>> {
-  claim whole_game.are_values_of(result, quarters, figure)
-
-  quarters.map(finding => finding.possible_sheets.map(sheet => sheet.figure(figure)))
-}
-
-// The least and the most that a figure can come to over these quarters.
-pub fn range(quarters: [Finding], figure: Figure) -> Range {
-  claim whole_game.is_range_of(result, quarters, figure)
-
-  by_quarter = values(quarters, figure)
-  found = doubt.range_of_sum(by_quarter)
-  proof whole_game.extremes_give_the_range(found, by_quarter, quarters, figure)
-  found
-}
-
-// With no explanation, either record may be right about each figure that isn't ruled. These are the
-// two records, and the mixtures of them that are best for each team.
-fn bounding_sheets(roster: Roster, quarter: Quarter) -> List<Sheet> {
-  logged = with_ruled_rows(quarter, replay.tally(quarter.plays, roster.members.size))
-  written = ruled_scorebook(roster, quarter)
-  [
-    with_ruled_totals(quarter, written),
-    with_ruled_totals(quarter, Sheet { rows: logged, totals: replay.add_up(roster, logged) }),
-    with_ruled_totals(quarter, best_mixture(roster, written, logged, :home)),
-    with_ruled_totals(quarter, best_mixture(roster, written, logged, :away)),
-  ]
-}
-
-// A total that's just its column's sum follows the ruled rows. Any other may stand as written.
-fn ruled_scorebook(roster: Roster, quarter: Quarter) -> Sheet {
-  (written, rows) = (quarter.sheet.totals, with_ruled_rows(quarter, quarter.sheet.rows))
-  (before, after) = (replay.add_up(roster, quarter.sheet.rows), replay.add_up(roster, rows))
-  totals = Score {
-    home: if written.home == before.home { after.home } else { written.home },
-    away: if written.away == before.away { after.away } else { written.away },
-  }
-
-  Sheet { rows, totals }
-}
-
-fn with_ruled_rows(quarter: Quarter, rows: [Row]) -> List<Row> {
-  List.filled_by(rows.size, player => Row {
-    points: quarter.ruled_value(:points(player)) else rows[player].points,
-    fouls: quarter.ruled_value(:fouls(player)) else rows[player].fouls,
-  })
-}
-
-fn with_ruled_totals(quarter: Quarter, sheet: Sheet) -> Sheet {
-  totals = Score {
-    home: quarter.ruled_value(:total(:home)) else sheet.totals.home,
-    away: quarter.ruled_value(:total(:away)) else sheet.totals.away,
-  }
-
-  Sheet { ..sheet, totals }
-}
-
-fn best_mixture(roster: Roster, written: Sheet, logged: [Row], favored: Team) -> Sheet {
-  require written.rows.size == logged.size
-  claim every team: Team {
-    if team == favored {
-      value_in(result, :total(team))
-        >= max(value_in(written, :total(team)), replay.sum_of_players(roster, logged, team))
-    } else {
-      value_in(result, :total(team))
-        <= min(value_in(written, :total(team)), replay.sum_of_players(roster, logged, team))
-    }
-  }
-
-  rows = List.filled_by(logged.size, player => {
-    (row, team) = (written.rows[player], roster.members[player].team)
-    Row { ..row, points: best_for(favored, team, row.points, logged[player].points) }
-  })
-
-  sums = replay.add_up(roster, rows)
-  totals = Score {
-    home: best_for(favored, :home, written.totals.home, sums.home),
-    away: best_for(favored, :away, written.totals.away, sums.away),
-  }
-
-  Sheet { rows, totals }
-}
-
-// Chooses between two counts of the points that `scorer` made.
-fn best_for(favored: Team, scorer: Team, a: Int, b: Int) -> Int {
-  if scorer == favored { max(a, b) } else { min(a, b) }
 }

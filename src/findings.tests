@@ -1,6 +1,6 @@
 // Plays full-size quarters, has the volunteers slip, and checks what the commissioner would get.
 import random
-import ./game { Credit, Member, Player, Row, Score, Stat }
+import ./game { Credit, Member, Player, Row, Score, Stat, Team }
 
 const squad = 12
 

@@ -3,6 +3,7 @@ import ./disputes { Dispute }
 import ./families
 import ./findings { Finding, Proposal }
 import ./game { Quarter, Records, Roster, Sheet, Team }
+import ./ranges
 import ./replay
 import ./statistics
 import ./wording
@@ -40,7 +41,7 @@ pub fn write(records: Records, max_slips: Int, foul_limit: Int) -> Report {
 
   for issue in issues { lines.push(dispute_line(roster, issue, foul_limit)) }
   if issues.is_empty() {
-    margins = findings.range(quarters, :margin)
+    margins = ranges.range(quarters, :margin)
     lines.push("None over the winner or the foul limit.")
     lines.push("The records support {wording.outcomes(roster, margins)}.")
   }

@@ -3,6 +3,7 @@ import unicode { Align }
 import ./doubt { Range }
 import ./findings { Finding }
 import ./game { Figure, Player, Roster, Team }
+import ./ranges
 import ./whole_game
 import ./wording
 
@@ -72,5 +73,5 @@ fn points_row(label: Str, quarters: [Finding], figure: Figure) -> List<Text> {
 fn cell(quarters: [Finding], figure: Figure) -> Text {
   claim shows(result, quarters, figure)
 
-  wording.range(findings.range(quarters, figure))
+  wording.range(ranges.range(quarters, figure))
 }
