@@ -21,7 +21,7 @@ pub spec fn is_due(dispute: Dispute, records: Records, quarters: [Finding], limi
       and are_changed_quarters(changed, records, quarters, player)
     :played_on(player, quarter) => quarter < quarters.size
       and may_have_played_on(records.roster, quarters, quarter, player, limit)
-    :unexplained(quarter) => quarter < quarters.size and quarters[quarter].proposals.size == 0
+    :unexplained(quarter) => quarter < quarters.size and quarters[quarter].outcome is :unexplained
   }
 }
 

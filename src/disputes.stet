@@ -49,7 +49,7 @@ pub fn find(records: Records, quarters: [Finding], foul_limit: Int) -> List<Disp
   }
 
   claim every quarter, finding in quarters {
-    if finding.proposals.size == 0 { result.has(:unexplained(quarter)) }
+    if finding.outcome is :unexplained { result.has(:unexplained(quarter)) }
   }
 
   var disputes = List<Dispute>()
@@ -74,7 +74,7 @@ pub fn find(records: Records, quarters: [Finding], foul_limit: Int) -> List<Disp
   }
 
   for quarter, finding in quarters {
-    if finding.is_unexplained() { disputes.push(:unexplained(quarter)) }
+    if finding.outcome is :unexplained { disputes.push(:unexplained(quarter)) }
   }
 
   disputes

@@ -7,19 +7,28 @@ import ./slips { Slip }
 import ./unexplained
 import ./version { Version }
 
-// A version, and all the explanations that lead to its figures. It has none if the log decides.
+// A version, and all the explanations that lead to its figures.
 pub data Proposal { version: Version, explanations: List<List<Slip>> }
+
+pub type Outcome =
+  | explained(slip_count: Size, proposals: List<Proposal>)  // It may take no slips at all.
+  | unexplained                                             // It takes more than may be tried.
+  | decided_by_log(Version)
 
 pub type Finding {
   pub readonly quarter: Quarter,
-  pub readonly proposals: List<Proposal>,     // empty if the quarter is unexplained
+  pub readonly outcome: Outcome,
   pub readonly possible_sheets: List<Sheet>,  // what the statistics have to allow for
   pub readonly possible_logs: List<List<Play>>,
 }
   // The disputes and the box score are worked out from just the versions that are shown.
   claim @possible_sheets.size > 0
-  claim @proposals.size == 0
-    or @possible_sheets == @proposals.map(proposal => proposal.version.sheet)
+  claim match @outcome {
+    :explained(_, proposals) =>
+      @possible_sheets == proposals.map(proposal => proposal.version.sheet)
+    :decided_by_log(logged) => @possible_sheets == [logged.sheet]
+    :unexplained => true
+  }
 
 // These slips, and no other change, bring both records to this sheet without breaking a rule.
 spec fn leads_to(explanation: [Slip], sheet: Sheet, roster: Roster, quarter: Quarter) -> Bool {
@@ -36,11 +45,10 @@ spec fn leads_to(explanation: [Slip], sheet: Sheet, roster: Roster, quarter: Qua
 // There's one version. It has the log as it was written and that log's figures, and breaks no rule.
 spec fn is_decided_by_log(finding: Finding, roster: Roster) -> Bool {
   plays = finding.quarter.plays
-  finding.proposals is [proposal]
-    and proposal.explanations.size == 0
+  finding.outcome is :decided_by_log(logged)
     and finding.possible_logs == [plays]
-    and replay.is_sheet_of(proposal.version.sheet, roster, plays)
-    and slip_effects.fits_rulings(finding.quarter, [], proposal.version.sheet)
+    and replay.is_sheet_of(logged.sheet, roster, plays)
+    and slip_effects.fits_rulings(finding.quarter, [], logged.sheet)
     and replay.never_credits_the_bench(plays)
     and replay.never_has_six_on(roster, plays)
 }
@@ -63,6 +71,16 @@ spec fn are_grouped(
     }
 }
 
+// The quarter is explained by just these explanations, or is unexplained if there are none.
+spec fn is_explained_by(finding: Finding, explanations: [List<Slip>], roster: Roster) -> Bool {
+  match finding.outcome {
+    :explained(slip_count, proposals) => explanations.first()?.size == slip_count
+      and are_grouped(explanations, proposals, roster, finding.quarter)
+    :unexplained => explanations.size == 0
+    :decided_by_log(_) => false
+  }
+}
+
 pub fn examine_all(records: Records, max_slips: Int) -> List<Finding> {
   claim result.size == records.quarters.size
   claim every at, finding in result { finding.quarter == records.quarters[at] }
@@ -71,7 +89,7 @@ pub fn examine_all(records: Records, max_slips: Int) -> List<Finding> {
   claim every finding in result {
     if not finding.quarter.rulings.has(:go_by_log)
         and search.smallest_explanations(records.roster, finding.quarter, max_slips) returns found {
-      are_grouped(found, finding.proposals, records.roster, finding.quarter)
+      is_explained_by(finding, found, records.roster)
     }
   }
 
@@ -92,7 +110,7 @@ fn follow_log(roster: Roster, quarter: Quarter) -> Finding {
     else panic("a ruling to go by the log is refused if it can't be followed")
   Finding {
     quarter,
-    proposals: [Proposal { version: logged, explanations: [] }],
+    outcome: :decided_by_log(logged),
     possible_sheets: [logged.sheet],
     possible_logs: [logged.plays],
   }
@@ -100,7 +118,7 @@ fn follow_log(roster: Roster, quarter: Quarter) -> Finding {
 
 fn gather(roster: Roster, quarter: Quarter, explanations: [List<Slip>]) -> Finding {
   claim result.quarter == quarter
-  claim are_grouped(explanations, result.proposals, roster, quarter)
+  claim is_explained_by(result, explanations, roster)
   claim if explanations.size > 0 {
     result.possible_logs.size == explanations.size and every at, plays in result.possible_logs {
       plays == slip_effects.corrected_log(quarter.plays, explanations[at])
@@ -115,7 +133,12 @@ fn gather(roster: Roster, quarter: Quarter, explanations: [List<Slip>]) -> Findi
 
   if explanations.is_empty() {
     possible_sheets = unexplained.bounding_sheets(roster, quarter)
-    return Finding { quarter, proposals: [], possible_sheets, possible_logs: [quarter.plays] }
+    return Finding {
+      quarter,
+      outcome: :unexplained,
+      possible_sheets,
+      possible_logs: [quarter.plays],
+    }
   }
 
   var by_figures = Map<Sheet, Proposal>(), possible_logs = List<List<Play>>()
@@ -149,27 +172,37 @@ fn gather(roster: Roster, quarter: Quarter, explanations: [List<Slip>]) -> Findi
 
   Finding {
     quarter,
-    proposals: by_figures.values(),
+    outcome: :explained(explanations[0].size, by_figures.values()),
     possible_sheets: by_figures.keys(),
     possible_logs,
   }
 }
 
-// How many slips the smallest explanations have, or none if the quarter has no explanations.
-pub fn Finding.slip_count(self) -> Size? { (try @proposals.first()).explanations.first()?.size }
+// What would have been shown without a quarter's rulings, if they exclude all of it.
+pub type Overruled =
+  | nothing
+  | agreement  // The records agree with each other, but not with the rulings.
+  | explanations(slip_count: Size)
 
-pub fn Finding.is_unexplained(self) -> Bool { @proposals.is_empty() }
-
-// How many slips would do without the rulings, if they exclude every explanation that would have
-// been shown. That's 0 if the records agree, and none if the log decides.
-pub fn Finding.overruled_slip_count(self, roster: Roster, max_slips: Int) -> Size? {
-  if @quarter.rulings.is_empty() or @quarter.goes_by_log() { return none }
+pub fn Finding.overruled(self, roster: Roster, max_slips: Int) -> Overruled {
+  if @quarter.rulings.is_empty() { return :nothing }
 
   // Unless it brings someone on at the end, an explanation that fits is found without the rulings
   // too. Then only a smaller one can have been overruled, which is much quicker to look for.
-  kept = @proposals
-    .flat_map(proposal => proposal.explanations)
-    .filter(explanation => not explanation.any(slip => slip.is_at_end_of(@quarter)))
-  limit = if kept.first() is some(explanation) { explanation.size - 1 } else { max_slips }
-  search.smallest_explanations(roster, Quarter { ..@quarter, rulings: [] }, limit).first()?.size
+  limit = match @outcome {
+    :decided_by_log(_) => return :nothing
+    :explained(slip_count, proposals) if not all_have_entrance_at_end(proposals, @quarter) =>
+      slip_count - 1
+    :explained(_, _) | :unexplained => max_slips
+  }
+
+  unruled = search.smallest_explanations(roster, Quarter { ..@quarter, rulings: [] }, limit)
+  smallest = unruled.first() else return :nothing
+  if smallest.is_empty() { :agreement } else { :explanations(smallest.size) }
+}
+
+fn all_have_entrance_at_end(proposals: [Proposal], quarter: Quarter) -> Bool {
+  proposals.all(proposal => {
+    proposal.explanations.all(explanation => explanation.any(slip => slip.is_at_end_of(quarter)))
+  })
 }

@@ -88,8 +88,8 @@ test "what really happened is always offered, unless something smaller explains 
       Quarter { plays: logged, line_numbers: [], sheet: sheet_of(entered) },
       3,
     )
-    expect finding.slip_count() is some(count) and count <= slip_count
-    if finding.slip_count() == slip_count {
+    expect finding.outcome is :explained(count, _) and count <= slip_count
+    if finding.outcome is :explained(count, _) and count == slip_count {
       expect finding.possible_sheets.has(sheet_of(truth))
       offered += 1
     }
@@ -114,8 +114,8 @@ test "true rulings keep what really happened, even if both volunteers slipped on
     }
 
     finding = examine(two_squads(), quarter, 3)
-    expect finding.slip_count() is some(count) and count <= 2
-    if finding.slip_count() == 2 {
+    expect finding.outcome is :explained(count, _) and count <= 2
+    if finding.outcome is :explained(2, _) {
       expect finding.possible_sheets.has(sheet_of(truth))
       offered += 1
     }
@@ -136,6 +136,6 @@ test "the log decides a quarter whatever the scorebook has, and however few slip
     quarter = Quarter { plays, line_numbers: [], sheet: sheet_of(entered), rulings: [:go_by_log] }
     finding = examine(two_squads(), quarter, max_slips)
     expect finding.possible_sheets == [sheet_of(plays)] and finding.possible_logs == [plays]
-    expect not finding.is_unexplained()
+    expect finding.outcome is :decided_by_log(_)
   }
 }

@@ -1,10 +1,11 @@
 // Lays out the commissioner's report.
 import ./disputes { Dispute }
 import ./families
-import ./findings { Finding, Proposal }
+import ./findings { Finding, Outcome, Overruled }
 import ./game { Quarter, Records, Roster, Sheet, Team }
 import ./ranges
 import ./replay
+import ./slips { Slip }
 import ./statistics
 import ./wording
 
@@ -66,51 +67,63 @@ fn quarter_section(roster: Roster, name: Str, finding: Finding, max_slips: Int) 
   ruled =
     indented(quarter.rulings.map(ruling => "Ruled: {wording.ruling(roster, quarter, ruling)}."))
   discrepancies = differences(roster, quarter)
-  if finding.slip_count() == 0 or (quarter.goes_by_log() and discrepancies.is_empty()) {
+  has_nothing_to_settle = match finding.outcome {
+    :explained(slip_count, _) => slip_count == 0
+    :decided_by_log(_) => discrepancies.is_empty()
+    :unexplained => false
+  }
+
+  if has_nothing_to_settle {
     score = wording.score(roster, quarter.sheet.totals)
     return ["{name}: the records agree on {score}."].list() + ruled
   }
 
-  overruled = finding.overruled_slip_count(roster, max_slips)
-  problem = if overruled == 0 {
-    "the records differ from the rulings"
-  } else {
-    "the records differ"
-  }
-
-  var section = ["{name}: {summary(problem, finding, max_slips)}"].list() + ruled
-  if overruled is some(count) and count > 0 {
-    section.push("  Without the rulings, {wording.slip_count(count)} would do.")
+  overruled = finding.overruled(roster, max_slips)
+  var section = ["{name}: {summary(finding.outcome, overruled, max_slips)}"].list() + ruled
+  if overruled is :explanations(slip_count) {
+    section.push("  Without the rulings, {wording.slip_count(slip_count)} would do.")
   }
 
   section.append(indented(discrepancies))
-  for index, proposal in finding.proposals {
-    section.push("")
-    section.append(indented(proposal_section(roster, quarter, index + 1, proposal)))
+  match finding.outcome {
+    :explained(_, proposals) => for index, proposal in proposals {
+      sheet = proposal.version.sheet
+      section.append(version_section(roster, quarter, index + 1, sheet, proposal.explanations))
+    }
+    :decided_by_log(logged) => section.append(version_section(roster, quarter, 1, logged.sheet, []))
+    :unexplained => {}
   }
 
   section
 }
 
-fn summary(problem: Str, finding: Finding, max_slips: Int) -> Text {
-  if finding.quarter.goes_by_log() { return "{problem}, and the log decides." }
-  limit = wording.slip_count(max_slips)
-  count = finding.slip_count() else return "{problem}, and it takes more than {limit} to explain."
-  ways = finding.proposals.sum(proposal => proposal.explanations.size).with_noun("way", "ways")
-  versions = finding.proposals.size.with_noun("version", "versions")
-  "{problem}. {wording.slip_count(count)} can explain it, in {ways}, giving {versions}."
+fn summary(outcome: Outcome, overruled: Overruled, max_slips: Int) -> Text {
+  problem = match overruled {
+    :agreement => "the records differ from the rulings"
+    :nothing | :explanations(_) => "the records differ"
+  }
+
+  match outcome {
+    :explained(slip_count, proposals) => {
+      ways = proposals.sum(proposal => proposal.explanations.size).with_noun("way", "ways")
+      versions = proposals.size.with_noun("version", "versions")
+      "{problem}. {wording.slip_count(slip_count)} can explain it, in {ways}, giving {versions}."
+    }
+    :decided_by_log(_) => "{problem}, and the log decides."
+    :unexplained => "{problem}, and it takes more than {wording.slip_count(max_slips)} to explain."
+  }
 }
 
-fn proposal_section(
+fn version_section(
   roster: Roster,
   quarter: Quarter,
   number: Int,
-  proposal: Proposal,
+  sheet: Sheet,
+  explanations: [List<Slip>],
 ) -> List<Text> {
-  sheet = proposal.version.sheet
   var body = changes(roster, quarter.sheet, sheet)
   if body.is_empty() { body.push("The scorebook's figures stand.") }
-  for index, family in families.fold(quarter, proposal.explanations) {
+  for index, family in families.fold(quarter, explanations) {
     if index > 0 { body.push("Or instead:") }
     for at, choice in family.choices {
       for alternative, slip in choice {
@@ -120,7 +133,8 @@ fn proposal_section(
     }
   }
 
-  ["Version {number}: {wording.score(roster, sheet.totals)}"].list() + indented(body)
+  heading: List<Text> = ["", "  Version {number}: {wording.score(roster, sheet.totals)}"]
+  heading + indented(indented(body))
 }
 
 // How a version's figures differ from those in the scorebook.
