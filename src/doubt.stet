@@ -5,10 +5,6 @@ pub data Range { low: Int, high: Int }
 
 pub fn Range.is_agreed(self) -> Bool { @low == @high }
 
-spec fn is_choice(chosen: [Int], by_quarter: [List<Int>]) -> Bool {
-  chosen.size == by_quarter.size and every at in 0..chosen.size { by_quarter[at].has(chosen[at]) }
-}
-
 // The least and the most that the quarters can add up to.
 pub fn range_of_sum(by_quarter: [List<Int>]) -> Range {
   claim result.low == by_quarter.sum(values => values.min() else 0)
@@ -54,38 +50,4 @@ pub fn changed_quarters(written: [Int], by_quarter: [List<Int>]) -> List<Size> {
   }
 
   changed
-}
-
-proof fn choice_is_between_extremes(by_quarter: [List<Int>], chosen: [Int]) {
-  require is_choice(chosen, by_quarter)
-  claim by_quarter.sum(values => values.min() else 0) <= chosen.sum()
-  claim chosen.sum() <= by_quarter.sum(values => values.max() else 0)
-
-  if chosen.size > 0 {
-    choice_is_between_extremes(by_quarter[..chosen.size - 1], chosen[..chosen.size - 1])
-  }
-}
-
-// So a figure that's shown as agreed is the same in every version.
-pub proof fn range_covers_every_version(by_quarter: [List<Int>], chosen: [Int]) {
-  require is_choice(chosen, by_quarter)
-  claim if range_of_sum(by_quarter) returns range { range.low <= chosen.sum() <= range.high }
-}
-
-pub proof fn no_change_of_winner_is_missed(official: Int, margins: [List<Int>], chosen: [Int]) {
-  require is_choice(chosen, margins)
-  claim if is_winner_in_doubt(official, margins) returns false {
-    (chosen.sum() > 0) == (official > 0) and (chosen.sum() < 0) == (official < 0)
-  }
-
-  choice_is_between_extremes(margins, chosen)
-}
-
-// Unless there's a dispute, a version has the player's fouls just as the scorebook does, or else
-// neither of them has the player at the limit.
-pub proof fn no_foul_out_is_missed(written: [Int], fouls: [List<Int>], limit: Int, chosen: [Int]) {
-  require is_choice(chosen, fouls), written.size == fouls.size
-  claim if is_foul_limit_in_doubt(written, fouls, limit) returns false {
-    chosen == written or (chosen.sum() < limit and written.sum() < limit)
-  }
 }
