@@ -1,33 +1,15 @@
 // The commissioner's rulings, from the three files to the report.
-import ./helpers { read_records }
-import ./report
+import ./helpers { game_report, report_on }
 import ./source { InputError }
-
-// Each team's rows are separated by commas. The plays begin at log line 4.
-fn report_on(
-  agila: Str,
-  purok: Str,
-  plays: [Str],
-  ruled: [Str],
-  max_slips: Int = 3,
-  foul_limit: Int = 5,
-) -> Text {
-  book = "team Agila, {agila}, 6 -, 7 -, 8 -, team Purok 3, {purok}, 3 -, 20 -, 21 -"
-  log = "Q1\n{starters}\n{plays.join("\n")}"
-  records = read_records(book.replace(", ", "\n"), log, "Q1\n{ruled.join("\n")}")
-  report.write(records, max_slips, foul_limit).lines.join("\n")
-}
-
-const starters = "Agila starts 4 5 6 7 8\nPurok 3 starts 1 2 3 20 21"
 
 // In Q2, a basket could tie the game, and a foul could be a player's fifth.
 fn close_game(ruled: Str) -> Text {
-  agila = "4 3 0, 5 - -, 6 - -, 7 - -, 8 Jun Reyes - -, 9 - -, total 3 0"
-  purok = "1 0 2, 2 0/4 -, 3 - 0/1, 20 - -, 21 - -, total 0 2"
-  book = "team Agila, {agila}, team Purok 3, {purok}".replace(", ", "\n")
-  first = "Q1\n{starters}\nAgila 4 +3\n{"Purok 3 2 foul\n".repeat(4)}"
-  log = "{first}Q2\n{starters}\nPurok 3 1 +3\nPurok 3 2 foul"
-  report.write(read_records(book, log, ruled), 3, 5).lines.join("\n")
+  game_report(
+    "4 3 0, 5 - -, 6 - -, 7 - -, 8 Jun Reyes - -, 9 - -, total 3 0",
+    "1 0 2, 2 0/4 -, 3 - 0/1, total 0 2",
+    ["Agila 4 +3{"\nPurok 3 2 foul".repeat(4)}", "Q2", "Purok 3 1 +3", "Purok 3 2 foul"],
+    [ruled],
+  )
 }
 
 test "rulings for the scorebook leave nothing to dispute" {
@@ -72,7 +54,7 @@ test "both volunteers can be wrong" {
   (agila, purok) = ("4 2/1, 5 -, 9 -", "1 -, 2 -")
   plays = ["Agila 4 foul", "Agila 9 in for 5", "Agila 4 +2"]
   ruled = ["Agila 4 has 0 fouls", "Agila 5 has 1 foul"]
-  printed = report_on(agila, purok, plays, ruled, foul_limit: 1)
+  printed = game_report(agila, purok, plays, ruled, foul_limit: 1)
   expect not printed.contains("may have played")
   expect printed.ends_with("""
     Q1: the records differ from the rulings. 2 slips can explain it, in 1 way, giving 1 version.
@@ -85,7 +67,7 @@ test "both volunteers can be wrong" {
         Slip 1: log line 4, wrong jersey: "Agila 4 foul" should be "Agila 5 foul"
         Slip 2: scorebook, wrong jersey: a foul by Agila #5 was entered for Agila #4
     """)
-  expect report_on(agila, purok, plays, ruled, max_slips: 1).ends_with("""
+  expect game_report(agila, purok, plays, ruled, max_slips: 1).ends_with("""
     Q1: the records differ from the rulings, and it takes more than 1 slip to explain.
       Ruled: Agila #4 has 0 fouls.
       Ruled: Agila #5 has 1 foul.
@@ -94,7 +76,7 @@ test "both volunteers can be wrong" {
 
 test "a ruled basket can belong to someone whom the log never brings on" {
   ruled = ["Agila 9 has 2 points", "line 2 stands"]
-  expect report_on("4 -, 5 -, 9 2", "1 1, 2 -", ["Purok 3 1 +1"], ruled).ends_with("""
+  expect game_report("4 -, 5 -, 9 2", "1 1, 2 -", ["Purok 3 1 +1"], ruled).ends_with("""
     Q1: the records differ. 2 slips can explain it, in 5 ways, giving 1 version.
       Ruled: Agila #9 has 2 points.
       Ruled: log line 2 stands: "Agila starts 4 5 6 7 8".
@@ -114,7 +96,7 @@ test "a ruled basket can belong to someone whom the log never brings on" {
 
 test "lines that stand may still be out of order" {
   plays = ["Purok 3 1 +1", "Agila 9 +2", "Agila 9 in for 4"]
-  printed = report_on("4 2, 5 -, 9 -", "1 1, 2 -", plays, ["line 5 stands", "line 6 stands"])
+  printed = game_report("4 2, 5 -, 9 -", "1 1, 2 -", plays, ["line 5 stands", "line 6 stands"])
   expect printed.contains("2 slips can explain it, in 1 way, giving 1 version.")
   expect printed.contains("""
     Ruled: log line 6 stands: "Agila 9 in for 4".
@@ -137,7 +119,7 @@ test "a line that stands is quoted as a slip would quote it, and starters whole 
     Purok 3 21 in
     """
   ruled = [7, 2, 5, 6, 8, 9, 7].map(line => "line {line} stands").join("\n")
-  expect report.write(read_records(book, log, "Q1\n{ruled}"), 3, 5).lines.join("\n").ends_with("""
+  expect report_on(book, log, "Q1\n{ruled}").ends_with("""
     Q1: the records agree on Agila 3, Purok 3 0.
       Ruled: log line 7 stands: "Purok 3 2 foul".
       Ruled: log line 2 stands: "Agila starts 8 4 5 6 7".
@@ -150,7 +132,13 @@ test "a line that stands is quoted as a slip would quote it, and starters whole 
 
 test "an unexplained quarter is put down to the rulings only if it would have been explained" {
   (max_slips, blame) = each((1, ""), (2, "  Without the rulings, 2 slips would do.\n"))
-  printed = report_on("4 6, 5 -", "1 -, 2 -", ["Agila 4 +2"], ["Agila 4 has 20 points"], max_slips)
+  printed = game_report(
+    "4 6, 5 -",
+    "1 -, 2 -",
+    ["Agila 4 +2"],
+    ["Agila 4 has 20 points"],
+    max_slips: max_slips,
+  )
   expect printed.contains("DISPUTES\n- Q1 is unexplained")
   expect printed.contains("Q1: the records differ, and it takes more than {max_slips} slip")
   expect printed.contains("  Ruled: Agila #4 has 20 points.\n{blame}  Agila #4 has 6 points")
@@ -160,7 +148,7 @@ test "nobody comes on at the end without a ruling, even where that would take no
   book = "team A\n4 -\n9 2\ntotal 6\nteam B\n4 3\ntotal 0"
   log = "Q1\nA starts 4\nB starts 4\nA 4 +3"
   ruled = each("", "Q1\nA 9 has 3 points\nA 4 has 3 points")
-  printed = report.write(read_records(book, log, ruled), 4, 5).lines.join("\n")
+  printed = report_on(book, log, ruled, max_slips: 4)
   expect printed.contains("4 slips can explain it")
   expect printed.contains("came at the end") == (ruled != "")
   expect printed.contains("Without the rulings, 4 slips would do.") == (ruled != "")
@@ -178,7 +166,9 @@ const lost_quarter = [
   "Purok 3 3 +2",
 ]
 
-fn lost_track(ruled: [Str]) -> Text { report_on("4 2, 5 -, 9 -", "1 -, 2 -", lost_quarter, ruled) }
+fn lost_track(ruled: [Str]) -> Text {
+  game_report("4 2, 5 -, 9 -", "1 -, 2 -", lost_quarter, ruled)
+}
 
 test "one line settles a quarter in which the scorebook's keeper lost track" {
   expect lost_track([]).contains("- Q1 is unexplained")
@@ -218,17 +208,11 @@ test "the scorebook's figure can't be ruled in a quarter that goes by the log" {
   }
 }
 
-fn two_quarters(agila: Str, purok: Str, plays: [Str], ruled: Str, max_slips: Int = 3) -> Text {
-  book = "team Agila, {agila}, 6 - -, 7 - -, 8 - -, team Purok 3, {purok}, 20 - -, 21 - -"
-  log = "Q1\n{starters}\n{plays[0]}\nQ2\n{starters}\n{plays[1]}"
-  report.write(read_records(book.replace(", ", "\n"), log, ruled), max_slips, 5).lines.join("\n")
-}
-
 test "the log's version counts toward the disputes, along with the other quarters' versions" {
   first = "Agila 4 +3{"\nPurok 3 2 foul".repeat(4)}"
   second = "Purok 3 1 +3\nPurok 3 1 +2\nPurok 3 2 foul"
-  printed =
-    two_quarters("4 2 -, 5 - -", "1 - 1, 2 0/4 -, 3 - 0/1", [first, second], "Q2\ngo by the log")
+  (plays, ruled) = ([first, "Q2", second], ["Q2", "go by the log"])
+  printed = game_report("4 2 -, 5 - -", "1 - 1, 2 0/4 -, 3 - 0/1", plays, ruled)
   expect printed.starts_with("Official result, as the scorebook has it: Agila 2, Purok 3 1\n")
   expect printed.contains("""
     DISPUTES
@@ -260,8 +244,8 @@ test "going by the log needs no slips, and may share its quarter with other ruli
     Q2
     go by the log
     """
-  plays = ["Agila 4 +2", "Agila 5 +3\nPurok 3 1 +1"]
-  expect two_quarters("4 2 -, 5 - 2", "1 - 1, 2 - -, 3 - -", plays, ruled, 0).ends_with("""
+  plays = ["Agila 4 +2", "Q2", "Agila 5 +3", "Purok 3 1 +1"]
+  expect game_report("4 2 -, 5 - 2", "1 - 1", plays, [ruled], max_slips: 0).ends_with("""
     Q1: the records agree on Agila 2, Purok 3 0.
       Ruled: go by the log.
 
@@ -280,8 +264,8 @@ test "going by the log needs no slips, and may share its quarter with other ruli
 test "the log's totals are its players' sums, with those who aren't in the scorebook" {
   book = "team Agila\n4 3\n5 2\ntotal 6\nteam Purok 3\n1 -\ntotal 0"
   plays = "Agila 4 +3\nAgila 5 +2\nPurok 3 33 in for 1\nPurok 3 33 +2\nPurok 3 33 foul"
-  records = read_records(book, "Q1\n{starters}\n{plays}", "Q1\ngo by the log")
-  expect report.write(records, 3, 5).lines.join("\n").ends_with("""
+  log = "Q1\nAgila starts 4 5 6 7 8\nPurok 3 starts 1 2 3 20 21\n{plays}"
+  expect report_on(book, log, "Q1\ngo by the log").ends_with("""
     The scorebook's total for Agila is 6, but its players add up to 5.
 
       Version 1: Agila 5, Purok 3 2
@@ -294,24 +278,23 @@ test "the log's totals are its players' sums, with those who aren't in the score
 
 test "playing on is still reported in a quarter that goes by the log" {
   plays = ["Agila 5 foul", "Agila 5 foul", "Purok 3 1 +1", "Agila 5 +2"]
-  expect report_on("4 -, 5 2/1", "1 1, 2 -", plays, ["go by the log"], foul_limit: 2).contains("""
+  expect game_report("4 -, 5 2/1", "1 1, 2 -", plays, ["go by the log"], foul_limit: 2).contains("""
     - Foul limit of 2: Agila #5 has 1 foul in the scorebook, and 2 after corrections.
     - Foul limit of 2: Agila #5 may have played in Q1 after reaching it.
     """)
 }
 
 test "a dispute over a foul that's moved to another quarter names both quarters" {
-  agila = "4 0/3 0/1 0/1, 5 2 - -, 6 - - -, 7 - - -, 8 - - -"
-  purok = "1 - 3 -, 2 - - -, 3 - - -, 20 - - -, 21 - - -"
-  book = "team Agila, {agila}, team Purok 3, {purok}".replace(", ", "\n")
-  log = [
-    "Q1\n{starters}\nAgila 5 +2\nAgila 4 foul\nAgila 4 foul",
-    "Q2\n{starters}\nPurok 3 1 +3\nAgila 4 foul",
-    "Q3\n{starters}\nAgila 4 foul\nAgila 4 foul\nAgila 4 out",
+  plays = [
+    "Agila 5 +2\nAgila 4 foul\nAgila 4 foul",
+    "Q2",
+    "Purok 3 1 +3\nAgila 4 foul",
+    "Q3",
+    "Agila 4 foul\nAgila 4 foul\nAgila 4 out",
   ]
 
-  records = read_records(book, log.join("\n"), "Q3\nAgila 4 has 2 fouls\nQ1\nAgila 4 has 2 fouls")
+  ruled = ["Q3", "Agila 4 has 2 fouls", "Q1", "Agila 4 has 2 fouls"]
   counts = "Agila #4 has 5 fouls in the scorebook, and 5 after corrections"
-  expect report.write(records, 3, 5).lines[3..6]
+  expect game_report("4 0/3 0/1 0/1, 5 2 - -", "1 - 3 -", plays, ruled).lines()[3..6]
     == ["DISPUTES", "- Foul limit of 5: {counts}, but not in the same quarters: see Q1, Q3.", ""]
 }

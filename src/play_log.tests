@@ -1,15 +1,11 @@
 import random
 import ./drawn
+import ./helpers { problem }
 
 const book = "team Purok 3\n4 2 2\n5 - -\nteam Agila\n4 3 -"
 const opening = "Q1\nPurok 3 starts 4\nAgila starts 4\n"
 
 fn read_log(log: Str) -> Records { parse(log, scorebook.parse(book)) }
-
-fn problem(log: Str) -> Text {
-  _ = read_log(log) catch e { return "{e.line else 0}: {e.message}" }
-  "accepted"
-}
 
 test "reads each kind of play, and adds a jersey that the scorebook lacks" {
   both = read_log("""
@@ -56,29 +52,33 @@ test "a team's name may have the word starts in it" {
 }
 
 test "the quarters have to be in order, and to match the scorebook's" {
-  expect problem("") == "0: the scorebook has Q1, but the log doesn't"
-  expect problem("Agila 4 +2") == "1: expected Q1 first"
-  expect problem("Q2") == "1: expected Q1 or a play"
-  expect problem(opening) == "0: the scorebook has Q2, but the log doesn't"
-  expect problem("{opening}Q2\nQ3") == "5: the scorebook has no Q3"
+  expect problem(book, "") == "0: the scorebook has Q1, but the log doesn't"
+  expect problem(book, "Agila 4 +2") == "1: expected Q1 first"
+  expect problem(book, "Q2") == "1: expected Q1 or a play"
+  expect problem(book, opening) == "0: the scorebook has Q2, but the log doesn't"
+  expect problem(book, "{opening}Q2\nQ3") == "5: the scorebook has no Q3"
 }
 
 test "each quarter has to begin with both teams' starters" {
   missing = "has to begin with \"Purok 3 starts\" and their jerseys"
-  expect problem("Q1\nAgila starts 4\nAgila 4 +2") == "3: Q1 {missing}"
-  expect problem("Q1\nQ2") == "2: Q1 {missing}"
-  expect problem("{opening}Q2") == "0: Q2 {missing}"
-  expect problem("{opening}Agila starts 5")
+  expect problem(book, "Q1\nAgila starts 4\nAgila 4 +2") == "3: Q1 {missing}"
+  expect problem(book, "Q1\nQ2") == "2: Q1 {missing}"
+  expect problem(book, "{opening}Q2") == "0: Q2 {missing}"
+  expect problem(book, "{opening}Agila starts 5")
     == "4: this team already has its starters for the quarter"
-  expect problem("Q1\nAgila starts {each("", "4 4", "1 2 3 4 5 6")}")
+  expect problem(book, "Q1\nAgila starts {each("", "4 4", "1 2 3 4 5 6")}")
     == "2: expected up to five different jerseys after \"starts\""
 }
 
 test "says what's wrong with a play" {
-  expect problem("{opening}Agilla 4 +2") == "4: expected Purok 3 or Agila, but found \"Agilla\""
-  expect problem("{opening}Agila Bong +2") == "4: expected a jersey number, but found \"Bong\""
-  expect problem("{opening}{each("Agila 4 +4", "4 +2", "in for 4", "4 in", "Agila 4 in for")}")
-    == "4: {expected_play}"
+  expect problem(book, "{opening}Agilla 4 +2")
+    == "4: expected Purok 3 or Agila, but found \"Agilla\""
+  expect problem(book, "{opening}Agila Bong +2")
+    == "4: expected a jersey number, but found \"Bong\""
+  expect problem(
+    book,
+    "{opening}{each("Agila 4 +4", "4 +2", "in for 4", "4 in", "Agila 4 in for")}",
+  ) == "4: {expected_play}"
 }
 
 test "a drawn game reads back as it was written" (seed: u32) {

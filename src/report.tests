@@ -1,11 +1,9 @@
-import ./helpers { read_records }
-
-fn report_on(book: Str, log: Str) -> Text { write(read_records(book, log), 2, 5).lines.join("\n") }
+import ./helpers { report_on }
 
 test "lists every way in which the records differ" {
   book = "team A\n4 Jun 2/1\n5 -\ntotal 4\nteam B\n4 -\n6 -"
   log = "Q1\nA starts 4\nB starts 4 6\nA 5 +2\nB 6 in for 4"
-  expect report_on(book, log).contains("""
+  expect report_on(book, log, max_slips: 2).contains("""
     Q1: the records differ, and it takes more than 2 slips to explain.
       A #4 Jun has 2 points in the scorebook and 0 in the log.
       A #4 Jun has 1 foul in the scorebook and 0 in the log.
@@ -67,8 +65,7 @@ test "a team with no total line has its players' sum, even if the other team's t
 
 fn report_by_log(team_a: Str, plays: Str) -> Text {
   log = "Q1\nA starts 4\nB starts 4\n{plays}"
-  records = read_records("team A\n{team_a}\nteam B\n4 -", log, "Q1\ngo by the log")
-  write(records, each(0, 4), 5).lines.join("\n")
+  report_on("team A\n{team_a}\nteam B\n4 -", log, "Q1\ngo by the log", max_slips: each(0, 4))
 }
 
 test "if the log decides, no slips are listed or counted, though one would do" {

@@ -1,7 +1,4 @@
-fn problem(text: Str) -> Text {
-  _ = parse(text) catch e { return "{e.line else 0}: {e.message}" }
-  "accepted"
-}
+import ./helpers { problem }
 
 test "reads names, figures and written totals" {
   book = parse("team Purok 3\n#4 Jun Peña 6/1 -\n07 -/2 3\ntotal 8 3\nTEAM Agila\n4 Bong 2 5/1")
