@@ -1,14 +1,42 @@
 // Draws small games at random, in which the records may differ in any way.
+//
+// There are two ways to draw a quarter. `Teams.quarter` begins with a log that could have happened
+// and then spoils it, so it gives long logs with a few mistakes, for any teams. `arbitrary_quarter`
+// pays no heed to who's on the court, so it gives short logs with many impossible plays at once.
 import random
 import ./game {
   Credit, Member, Play, Player, Quarter, Records, Roster, Row, Ruling, Score, Sheet, Stat, Team,
 }
-import ./helpers { misplaced }
+import ./helpers { credit, misplaced, read_records }
 import ./replay
 import ./slips { Slip }
 
+// A crowded game has six players in one team and one in the other, and they keep coming and going
+// with four or five on. Other games seldom fill the court.
+pub type Turnout = players(count: Size) | crowded
+
+pub fn Turnout.player_count(self) -> Size {
+  match self {
+    :players(count) => count
+    :crowded => 7
+  }
+}
+
+pub type Teams { pub readonly roster: Roster, turnout: Turnout }
+
+pub fn teams(edit rng: random.Rng, turnout: Turnout) -> Teams {
+  members = match turnout {
+    :players(count) => any_members(edit rng, count)
+    :crowded => List.filled_by(turnout.player_count(), at => {
+      Member { team: if at < 6 { :home } else { :away }, jersey: "{at % 6}", name: "" }
+    })
+  }
+
+  Teams { roster: Roster { team_names: ["A", "B"], members }, turnout }
+}
+
 // The teams may be of different sizes, and may share all of their jerseys, some or none.
-pub fn roster(edit rng: random.Rng, player_count: Size) -> Roster {
+fn any_members(edit rng: random.Rng, player_count: Size) -> List<Member> {
   home_count = 1 + rng.below(player_count - 1)
   var members = List<Member>()
   for (team, count) in [(Team.home, home_count), (Team.away, player_count - home_count)] {
@@ -17,28 +45,49 @@ pub fn roster(edit rng: random.Rng, player_count: Size) -> Roster {
     }
   }
 
-  Roster { team_names: ["A", "B"], members }
+  members
 }
 
 // A quarter of up to `max_plays` plays after the starters. Each of the `mistakes` spoils a play, a
 // player's figure or a total, and may take no slips to explain, or several.
-pub fn quarter(edit rng: random.Rng, squads: Roster, max_plays: Size, mistakes: Size) -> Quarter {
-  continue_quarter(edit rng, squads, starters(edit rng, squads), max_plays, mistakes, any_play)
+pub fn Teams.quarter(self, edit rng: random.Rng, max_plays: Size, mistakes: Size) -> Quarter {
+  if @turnout is :crowded {
+    opening = List.filled_by(4 + rng.below(2), player => Play.starts(player)) + [Play.starts(6)]
+    return continue_quarter(edit rng, @roster, opening, max_plays, mistakes, coming_or_going)
+  }
+
+  continue_quarter(edit rng, @roster, starters(edit rng, @roster), max_plays, mistakes, any_play)
 }
 
-// Six players in one team, and one in the other.
-pub fn crowded_roster() -> Roster {
-  members = List.filled_by(7, at => {
-    Member { team: if at < 6 { :home } else { :away }, jersey: "{at % 6}", name: "" }
-  })
+// Five players, of whom 0, 1 and 3 start, and up to five plays, which may be impossible.
+pub fn arbitrary_quarter(edit rng: random.Rng) -> Records {
+  var drawn =
+    read_records("team A\n1 -\n2 -\n3 -\nteam B\n1 -\n3 -", "Q1\nA starts 1 2\nB starts 1")
+  edit quarter = drawn.quarters[0]
+  for _ in 0..rng.below(6) {
+    player = rng.below(5)
+    teammate = if player < 3 { rng.below(3) } else { 3 + rng.below(2) }
+    quarter.plays.push(match rng.below(10) {
+      0 => :leaves(player)
+      1..=3 => :substitution(player, teammate)
+      else => credit(player, Stat.all[rng.below(4)])
+    })
+  }
 
-  Roster { team_names: ["A", "B"], members }
-}
+  quarter.sheet.rows = replay.tally(quarter.plays, 5)
+  for _ in 0..rng.below(3) {
+    edit row = quarter.sheet.rows[rng.below(5)]
+    if rng.chance(0.3) { row.fouls = rng.below(2) } else { row.points = rng.below(5) }
+  }
 
-// A quarter for that roster, in which players keep coming and going with four or five on.
-pub fn crowded_quarter(edit rng: random.Rng, max_plays: Size, mistakes: Size) -> Quarter {
-  opening = List.filled_by(4 + rng.below(2), player => Play.starts(player)) + [Play.starts(6)]
-  continue_quarter(edit rng, crowded_roster(), opening, max_plays, mistakes, coming_or_going)
+  quarter.sheet.totals = replay.add_up(drawn.roster, quarter.sheet.rows)
+  for team in Team.all {
+    if rng.chance(0.2) {
+      quarter.sheet.totals.add(team, max(rng.below(7) - 3, -quarter.sheet.totals.of_team(team)))
+    }
+  }
+
+  drawn
 }
 
 // Takes two changes of lineup that came in a row and share a player. It logs the second early and
@@ -140,11 +189,12 @@ fn any_play(edit rng: random.Rng, squads: Roster) -> Play {
 
 // A game of one to six quarters, of which about half have mistakes.
 pub fn records(edit rng: random.Rng, player_count: Size, max_mistakes: Size) -> Records {
-  squads = roster(edit rng, player_count)
+  playing = teams(edit rng, :players(player_count))
+  squads = playing.roster
   var quarters = List<Quarter>(), line = 0
   for _ in 0..1 + rng.below(6) {
     mistakes = if rng.chance(0.5) { 0 } else { 1 + rng.below(max_mistakes) }
-    next = numbered(squads, quarter(edit rng, squads, 6, mistakes), heading: line + 1)
+    next = numbered(squads, playing.quarter(edit rng, 6, mistakes), heading: line + 1)
     line = next.line_numbers[next.plays.size - 1]
     quarters.push(next)
   }
@@ -152,6 +202,13 @@ pub fn records(edit rng: random.Rng, player_count: Size, max_mistakes: Size) -> 
   summed_teams = Team.all.filter(team => always_adds_up(squads, quarters, team) and rng.chance(0.5))
   for edit each_quarter in quarters { each_quarter.summed_teams = summed_teams }
   Records { roster: squads, quarters }
+}
+
+// A crowded game of one quarter.
+pub fn crowded_records(edit rng: random.Rng, mistakes: Size) -> Records {
+  playing = teams(edit rng, :crowded)
+  quarter = numbered(playing.roster, playing.quarter(edit rng, 6, mistakes))
+  Records { roster: playing.roster, quarters: [quarter] }
 }
 
 // Gives each play its line. The heading has one, and so does each team's list of starters.

@@ -267,8 +267,7 @@ test "a drawn game's report has the model's explanations, and just what follows 
 // Some quarters are ruled to go by the log, whether or not that can be followed.
 fn game_by_the_log(edit rng: random.Rng, is_crowded: Bool) -> Records {
   var records = if is_crowded {
-    roster = drawn.crowded_roster()
-    Records { roster, quarters: [drawn.numbered(roster, drawn.crowded_quarter(edit rng, 6, 3))] }
+    drawn.crowded_records(edit rng, mistakes: 3)
   } else {
     drawn.records(edit rng, 5, max_mistakes: 6)
   }
@@ -345,10 +344,10 @@ test "a drawn game goes by the log wherever the model can, and is otherwise refu
 
 // Both records have the same fouls, but the scorebook may have any of them in any quarter.
 fn game_with_moved_fouls(edit rng: random.Rng) -> Records {
-  roster = drawn.roster(edit rng, 2)
+  teams = drawn.teams(edit rng, :players(2))
   var quarters = List<Quarter>(), line = 0
   for _ in 0..2 + rng.below(5) {
-    quarter = drawn.numbered(roster, drawn.quarter(edit rng, roster, 12, 0), heading: line + 1)
+    quarter = drawn.numbered(teams.roster, teams.quarter(edit rng, 12, 0), heading: line + 1)
     line = quarter.line_numbers[quarter.plays.size - 1]
     quarters.push(Quarter { ..quarter, rulings: if rng.chance(0.8) { [:go_by_log] } else { [] } })
   }
@@ -359,7 +358,7 @@ fn game_with_moved_fouls(edit rng: random.Rng) -> Records {
     for at, count in fouls { quarters[at].sheet.rows[player].fouls = count }
   }
 
-  Records { roster, quarters }
+  Records { roster: teams.roster, quarters }
 }
 
 test "a drawn game's foul disputes name the quarters wherever the counts agree" with scenarios {

@@ -1,6 +1,6 @@
 import random
-import ./drawn
-import ./game { Credit, Records, Stat, Team }
+import ./drawn { Teams, Turnout }
+import ./game { Credit }
 import ./model { Model }
 import ./version
 import ./helpers { credit, misplaced, read_records }
@@ -127,37 +127,6 @@ test "two who come on at the end may replace each other, and either order is one
   expect found.all(way => version.correct(records.roster, records.quarters[0], way) is not none)
 }
 
-// Five players, of whom 0, 1 and 3 start, and up to five plays, which may be impossible.
-fn small_quarter(edit rng: random.Rng) -> Records {
-  var records =
-    read_records("team A\n1 -\n2 -\n3 -\nteam B\n1 -\n3 -", "Q1\nA starts 1 2\nB starts 1")
-  edit quarter = records.quarters[0]
-  for _ in 0..rng.below(6) {
-    player = rng.below(5)
-    teammate = if player < 3 { rng.below(3) } else { 3 + rng.below(2) }
-    quarter.plays.push(match rng.below(10) {
-      0 => :leaves(player)
-      1..=3 => :substitution(player, teammate)
-      else => credit(player, Stat.all[rng.below(4)])
-    })
-  }
-
-  quarter.sheet.rows = replay.tally(quarter.plays, 5)
-  for _ in 0..rng.below(3) {
-    edit row = quarter.sheet.rows[rng.below(5)]
-    if rng.chance(0.3) { row.fouls = rng.below(2) } else { row.points = rng.below(5) }
-  }
-
-  quarter.sheet.totals = replay.add_up(records.roster, quarter.sheet.rows)
-  for team in Team.all {
-    if rng.chance(0.2) {
-      quarter.sheet.totals.add(team, max(rng.below(7) - 3, -quarter.sheet.totals.of_team(team)))
-    }
-  }
-
-  records
-}
-
 // Returns how many slips the smallest explanations have, or -1 if there are none.
 fn compare_with_model(roster: Roster, quarter: Quarter, max_slips: Int) -> Int {
   found = smallest_explanations(roster, quarter, max_slips)
@@ -170,7 +139,7 @@ test "finds just what trying every set of slips finds, and finds nothing twice" 
   set_time_limit(120s)
   var rng = random.new(each(0..8)), sizes = Set<Int>()
   for _ in 0..200 {
-    records = small_quarter(edit rng)
+    records = drawn.arbitrary_quarter(edit rng)
     sizes.add(compare_with_model(records.roster, records.quarters[0], 3))
   }
 
@@ -183,9 +152,9 @@ test "matches the model for rosters of two to eight, with any jerseys and starte
   player_count = each(2..=8)
   var rng = random.new(player_count), sizes = Set<Int>()
   for _ in 0..60 {
-    roster = drawn.roster(edit rng, player_count)
-    quarter = drawn.quarter(edit rng, roster, max_plays: 8, mistakes: 1 + rng.below(3))
-    sizes.add(compare_with_model(roster, quarter, 3))
+    teams = drawn.teams(edit rng, :players(player_count))
+    quarter = teams.quarter(edit rng, max_plays: 8, mistakes: 1 + rng.below(3))
+    sizes.add(compare_with_model(teams.roster, quarter, 3))
   }
 
   expect sizes.has_all(Set.of([0, 1, 2, 3]))
@@ -196,12 +165,12 @@ test "matches the model at four slips" {
   (player_count, seed) = (each(2..=5), each(0..2))
   var rng = random.stream(seed, player_count), sizes = List<Int>()
   while sizes.size < 25 {
-    roster = drawn.roster(edit rng, player_count)
-    quarter = drawn.quarter(edit rng, roster, max_plays: 4, mistakes: 4 + rng.below(3))
+    teams = drawn.teams(edit rng, :players(player_count))
+    quarter = teams.quarter(edit rng, max_plays: 4, mistakes: 4 + rng.below(3))
 
     // The model is slow, so it only gets quarters that need more than three.
-    if smallest_explanations(roster, quarter, 3).is_empty() {
-      sizes.push(compare_with_model(roster, quarter, 4))
+    if smallest_explanations(teams.roster, quarter, 3).is_empty() {
+      sizes.push(compare_with_model(teams.roster, quarter, 4))
     }
   }
 
@@ -211,11 +180,11 @@ test "matches the model at four slips" {
 test "matches the model when a team has four or five on the court" {
   set_time_limit(120s)
   var rng = random.new(each(0..4)), missed = List<Play>()
-  roster = drawn.crowded_roster()
+  teams = drawn.teams(edit rng, :crowded)
   for _ in 0..50 {
-    quarter = drawn.crowded_quarter(edit rng, max_plays: 8, mistakes: 1 + rng.below(3))
-    _ = compare_with_model(roster, quarter, 3)
-    for way in smallest_explanations(roster, quarter, 3) {
+    quarter = teams.quarter(edit rng, max_plays: 8, mistakes: 1 + rng.below(3))
+    _ = compare_with_model(teams.roster, quarter, 3)
+    for way in smallest_explanations(teams.roster, quarter, 3) {
       for slip in way {
         if slip is :missed_substitution(_, change) { missed.push(change) }
       }
@@ -229,20 +198,14 @@ test "matches the model when several lines are out of order" {
   set_time_limit(120s)
   var rng = random.new(each(0..4)), move_counts = List<Int>(), compared = 0
   while compared < 150 {
-    is_crowded = rng.chance(0.5)
-    roster = if is_crowded { drawn.crowded_roster() } else { drawn.roster(edit rng, 4) }
-    var quarter = if is_crowded {
-      drawn.crowded_quarter(edit rng, max_plays: 30, mistakes: 0)
-    } else {
-      drawn.quarter(edit rng, roster, max_plays: 30, mistakes: 0)
-    }
-
+    teams = drawn.teams(edit rng, if rng.chance(0.5) { :crowded } else { :players(4) })
+    var quarter = teams.quarter(edit rng, max_plays: 30, mistakes: 0)
     starters = quarter.plays.count(play => play is :starts(_))
     if not (6 <= quarter.plays.size - starters <= 9) { continue }
     compared += 1
     rng.shuffle(edit quarter.plays[starters..])
-    _ = compare_with_model(roster, quarter, 3)
-    for way in smallest_explanations(roster, quarter, 3) {
+    _ = compare_with_model(teams.roster, quarter, 3)
+    for way in smallest_explanations(teams.roster, quarter, 3) {
       move_counts.push(way.count(slip => slip is :misplaced(_)))
     }
   }
@@ -252,8 +215,8 @@ test "matches the model when several lines are out of order" {
 
 // Two lines cross, and a third may be out of order, extra or misread. Returns none if the log isn't
 // long enough for that, or is too long for the model.
-fn crossed_quarter(edit rng: random.Rng, roster: Roster) -> Quarter? {
-  var quarter = drawn.quarter(edit rng, roster, max_plays: 30, mistakes: 0)
+fn crossed_quarter(edit rng: random.Rng, teams: Teams) -> Quarter? {
+  var quarter = teams.quarter(edit rng, max_plays: 30, mistakes: 0)
   starters = quarter.plays.count(play => play is :starts(_))
   if quarter.plays.size - starters > 9 { return none }
   _ = try drawn.cross_two_lines(edit rng, edit quarter.plays)
@@ -262,7 +225,7 @@ fn crossed_quarter(edit rng: random.Rng, roster: Roster) -> Quarter? {
   play = copy quarter.plays[from]
   match rng.below(6) {
     0 => quarter.plays.insert(to, play)
-    1 => quarter.plays[from] = try rng.choice(slips.misreadings(roster, play))
+    1 => quarter.plays[from] = try rng.choice(slips.misreadings(teams.roster, play))
     2..=4 => quarter.plays.insert(to, quarter.plays.remove(from))
     else => {}
   }
@@ -274,12 +237,12 @@ test "matches the model when an early and a late line cross" {
   set_time_limit(120s)
   var rng = random.new(each(0..4)), sizes = List<Int>()
   while sizes.size < 100 {
-    roster = drawn.roster(edit rng, 5)
-    quarter = crossed_quarter(edit rng, roster) else continue
+    teams = drawn.teams(edit rng, :players(5))
+    quarter = crossed_quarter(edit rng, teams) else continue
 
     // The model is slow, so it only gets quarters that need more than one.
-    if smallest_explanations(roster, quarter, 1).is_empty() {
-      sizes.push(compare_with_model(roster, quarter, 3))
+    if smallest_explanations(teams.roster, quarter, 1).is_empty() {
+      sizes.push(compare_with_model(teams.roster, quarter, 3))
     }
   }
 
@@ -288,23 +251,24 @@ test "matches the model when an early and a late line cross" {
 
 test "matches the model when there are rulings" {
   set_time_limit(120s)
-  (player_count, max_slips) = each((3, 3), (4, 3), (5, 3), (6, 3), (7, 3), (3, 4), (4, 4))
-  var rng = random.stream(max_slips, player_count), sizes = Set<Int>(), at_the_end = 0
-  for _ in 0..if max_slips == 3 { 300 } else { 150 } {
-    is_crowded = player_count == 7
-    roster = if is_crowded { drawn.crowded_roster() } else { drawn.roster(edit rng, player_count) }
-    var quarter = drawn.numbered(
-      roster,
-      if is_crowded {
-        drawn.crowded_quarter(edit rng, max_plays: 8, mistakes: rng.below(4))
-      } else {
-        drawn.quarter(edit rng, roster, max_plays: 8, mistakes: rng.below(4))
-      },
-    )
+  (turnout, max_slips): (Turnout, Int) = each(
+    (:players(3), 3),
+    (:players(4), 3),
+    (:players(5), 3),
+    (:players(6), 3),
+    (:crowded, 3),
+    (:players(3), 4),
+    (:players(4), 4),
+  )
 
-    quarter.rulings = drawn.rulings(edit rng, roster, quarter)
-    sizes.add(compare_with_model(roster, quarter, max_slips))
-    at_the_end += smallest_explanations(roster, quarter, max_slips)
+  var rng = random.stream(max_slips, turnout.player_count()), sizes = Set<Int>(), at_the_end = 0
+  for _ in 0..if max_slips == 3 { 300 } else { 150 } {
+    teams = drawn.teams(edit rng, turnout)
+    var quarter =
+      drawn.numbered(teams.roster, teams.quarter(edit rng, max_plays: 8, mistakes: rng.below(4)))
+    quarter.rulings = drawn.rulings(edit rng, teams.roster, quarter)
+    sizes.add(compare_with_model(teams.roster, quarter, max_slips))
+    at_the_end += smallest_explanations(teams.roster, quarter, max_slips)
       .count(way => way.any(slip => slip.is_at_end_of(quarter)))
   }
 

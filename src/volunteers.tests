@@ -1,7 +1,7 @@
 // Has the volunteers record a quarter and slip as they go. The search and the model both work back
 // from the records, so they could overlook the same thing. This works forward from what happened.
 import random
-import ./drawn
+import ./drawn { Turnout }
 import ./game { Credit, Play, Quarter, Records, Roster, Score, Sheet, Team }
 import ./helpers { misplaced, read_records }
 import ./model { Model, outcome }
@@ -170,16 +170,11 @@ fn Volunteers.hand_in(edit self) -> Records {
 
 test "the slips that were really made are shown, unless fewer would do" {
   set_time_limit(120s)
-  (player_count, is_crowded) = each((3, false), (5, false), (8, false), (7, true))
-  var rng = random.new(player_count), shown = List.filled(5, 0), distances = Set<Int>()
+  turnout: Turnout = each(:players(3), :players(5), :players(8), :crowded)
+  var rng = random.new(turnout.player_count()), shown = List.filled(5, 0), distances = Set<Int>()
   for _ in 0..1000 {
-    roster = if is_crowded { drawn.crowded_roster() } else { drawn.roster(edit rng, player_count) }
-    truth = if is_crowded {
-      drawn.crowded_quarter(edit rng, max_plays: 20, mistakes: 0)
-    } else {
-      drawn.quarter(edit rng, roster, max_plays: 20, mistakes: 0)
-    }
-
+    teams = drawn.teams(edit rng, turnout)
+    (roster, truth) = (teams.roster, teams.quarter(edit rng, max_plays: 20, mistakes: 0))
     var volunteers = Volunteers { rng: random.new(rng.below(1 << 32)), roster, truth }
     records = volunteers.hand_in()
     made = volunteers.made
@@ -208,10 +203,10 @@ test "the slips that were really made are shown, unless fewer would do" {
 test "two lines that really crossed are shown, unless fewer slips would do" {
   var rng = random.new(1), distances = Set<(Int, Int)>()
   for _ in 0..3000 {
-    roster = drawn.roster(edit rng, 8)
-    var quarter = drawn.quarter(edit rng, roster, max_plays: 60, mistakes: 0)
+    teams = drawn.teams(edit rng, :players(8))
+    var quarter = teams.quarter(edit rng, max_plays: 60, mistakes: 0)
     made = drawn.cross_two_lines(edit rng, edit quarter.plays) else continue
-    found = search.smallest_explanations(roster, quarter, 2)
+    found = search.smallest_explanations(teams.roster, quarter, 2)
     expect not found.is_empty()
     if found[0].size < 2 { continue }
     count = quarter.plays.size
