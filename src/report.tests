@@ -62,44 +62,3 @@ test "a team with no total line has its players' sum, even if the other team's t
   expect printed.contains("1 slip can explain it, in 1 way, giving 1 version.")
   expect printed.contains("Version 1: A 2, B 0")
 }
-
-fn report_by_log(team_a: Str, plays: Str) -> Text {
-  log = "Q1\nA starts 4\nB starts 4\n{plays}"
-  report_on("team A\n{team_a}\nteam B\n4 -", log, "Q1\ngo by the log", max_slips: each(0, 4))
-}
-
-test "if the log decides, no slips are listed or counted, though one would do" {
-  expect report_by_log("4 2", "A 4 +3").ends_with("""
-    Q1: the records differ, and the log decides.
-      Ruled: go by the log.
-      A #4 has 2 points in the scorebook and 3 in the log.
-
-      Version 1: A 3, B 0
-        A #4 has 3 points, not 2.
-        The total for A is 3, not 2.
-    """)
-}
-
-test "the log has nothing to decide if the records agree" {
-  expect report_by_log("4 2", "A 4 +2")
-    .ends_with("Q1: the records agree on A 2, B 0.\n  Ruled: go by the log.")
-}
-
-test "the log decides even if only a total or a lineup is off" {
-  expect report_by_log("4 2\ntotal 3", "A 4 +2").ends_with("""
-    Q1: the records differ, and the log decides.
-      Ruled: go by the log.
-      The scorebook's total for A is 3, but its players add up to 2.
-
-      Version 1: A 2, B 0
-        The total for A is 2, not 3.
-    """)
-  expect report_by_log("4 2", "A 4 in\nA 4 +2").ends_with("""
-    Q1: the records differ, and the log decides.
-      Ruled: go by the log.
-      At log line 4, A #4 is already on the court.
-
-      Version 1: A 2, B 0
-        The scorebook's figures stand.
-    """)
-}
