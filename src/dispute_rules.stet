@@ -6,22 +6,22 @@ import ./replay
 import ./whole_game { is_range_of, is_version, total }
 
 // Whether the dispute has grounds, and gives the right figures.
-pub spec fn is_due(dispute: Dispute, records: Records, quarters: [Finding], limit: Int) -> Bool {
+pub spec fn is_due(dispute: Dispute, records: Records, findings: [Finding], limit: Int) -> Bool {
   match dispute {
-    :winner(margins) => may_change_winner(quarters, official_margin(records))
-      and is_range_of(margins, quarters, :margin)
-    :overtime(quarter, margins) => 4 <= quarter < quarters.size
-      and may_change_winner(quarters[..quarter], 0)
-      and is_range_of(margins, quarters[..quarter], :margin)
+    :winner(margins) => may_change_winner(findings, official_margin(records))
+      and is_range_of(margins, findings, :margin)
+    :overtime(quarter, margins) => 4 <= quarter < findings.size
+      and may_change_winner(findings[..quarter], 0)
+      and is_range_of(margins, findings[..quarter], :margin)
     :foul_limit(player, written, fouls, changed) => may_change_foul_out(
-      records, quarters, player, limit,
+      records, findings, player, limit,
     )
       and written == total(scorebook(records), :fouls(player))
-      and is_range_of(fouls, quarters, :fouls(player))
-      and are_changed_quarters(changed, records, quarters, player)
-    :played_on(player, quarter) => quarter < quarters.size
-      and may_have_played_on(records.roster, quarters, quarter, player, limit)
-    :unexplained(quarter) => quarter < quarters.size and quarters[quarter].outcome is :unexplained
+      and is_range_of(fouls, findings, :fouls(player))
+      and are_changed_quarters(changed, records, findings, player)
+    :played_on(player, quarter) => quarter < findings.size
+      and may_have_played_on(records.roster, findings, quarter, player, limit)
+    :unexplained(quarter) => quarter < findings.size and findings[quarter].outcome is :unexplained
   }
 }
 
@@ -34,9 +34,9 @@ pub spec fn official_margin(records: Records) -> Int {
 }
 
 // Some version has another winner than this margin gives, or makes or breaks a tie.
-pub spec fn may_change_winner(quarters: [Finding], margin: Int) -> Bool {
+pub spec fn may_change_winner(findings: [Finding], margin: Int) -> Bool {
   any chosen: List<Sheet> {
-    is_version(chosen, quarters)
+    is_version(chosen, findings)
       and ((total(chosen, :margin) > 0) != (margin > 0)
         or (total(chosen, :margin) < 0) != (margin < 0))
   }
@@ -45,12 +45,12 @@ pub spec fn may_change_winner(quarters: [Finding], margin: Int) -> Bool {
 // Some version changes the player's fouls, and it or the scorebook has the player at the limit.
 pub spec fn may_change_foul_out(
   records: Records,
-  quarters: [Finding],
+  findings: [Finding],
   player: Player,
   limit: Int,
 ) -> Bool {
   any chosen: List<Sheet> {
-    is_version(chosen, quarters) and changes_foul_out(chosen, scorebook(records), player, limit)
+    is_version(chosen, findings) and changes_foul_out(chosen, scorebook(records), player, limit)
   }
 }
 
@@ -71,12 +71,12 @@ pub spec fn changes_foul_out(
 pub spec fn are_changed_quarters(
   listed: [Size],
   records: Records,
-  quarters: [Finding],
+  findings: [Finding],
   player: Player,
 ) -> Bool {
-  (every at in listed { at < quarters.size })
-    and every at in 0..min(quarters.size, records.quarters.size) {
-      listed.has(at) == any sheet in quarters[at].possible_sheets {
+  (every at in listed { at < findings.size })
+    and every at in 0..min(findings.size, records.quarters.size) {
+      listed.has(at) == any sheet in findings[at].possible_sheets {
         whole_game.value_in(sheet, :fouls(player))
           != whole_game.value_in(records.quarters[at].sheet, :fouls(player))
       }
@@ -86,14 +86,14 @@ pub spec fn are_changed_quarters(
 // After some version of the earlier quarters, the player plays on in some reading of this one.
 pub spec fn may_have_played_on(
   roster: Roster,
-  quarters: [Finding],
+  findings: [Finding],
   quarter: Int,
   player: Player,
   limit: Int,
 ) -> Bool {
-  finding = quarters.get(quarter) else return false
+  finding = findings.get(quarter) else return false
   any earlier: List<Sheet> {
-    is_version(earlier, quarters[..quarter]) and any plays in finding.possible_logs {
+    is_version(earlier, findings[..quarter]) and any plays in finding.possible_logs {
       plays_on(roster, plays, player, limit - total(earlier, :fouls(player)))
     }
   }

@@ -3,7 +3,7 @@ part proofs/disputes
 
 import ./dispute_rules as rules
 import ./doubt { Range }
-import ./findings { Finding }
+import ./findings { Finding, examine_all }
 import ./game { Figure, Play, Player, Records, Roster, Sheet }
 import ./ranges
 import ./replay
@@ -17,30 +17,30 @@ pub type Dispute =
   | played_on(player: Player, quarter: Size)  // after reaching the foul limit
   | unexplained(quarter: Size)
 
-pub fn find(records: Records, quarters: [Finding], foul_limit: Int) -> List<Dispute> {
-  require quarters.size == records.quarters.size
+pub fn find(records: Records, findings: [Finding], foul_limit: Int) -> List<Dispute> {
+  require findings.size == records.quarters.size
 
   // No dispute is raised without grounds, and none that has grounds is left out.
-  claim every dispute in result { rules.is_due(dispute, records, quarters, foul_limit) }
-  claim if rules.may_change_winner(quarters, rules.official_margin(records)) {
+  claim every dispute in result { rules.is_due(dispute, records, findings, foul_limit) }
+  claim if rules.may_change_winner(findings, rules.official_margin(records)) {
     result.any(dispute => dispute is :winner(_))
   }
 
-  claim every quarter in 4..quarters.size {
-    if rules.may_change_winner(quarters[..quarter], 0) {
+  claim every quarter in 4..findings.size {
+    if rules.may_change_winner(findings[..quarter], 0) {
       result.any(dispute => dispute is :overtime(named, _) and named == quarter)
     }
   }
 
   claim every player in 0..records.roster.members.size {
-    if rules.may_change_foul_out(records, quarters, player, foul_limit) {
+    if rules.may_change_foul_out(records, findings, player, foul_limit) {
       result.any(dispute => dispute is :foul_limit(named, _, _, _) and named == player)
     }
   }
 
   claim every player in 0..records.roster.members.size {
-    every quarter in 0..quarters.size {
-      if rules.may_have_played_on(records.roster, quarters, quarter, player, foul_limit) {
+    every quarter in 0..findings.size {
+      if rules.may_have_played_on(records.roster, findings, quarter, player, foul_limit) {
         result.any(
           dispute => dispute is :played_on(named, first) and named == player and first <= quarter
         )
@@ -48,32 +48,32 @@ pub fn find(records: Records, quarters: [Finding], foul_limit: Int) -> List<Disp
     }
   }
 
-  claim every quarter, finding in quarters {
+  claim every quarter, finding in findings {
     if finding.outcome is :unexplained { result.has(:unexplained(quarter)) }
   }
 
   var disputes = List<Dispute>()
-  if doubtful_margins(quarters, records.official_result().margin()) is some(margins) {
+  if doubtful_margins(findings, records.official_result().margin()) is some(margins) {
     disputes.push(:winner(margins))
   }
 
-  for quarter in game.regular_quarters..quarters.size {
-    if doubtful_margins(quarters[..quarter], 0) is some(margins) {
+  for quarter in game.regular_quarters..findings.size {
+    if doubtful_margins(findings[..quarter], 0) is some(margins) {
       disputes.push(:overtime(quarter, margins))
     }
   }
 
   for player in 0..records.roster.members.size {
-    if foul_limit_dispute(records, quarters, player, foul_limit) is some(dispute) {
+    if foul_limit_dispute(records, findings, player, foul_limit) is some(dispute) {
       disputes.push(dispute)
     }
 
-    if first_played_on(records.roster, quarters, player, foul_limit) is some(quarter) {
+    if first_played_on(records.roster, findings, player, foul_limit) is some(quarter) {
       disputes.push(:played_on(player, quarter))
     }
   }
 
-  for quarter, finding in quarters {
+  for quarter, finding in findings {
     if finding.outcome is :unexplained { disputes.push(:unexplained(quarter)) }
   }
 
@@ -83,18 +83,18 @@ pub fn find(records: Records, quarters: [Finding], foul_limit: Int) -> List<Disp
 // Rule 6 in its own words: nobody is fouled out, or let off, in a version that goes unmentioned.
 pub proof fn no_foul_out_changes_unmentioned(
   records: Records,
-  quarters: [Finding],
+  findings: [Finding],
   limit: Int,
   chosen: List<Sheet>,
   player: Player,
 ) {
-  require quarters.size == records.quarters.size, player < records.roster.members.size
-  require whole_game.is_version(chosen, quarters)
+  require findings.size == records.quarters.size, player < records.roster.members.size
+  require whole_game.is_version(chosen, findings)
 
   spec is_out_in_version = whole_game.total(chosen, :fouls(player)) >= limit
   spec is_out_in_scorebook = whole_game.total(rules.scorebook(records), :fouls(player)) >= limit
   claim if is_out_in_version != is_out_in_scorebook
-      and find(records, quarters, limit) returns found {
+      and find(records, findings, limit) returns found {
     found.any(dispute => dispute is :foul_limit(named, _, _, _) and named == player)
   }
 }
@@ -109,60 +109,60 @@ pub proof fn the_log_settles_its_quarter(
   figure: Figure,
 ) {
   require at < records.quarters.size, records.quarters[at].rulings.has(:go_by_log)
-  claim if findings.examine_all(records, max_slips) returns quarters
-      and ranges.range(quarters[at..at + 1], figure) returns range {
+  claim if examine_all(records, max_slips) returns findings
+      and ranges.range(findings[at..at + 1], figure) returns range {
     range.low == range.high
   }
 
-  claim if findings.examine_all(records, max_slips) returns quarters
-      and find(records, quarters, limit) returns found {
+  claim if examine_all(records, max_slips) returns findings
+      and find(records, findings, limit) returns found {
     not found.has(:unexplained(at))
   }
 }
 
 // Returns none if every version has the winner that the expected margin gives.
-fn doubtful_margins(quarters: [Finding], expected: Int) -> Range? {
-  claim (result is not none) == rules.may_change_winner(quarters, expected)
-  claim if result is some(margins) { whole_game.is_range_of(margins, quarters, :margin) }
+fn doubtful_margins(findings: [Finding], expected: Int) -> Range? {
+  claim (result is not none) == rules.may_change_winner(findings, expected)
+  claim if result is some(margins) { whole_game.is_range_of(margins, findings, :margin) }
 
-  margins = ranges.range(quarters, :margin)
-  if doubt.is_winner_in_doubt(expected, ranges.values(quarters, :margin)) { margins } else { none }
+  margins = ranges.range(findings, :margin)
+  if doubt.is_winner_in_doubt(expected, ranges.values(findings, :margin)) { margins } else { none }
 }
 
 fn foul_limit_dispute(
   records: Records,
-  quarters: [Finding],
+  findings: [Finding],
   player: Player,
   limit: Int,
 ) -> Dispute? {
-  require quarters.size == records.quarters.size
-  claim (result is not none) == rules.may_change_foul_out(records, quarters, player, limit)
+  require findings.size == records.quarters.size
+  claim (result is not none) == rules.may_change_foul_out(records, findings, player, limit)
   claim if result is some(dispute) {
     dispute is :foul_limit(named, _, _, _)
       and named == player
-      and rules.is_due(dispute, records, quarters, limit)
+      and rules.is_due(dispute, records, findings, limit)
   }
 
   written = records.quarters.map(quarter => quarter.sheet.rows[player].fouls)
-  fouls = ranges.values(quarters, :fouls(player))
-  possible = ranges.range(quarters, :fouls(player))
+  fouls = ranges.values(findings, :fouls(player))
+  possible = ranges.range(findings, :fouls(player))
   prove written.sum() == whole_game.total(rules.scorebook(records), :fouls(player))
   if not doubt.is_foul_limit_in_doubt(written, fouls, limit) { return none }
-  proof an_extreme_changes_foul_out(records, quarters, player, limit, fouls, possible)
+  proof an_extreme_changes_foul_out(records, findings, player, limit, fouls, possible)
   :foul_limit(player, written.sum(), possible, doubt.changed_quarters(written, fouls))
 }
 
-fn first_played_on(roster: Roster, quarters: [Finding], player: Player, limit: Int) -> Size? {
+fn first_played_on(roster: Roster, findings: [Finding], player: Player, limit: Int) -> Size? {
   claim if result is some(first) {
-    rules.may_have_played_on(roster, quarters, first, player, limit)
+    rules.may_have_played_on(roster, findings, first, player, limit)
   }
 
-  claim every quarter in 0..(result else quarters.size) {
-    not rules.may_have_played_on(roster, quarters, quarter, player, limit)
+  claim every quarter in 0..(result else findings.size) {
+    not rules.may_have_played_on(roster, findings, quarter, player, limit)
   }
 
-  for quarter, finding in quarters {
-    fouls_left = limit - ranges.range(quarters[..quarter], :fouls(player)).high
+  for quarter, finding in findings {
+    fouls_left = limit - ranges.range(findings[..quarter], :fouls(player)).high
     if finding.possible_logs.any(plays => plays_on(roster, plays, player, fouls_left)) {
       return quarter
     }

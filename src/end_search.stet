@@ -78,7 +78,7 @@ fn EndSearch.settle(edit self, edit balance: Balance, court: Court, budget: Int)
   for index in 0..@newcomers.size {
     player = @newcomers.remove(index)
     for change in slips.remedies(@roster, court, :on_bench(player)) {
-      @chosen.push(:missed_substitution(@end, change))
+      @chosen.push(:missed_lineup_change(@end, change))
       @settle(edit balance, court.after(change), budget)
       _ = @chosen.pop()
     }

@@ -37,7 +37,7 @@ fn subject(quarter: Quarter, slip: Slip) -> (Int, Int) {
     :missed_credit(credit) => subject_of([:credit(credit)])
     :book(mistake) =>
       subject_of([mistake.actual, mistake.written].filter_map(side => Play.credit(try side)))
-    :misplaced(_) | :missed_substitution(_, _) => lineups
+    :misplaced(_) | :missed_lineup_change(_, _) => lineups
     :wrong_total(team) => (3, Int(team))
   }
 }

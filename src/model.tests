@@ -1,6 +1,6 @@
 // A slow, plain search to compare the real one with. It tries every set of slips, with misplaced
-// lines in every place and missed substitutions at every moment. It shares only the data types with
-// the program.
+// lines in every place and missed changes of lineup at every moment. It finds its explanations with
+// none of the program's code. `Model.check` calls `slips.true_order` only to test that as well.
 import ./game { Credit, Figure, Member, Play, Player, Quarter, Row, Score, Sheet, Stat, Team }
 import ./helpers { misplaced }
 import ./slips { BookSlip, Slip }
@@ -45,7 +45,7 @@ pub fn Model.check(self, found: [List<Slip>], max_slips: Int) {
 
 fn Model.at_the_end(self, way: [Slip]) -> List<Text> {
   end = @quarter.plays.size
-  comparable(way.filter(slip => slip is :missed_substitution(before, _) and before == end))
+  comparable(way.filter(slip => slip is :missed_lineup_change(before, _) and before == end))
 }
 
 fn Model.smallest_explanations(self, max_slips: Int) -> List<Reading> {
@@ -60,10 +60,14 @@ fn Model.smallest_explanations(self, max_slips: Int) -> List<Reading> {
   found
 }
 
-// Leaves out the order of the slips and the moment of a missed substitution.
+// Leaves out the order of the slips and the moment of a missed change of lineup.
 fn comparable(way: [Slip]) -> List<Text> {
   way
-    .map(slip => if slip is :missed_substitution(_, change) { "missed {change}" } else { "{slip}" })
+    .map(slip => if slip is :missed_lineup_change(_, change) {
+      "missed {change}"
+    } else {
+      "{slip}"
+    })
     .sorted()
 }
 
@@ -241,7 +245,7 @@ fn Model.read_log(self, so_far: Reading, place: Size, size: Int, edit readings: 
   if may_slip and not is_starter {
     for play in @every_play() {
       if not @can_be_missed(play, so_far.plays) { continue }
-      var longer = so_far.then([play], [:missed_substitution(place, play)])
+      var longer = so_far.then([play], [:missed_lineup_change(place, play)])
       longer.missed.push(so_far.plays.size)
       @read_log(longer, place, size, edit readings)
     }
@@ -319,7 +323,7 @@ fn Model.may_have_missed_play(self, reading: Reading, player: Player) -> Bool {
   if logged.any(at => names(reading.plays[at], player)) { return true }
   reading.plays.any(play => names(play, player)) and reading.missed.all(change => {
     next = logged.first_where(at => at > change) else {
-      at_the_end: Slip = :missed_substitution(@quarter.plays.size, reading.plays[change])
+      at_the_end: Slip = :missed_lineup_change(@quarter.plays.size, reading.plays[change])
       return reading.slips.has(at_the_end) and not @quarter.rulings.is_empty()
     }
 

@@ -137,8 +137,8 @@ fn Reader.slip(self, text: Str) -> Slip {
       expect side == if past < at { "before" } else { "after" }
       misplaced(at, past)
     }
-    ("log,", ["came", "before", "line", next]) => :missed_substitution(@position(next, none), play)
-    ("log,", ["came", "at", "the", "end"]) => :missed_substitution(@quarter.plays.size, play)
+    ("log,", ["came", "before", "line", next]) => :missed_lineup_change(@position(next, none), play)
+    ("log,", ["came", "at", "the", "end"]) => :missed_lineup_change(@quarter.plays.size, play)
     ("log,", []) if play is :credit(credit) => :missed_credit(credit)
     else => panic("can't read {text}")
   }

@@ -5,18 +5,18 @@ import ./game { Figure }
 import ./whole_game
 
 // One figure's possible values in each quarter.
-pub fn values(quarters: [Finding], figure: Figure) -> List<List<Int>> {
-  claim whole_game.are_values_of(result, quarters, figure)
+pub fn values(findings: [Finding], figure: Figure) -> List<List<Int>> {
+  claim whole_game.are_values_of(result, findings, figure)
 
-  quarters.map(finding => finding.possible_sheets.map(sheet => sheet.figure(figure)))
+  findings.map(finding => finding.possible_sheets.map(sheet => sheet.figure(figure)))
 }
 
 // The least and the most that a figure can come to over these quarters.
-pub fn range(quarters: [Finding], figure: Figure) -> Range {
-  claim whole_game.is_range_of(result, quarters, figure)
+pub fn range(findings: [Finding], figure: Figure) -> Range {
+  claim whole_game.is_range_of(result, findings, figure)
 
-  by_quarter = values(quarters, figure)
+  by_quarter = values(findings, figure)
   found = doubt.range_of_sum(by_quarter)
-  proof whole_game.extremes_give_the_range(found, by_quarter, quarters, figure)
+  proof whole_game.extremes_give_the_range(found, by_quarter, findings, figure)
   found
 }

@@ -1,7 +1,7 @@
 // Lays out the commissioner's report.
 import ./disputes { Dispute }
 import ./families
-import ./findings { Finding, Outcome, Overruled }
+import ./findings { Finding, Outcome, Overruled, examine_all }
 import ./game { Quarter, Records, Roster, Sheet, Team }
 import ./ranges
 import ./replay
@@ -23,16 +23,16 @@ pub fn write(records: Records, max_slips: Int, foul_limit: Int) -> Report {
   claim result.lines.size > 0 and result.lines[0].bytes == official_line(records)
 
   // Each dispute over the versions has its line, and a ruling is needed just when there is one.
-  claim if findings.examine_all(records, max_slips) returns quarters
-      and disputes.find(records, quarters, foul_limit) returns issues {
-    result.needs_ruling == (issues.size > 0) and every at, issue in issues {
-      result.lines.get(4 + at) == dispute_line(records.roster, issue, foul_limit)
+  claim if examine_all(records, max_slips) returns findings
+      and disputes.find(records, findings, foul_limit) returns disputes {
+    result.needs_ruling == (disputes.size > 0) and every at, dispute in disputes {
+      result.lines.get(4 + at) == dispute_line(records.roster, dispute, foul_limit)
     }
   }
 
   roster = records.roster
-  quarters = findings.examine_all(records, max_slips)
-  issues = disputes.find(records, quarters, foul_limit)
+  findings = examine_all(records, max_slips)
+  disputes = disputes.find(records, findings, foul_limit)
   var lines: List<Text> = [
     "Official result, as the scorebook has it: {wording.score(roster, records.official_result())}",
     "Nothing below changes it. That's for the commissioner to decide.",
@@ -40,36 +40,36 @@ pub fn write(records: Records, max_slips: Int, foul_limit: Int) -> Report {
     "DISPUTES",
   ]
 
-  for issue in issues { lines.push(dispute_line(roster, issue, foul_limit)) }
-  if issues.is_empty() {
-    margins = ranges.range(quarters, :margin)
+  for dispute in disputes { lines.push(dispute_line(roster, dispute, foul_limit)) }
+  if disputes.is_empty() {
+    margins = ranges.range(findings, :margin)
     lines.push("None over the winner or the foul limit.")
     lines.push("The records support {wording.outcomes(roster, margins)}.")
   }
 
   lines.append(["", "STATISTICS", "A single number is agreed. A range is still in question.", ""])
-  lines.append(statistics.lines(roster, quarters))
+  lines.append(statistics.lines(roster, findings))
   lines.append(["", "QUARTERS"])
-  for index, finding in quarters {
+  for index, finding in findings {
     lines.push("")
     lines.append(quarter_section(roster, game.quarter_name(index), finding, max_slips))
   }
 
-  Report { lines, needs_ruling: not issues.is_empty() }
+  Report { lines, needs_ruling: not disputes.is_empty() }
 }
 
-fn dispute_line(roster: Roster, issue: Dispute, foul_limit: Int) -> Text {
-  "- {wording.dispute(roster, issue, foul_limit)}"
+fn dispute_line(roster: Roster, dispute: Dispute, foul_limit: Int) -> Text {
+  "- {wording.dispute(roster, dispute, foul_limit)}"
 }
 
 fn quarter_section(roster: Roster, name: Str, finding: Finding, max_slips: Int) -> List<Text> {
   quarter = finding.quarter
   ruled =
     indented(quarter.rulings.map(ruling => "Ruled: {wording.ruling(roster, quarter, ruling)}."))
-  discrepancies = differences(roster, quarter)
+  differences = list_differences(roster, quarter)
   has_nothing_to_settle = match finding.outcome {
     :explained(slip_count, _) => slip_count == 0
-    :decided_by_log(_) => discrepancies.is_empty()
+    :decided_by_log(_) => differences.is_empty()
     :unexplained => false
   }
 
@@ -84,7 +84,7 @@ fn quarter_section(roster: Roster, name: Str, finding: Finding, max_slips: Int) 
     section.push("  Without the rulings, {wording.slip_count(slip_count)} would do.")
   }
 
-  section.append(indented(discrepancies))
+  section.append(indented(differences))
   match finding.outcome {
     :explained(_, proposals) => for index, proposal in proposals {
       sheet = proposal.version.sheet
@@ -164,7 +164,7 @@ fn changes(roster: Roster, written: Sheet, proposed: Sheet) -> List<Text> {
 fn indented(block: [Text]) -> List<Text> { block.map(line => "  {line}") }
 
 // What's wrong with the two records as they were written.
-fn differences(roster: Roster, quarter: Quarter) -> List<Text> {
+fn list_differences(roster: Roster, quarter: Quarter) -> List<Text> {
   var found = List<Text>()
   for player, logged in replay.tally(quarter.plays, roster.members.size) {
     written = quarter.sheet.rows[player]

@@ -65,8 +65,8 @@ fn Reader.read_totals(edit self, line: Line) {
   figures = line.words[1..]
   @match_quarters(line, figures.size)
   for quarter, figure in figures {
-    points =
-      parse_count(figure) else fail line.error("expected the team's points, but found \"{figure}\"")
+    points = parse_count_or_dash(figure)
+      else fail line.error("expected the team's points, but found \"{figure}\"")
     @sheets[quarter].totals.add(team, points)
   }
 }
@@ -113,10 +113,10 @@ fn looks_like_figure(word: Str) -> Bool { word.get(0) is some('0'..='9' | '-' | 
 
 fn parse_row(figure: Str) -> Row? {
   (points, fouls) = figure.cut('/')
-  Row { points: try parse_count(points), fouls: try parse_count(fouls else "0") }
+  Row { points: try parse_count_or_dash(points), fouls: try parse_count_or_dash(fouls else "0") }
 }
 
-fn parse_count(text: Str) -> Int? {
+fn parse_count_or_dash(text: Str) -> Int? {
   if text == "-" { return 0 }
   source.parse_count(text)
 }

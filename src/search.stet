@@ -83,7 +83,7 @@ fn Search.replay_from(edit self, lineup: Court, start: Size, first_open: Size, b
     if court.conflict(@roster, play) is some(conflict) {
       if budget > 0 and play is not :starts(_) {
         next_open = max(first_open, position + 1)
-        @try_missed_substitutions(court, conflict, position, next_open, budget - 1)
+        @try_missed_lineup_changes(court, conflict, position, next_open, budget - 1)
       }
 
       return
@@ -188,9 +188,9 @@ fn Search.try_early_lines(edit self, court: Court, spot: Spot, budget: Int) {
   }
 }
 
-// A missed substitution is only tried just before the play that needs it. Any earlier moment would
-// give the same explanation.
-fn Search.try_missed_substitutions(
+// A missed change of lineup is only tried just before the play that needs it. Any earlier moment
+// would give the same explanation.
+fn Search.try_missed_lineup_changes(
   edit self,
   court: Court,
   conflict: Conflict,
@@ -199,7 +199,7 @@ fn Search.try_missed_substitutions(
   budget_after: Int,
 ) {
   for change in slips.remedies(@roster, court, conflict) {
-    slip: Slip = :missed_substitution(@draft.entries[position].at, change)
+    slip: Slip = :missed_lineup_change(@draft.entries[position].at, change)
     @follow(slip, court.after(change), position, first_open, budget_after)
   }
 }

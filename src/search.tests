@@ -42,9 +42,9 @@ test "a basket from the bench is moved off it, and the scorebook isn't blamed" {
 test "if both records credit the bench, the lineup is wrong" {
   expect explanations(["2", "-", "2"], "A 4 +2\nA 6 +2") == [
     [:misread(1, :starts(2))],
-    [:missed_substitution(4, :substitution(2, 0))],
-    [:missed_substitution(4, :substitution(2, 1))],
-    [:missed_substitution(4, :enters(2))],
+    [:missed_lineup_change(4, :substitution(2, 0))],
+    [:missed_lineup_change(4, :substitution(2, 1))],
+    [:missed_lineup_change(4, :enters(2))],
   ]
 }
 
@@ -99,16 +99,16 @@ test "a line that stands isn't misread or extra, but may be out of order" {
 test "a missed basket by someone who never came on takes a substitution or an in at the end" {
   missed: Slip = :missed_credit(Credit { player: 2, stat: :two })
   expect explanations(["1", "-", "2"], "A 4 +1", ruled: "A 6 has 2 points\nline 2 stands") == [
-    [missed, :missed_substitution(4, :substitution(2, 0))],
-    [missed, :missed_substitution(4, :substitution(2, 1))],
-    [missed, :missed_substitution(4, :enters(2))],
+    [missed, :missed_lineup_change(4, :substitution(2, 0))],
+    [missed, :missed_lineup_change(4, :substitution(2, 1))],
+    [missed, :missed_lineup_change(4, :enters(2))],
   ]
 }
 
 test "one entrance does for all of a player's missed plays, and replaces someone who's still on" {
   ruled = "A 6 has 2 points\nA 6 has 1 foul\nline 2 stands\nline 4 stands"
   expect explanations(["-", "-", "2/1"], "A 5 out", ruled: ruled).map(way => way[2..].list())
-    == [[:missed_substitution(4, :substitution(2, 0))], [:missed_substitution(4, :enters(2))]]
+    == [[:missed_lineup_change(4, :substitution(2, 0))], [:missed_lineup_change(4, :enters(2))]]
 }
 
 test "two who come on at the end may replace each other, and either order is one explanation" {
@@ -123,7 +123,7 @@ test "two who come on at the end may replace each other, and either order is one
   expect found.size == 5 * 4 + 2 * 5
 
   // Where either order would do, #6 comes on first.
-  expect found.count(way => way[2] is :missed_substitution(_, :substitution(5, _))) == 5 * 4 + 5
+  expect found.count(way => way[2] is :missed_lineup_change(_, :substitution(5, _))) == 5 * 4 + 5
   expect found.all(way => version.correct(records.roster, records.quarters[0], way) is not none)
 }
 
@@ -186,7 +186,7 @@ test "matches the model when a team has four or five on the court" {
     _ = compare_with_model(teams.roster, quarter, 3)
     for way in smallest_explanations(teams.roster, quarter, 3) {
       for slip in way {
-        if slip is :missed_substitution(_, change) { missed.push(change) }
+        if slip is :missed_lineup_change(_, change) { missed.push(change) }
       }
     }
   }

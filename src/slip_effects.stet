@@ -73,9 +73,9 @@ pub spec fn corrected_log(logged: [Play], explanation: [Slip]) -> [Play] {
   with_missed_credits(all_places(logged, explanation), explanation)
 }
 
-// Every place of the log, and then the substitutions that were missed after its last play.
+// Every place of the log, and then the changes of lineup that were missed after its last play.
 pub spec fn all_places(logged: [Play], explanation: [Slip]) -> [Play] {
-  first_places(logged, explanation, logged.size) + missed_substitutions(explanation, logged.size)
+  first_places(logged, explanation, logged.size) + missed_lineup_changes(explanation, logged.size)
 }
 
 // The first `count` places of the log, each with the play that belongs there.
@@ -83,7 +83,7 @@ pub spec fn first_places(logged: [Play], explanation: [Slip], count: Int) -> [Pl
   if count <= 0 { return [] }
   at = true_order(logged.size, explanation).get(count - 1) else return []
   first_places(logged, explanation, count - 1)
-    + missed_substitutions(explanation, at)
+    + missed_lineup_changes(explanation, at)
     + if reading(logged, explanation, at) is some(play) { [play] } else { [] }
 }
 
@@ -134,9 +134,9 @@ pub spec fn reading(logged: [Play], explanation: [Slip], position: Int) -> Play?
   }
 }
 
-pub spec fn missed_substitutions(explanation: [Slip], position: Int) -> [Play] {
+pub spec fn missed_lineup_changes(explanation: [Slip], position: Int) -> [Play] {
   explanation.flat_map(slip => match slip {
-    :missed_substitution(before, change) if before == position => [change]
+    :missed_lineup_change(before, change) if before == position => [change]
     else => []
   })
 }
@@ -169,7 +169,7 @@ pub spec fn changes_place(slip: Slip, position: Int) -> Bool {
   match slip {
     :extra_play(at) => position == at
     :misplaced(move) => position == move.at
-    :misread(_, _) | :missed_substitution(_, _) | :missed_credit(_) => false
+    :misread(_, _) | :missed_lineup_change(_, _) | :missed_credit(_) => false
     :book(_) | :wrong_total(_) => false
   }
 }

@@ -8,14 +8,14 @@ pub type Slip =
   | misread(at: Size, actual: Play)
   | extra_play(at: Size)
   | misplaced(Move)
-  | missed_substitution(before: Size, change: Play)  // or a missed "in" or "out"
+  | missed_lineup_change(before: Size, change: Play)  // a substitution, an "in" or an "out"
   | missed_credit(Credit)
   | book(BookSlip)
   | wrong_total(Team)  // The team's column in the scorebook was added up wrongly.
 
-// A missed substitution that came after the last play is "before" the position just past it.
+// A missed change of lineup that came after the last play is "before" the position just past it.
 pub fn Slip.is_at_end_of(self, quarter: Quarter) -> Bool {
-  self is :missed_substitution(before, _) and before == quarter.plays.size
+  self is :missed_lineup_change(before, _) and before == quarter.plays.size
 }
 
 // The play at `at` really came on the other side of the one at `past`, which is the last play that

@@ -134,7 +134,7 @@ fn corrected_plays(logged: [Play], explanation: [Slip]) -> List<Play> {
       :misread(at, actual) => readings[at] = actual
       :extra_play(at) => readings[at] = none
       :misplaced(_)
-        | :missed_substitution(_, _)
+        | :missed_lineup_change(_, _)
         | :missed_credit(_)
         | :book(_)
         | :wrong_total(_) => {}
@@ -145,19 +145,19 @@ fn corrected_plays(logged: [Play], explanation: [Slip]) -> List<Play> {
   for place, at in slips.true_order(logged.size, explanation) {
     invariant plays == slip_effects.first_places(logged, explanation, place)
 
-    add_missed_substitutions(edit plays, explanation, at)
+    add_missed_lineup_changes(edit plays, explanation, at)
     if readings[at] is some(play) { plays.push(play) }
   }
 
-  add_missed_substitutions(edit plays, explanation, logged.size)
+  add_missed_lineup_changes(edit plays, explanation, logged.size)
   plays
 }
 
-fn add_missed_substitutions(edit plays: List<Play>, explanation: [Slip], at: Size) {
-  claim plays == old plays + slip_effects.missed_substitutions(explanation, at)
+fn add_missed_lineup_changes(edit plays: List<Play>, explanation: [Slip], at: Size) {
+  claim plays == old plays + slip_effects.missed_lineup_changes(explanation, at)
 
   for slip in explanation {
-    if slip is :missed_substitution(before, change) and before == at { plays.push(change) }
+    if slip is :missed_lineup_change(before, change) and before == at { plays.push(change) }
   }
 }
 

@@ -25,7 +25,7 @@ test "a correction that credits the bench is refused, though the figures would a
   expect corrected(book, "A 5 +2", [:misread(3, credit(2, :two))]) is none
   expect corrected(book, "", [:missed_credit(two_by(2))]) is none
   expect corrected(book, "A 6 +2", []) is none
-  expect corrected(book, "A 6 +2", [:missed_substitution(3, :substitution(2, 0))]) is not none
+  expect corrected(book, "A 6 +2", [:missed_lineup_change(3, :substitution(2, 0))]) is not none
   expect corrected(book, "A 6 +2\nA 6 in for 4", [misplaced(3, 4)]) is not none
   expect corrected(book, "A 6 in for 4\nA 4 in for 6", [:missed_credit(two_by(2))]) is not none
 }

@@ -58,7 +58,7 @@ fn Volunteers.keep_log(edit self) {
     }
 
     if @made_room(plays[..at], stretch) and @rng.chance(0.5) {
-      @made.push(:missed_substitution(@logged.size, plays[at]))
+      @made.push(:missed_lineup_change(@logged.size, plays[at]))
     } else {
       @log_in_order(plays[at])
     }
@@ -95,7 +95,7 @@ fn Volunteers.log_in_order(edit self, play: Play) {
   match (play, @rng.below(20)) {
     (:credit(credit), 0) => @made.push(:missed_credit(credit))
     (:substitution(_, _) | :enters(_), 0 | 1) =>
-      @made.push(:missed_substitution(@logged.size, play))
+      @made.push(:missed_lineup_change(@logged.size, play))
     (_, 2) if play is not :starts(_) => {
       @made.push(:extra_play(@logged.size))
       @logged.append([play, play])

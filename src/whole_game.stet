@@ -6,9 +6,9 @@ import ./findings { Finding }
 import ./game { Figure, Sheet }
 
 // The quarters are corrected separately, so a version of the game has any one sheet from each.
-pub spec fn is_version(chosen: [Sheet], quarters: [Finding]) -> Bool {
-  chosen.size == quarters.size
-    and every at in 0..quarters.size { quarters[at].possible_sheets.has(chosen[at]) }
+pub spec fn is_version(chosen: [Sheet], findings: [Finding]) -> Bool {
+  chosen.size == findings.size
+    and every at in 0..findings.size { findings[at].possible_sheets.has(chosen[at]) }
 }
 
 pub spec fn value_in(sheet: Sheet, figure: Figure) -> Int {
@@ -26,20 +26,20 @@ pub spec fn total(sheets: [Sheet], figure: Figure) -> Int {
 }
 
 // No version is outside the range, and some version is at each end of it.
-pub spec fn is_range_of(range: Range, quarters: [Finding], figure: Figure) -> Bool {
+pub spec fn is_range_of(range: Range, findings: [Finding], figure: Figure) -> Bool {
   (every chosen: List<Sheet> {
-    if is_version(chosen, quarters) { range.low <= total(chosen, figure) <= range.high }
+    if is_version(chosen, findings) { range.low <= total(chosen, figure) <= range.high }
   })
     and (any chosen: List<Sheet> {
-      is_version(chosen, quarters) and total(chosen, figure) == range.low
+      is_version(chosen, findings) and total(chosen, figure) == range.low
     })
     and (any chosen: List<Sheet> {
-      is_version(chosen, quarters) and total(chosen, figure) == range.high
+      is_version(chosen, findings) and total(chosen, figure) == range.high
     })
 }
 
-pub spec fn are_values_of(values: [List<Int>], quarters: [Finding], figure: Figure) -> Bool {
-  values.size == quarters.size and every at, finding in quarters {
+pub spec fn are_values_of(values: [List<Int>], findings: [Finding], figure: Figure) -> Bool {
+  values.size == findings.size and every at, finding in findings {
     values[at].size == finding.possible_sheets.size
       and every index, sheet in finding.possible_sheets {
         values[at][index] == value_in(sheet, figure)

@@ -62,9 +62,10 @@ pub fn slip(roster: Roster, quarter: Quarter, mistake: Slip) -> Text {
       side = if move.past < move.at { "before" } else { "after" }
       "log line {lines[move.at]}, wrong order: {play} came {side} line {lines[move.past]}"
     }
-    :missed_substitution(_, change) if mistake.is_at_end_of(quarter) =>
+    // The report calls a missed "in" or "out" a substitution too.
+    :missed_lineup_change(_, change) if mistake.is_at_end_of(quarter) =>
       "log, missed substitution: {log_line(roster, change)} came at the end"
-    :missed_substitution(before, change) =>
+    :missed_lineup_change(before, change) =>
       "log, missed substitution: {log_line(roster, change)} came before line {lines[before]}"
     :missed_credit(credit) => "log, missed play: {log_line(roster, :credit(credit))}"
     :book(entry) => {
@@ -139,8 +140,8 @@ fn spelling(roster: Roster, play: Play) -> Text {
   "{roster.team_name(member.team)} {rest}"
 }
 
-pub fn dispute(roster: Roster, issue: Dispute, foul_limit: Int) -> Text {
-  match issue {
+pub fn dispute(roster: Roster, disputed: Dispute, foul_limit: Int) -> Text {
+  match disputed {
     :winner(margins) => "Winner: the records support {outcomes(roster, margins)}."
     :overtime(quarter, margins) => {
       support = "the records support {outcomes(roster, margins)}"

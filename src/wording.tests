@@ -18,9 +18,9 @@ test "a slip in the log is shown in the log's own words" {
   expect said(:extra_play(4)) == `log line 6, extra play: "B 4 out" didn't happen`
   expect said(misplaced(2, 3)) == `log line 4, wrong order: "A 4 +2" came after line 5`
   expect said(misplaced(4, 2)) == `log line 6, wrong order: "B 4 out" came before line 4`
-  expect said(:missed_substitution(2, :substitution(1, 0)))
+  expect said(:missed_lineup_change(2, :substitution(1, 0)))
     == `log, missed substitution: "A 5 in for 4" came before line 4`
-  expect said(:missed_substitution(5, :enters(2)))
+  expect said(:missed_lineup_change(5, :enters(2)))
     == `log, missed substitution: "B 4 in" came at the end`
   expect said(:missed_credit(Credit { player: 1, stat: :foul })) == `log, missed play: "A 5 foul"`
 }

@@ -3,7 +3,7 @@ part of disputes
 // If any value differs from the scorebook's, then so does the lowest or the highest.
 proof fn an_extreme_changes_foul_out(
   records: Records,
-  quarters: [Finding],
+  findings: [Finding],
   player: Player,
   limit: Int,
   fouls: [List<Int>],
@@ -12,19 +12,19 @@ proof fn an_extreme_changes_foul_out(
   spec figure = Figure.fouls(player)
   spec written = rules.scorebook(records)
 
-  require quarters.size == records.quarters.size, quarters.size <= 1 << 48
-  require whole_game.are_values_of(fouls, quarters, figure)
+  require findings.size == records.quarters.size, findings.size <= 1 << 48
+  require whole_game.are_values_of(fouls, findings, figure)
   require possible.high == fouls.sum(options => options.max() else 0)
   require max(whole_game.total(written, figure), possible.high) >= limit
   require any at in 0..fouls.size {
     fouls[at].any(value => value != whole_game.value_in(written[at], figure))
   }
 
-  claim rules.may_change_foul_out(records, quarters, player, limit)
+  claim rules.may_change_foul_out(records, findings, player, limit)
 
-  spec lowest = whole_game.lowest(quarters, figure)
-  spec highest = whole_game.highest(quarters, figure)
-  whole_game.extremes_are_versions(fouls, quarters, figure)
+  spec lowest = whole_game.lowest(findings, figure)
+  spec highest = whole_game.highest(findings, figure)
+  whole_game.extremes_are_versions(fouls, findings, figure)
 
   // The highest version will do, unless it's just what the scorebook has. Then the lowest will.
   prove whole_game.total(highest, figure) == possible.high
