@@ -80,7 +80,7 @@ pub fn find(records: Records, findings: [Finding], foul_limit: Int) -> List<Disp
   disputes
 }
 
-// Rule 6 in its own words: nobody is fouled out, or let off, in a version that goes unmentioned.
+// Rule 5 in its own words: nobody is fouled out, or let off, in a version that goes unmentioned.
 pub proof fn no_foul_out_changes_unmentioned(
   records: Records,
   findings: [Finding],
@@ -99,7 +99,7 @@ pub proof fn no_foul_out_changes_unmentioned(
   }
 }
 
-// Rule 10 in its own words: going by the log leaves no figure of that quarter in question, and the
+// Rule 8 in its own words: going by the log leaves no figure of that quarter in question, and the
 // quarter isn't called unexplained.
 pub proof fn the_log_settles_its_quarter(
   records: Records,
